@@ -1,0 +1,40 @@
+// Who is calling, and the tables that statements may reach.
+
+import keys
+import sql
+import server/auth
+import server/http
+import server/row_ids { Id }
+import server/tables
+
+// ## Callers
+
+// In order of rank, since the library knows a role by its number. The seller is its "staff".
+pub type Role = helper | seller
+
+// The seller's token is a setting.
+pub fn sign_in(request: http.SignInRequest, seller_token: keys.Key) -> auth.SignIn<Text> {
+  proof = auth.verify_key("SELLER_TOKEN", request.bearer(), seller_token) catch e {
+    return auth.key_unavailable(e)
+  }
+
+  auth.by_proof_lookup(proof, _ => :found("seller", Int(Role.seller)))
+}
+
+// ## Tables
+// There's one garage, and everyone who is signed in works in it.
+
+pub type Things {}
+pub type ThingId = Id<Things>
+
+Things is tables.Shared {
+  name = "thing"
+  fixed = ["kind", "sku"]
+}
+
+pub Things is row_ids.Table {
+  Key = Int
+  fn column() -> row_ids.Column { Things.whole().ids_in("id") }
+}
+
+pub fn things() -> sql.Writable<Things, sql.Everyone> { Things.rows() }

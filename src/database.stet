@@ -1,0 +1,34 @@
+// The tables, and the rules that the database keeps whichever route writes to them.
+import server/db
+import server/idempotency_sql
+
+pub type Migrations {}
+
+// At startup the server runs any of these that it hasn't run before. To change a table, add a step
+// at the end, and never edit one that has run.
+pub Migrations is db.Schema {
+  steps = [
+    db.app_id("377c3e47f8748e1e"),
+    idempotency_sql.create_table,
+
+    // A thing records only its own container, so moving a box can't leave its contents behind.
+    // `inside_kind` lets the foreign key insist that what it's inside is a container.
+    db.step(
+      "create_thing",
+      """
+        create table thing (
+          id bigserial primary key,
+          kind text not null check (kind in ('container', 'stock', 'clutter')),
+          label text not null,
+          sku text,
+          inside bigint,
+          inside_kind text not null default 'container' check (inside_kind = 'container'),
+          constraint only_stock_has_sku check ((kind = 'stock') = (sku is not null)),
+          unique (id, kind),
+          constraint inside_container foreign key (inside, inside_kind) references thing (id, kind));
+        create index thing_by_container on thing (inside, id);
+        create index thing_by_sku on thing (sku, id)
+        """,
+    ),
+  ]
+}

@@ -1,0 +1,48 @@
+// A service that plans how to dig the day's orders out of a garage. NOTES.md has its rules.
+// Any number of copies can share the database.
+
+import cores
+import keys
+import settings
+import server/config
+import server/db { Db }
+import server/http
+import ./access { Role }
+import ./database
+import ./things
+
+fn add_routes(edit router: http.Router<Text>) {
+  things.add_routes(edit router)
+  router.health("/healthz", () => true)
+}
+
+// HOSTS lists the names that the server answers to, and DATABASE_URL names the database.
+pub fn main() {
+  host = settings.host("HOST") else "127.0.0.1"
+  port = settings.port("PORT") else 8080
+  seller_token = Keys.get("SELLER_TOKEN") else fail config.invalid("SELLER_TOKEN", "it isn't set")
+  if not keys.has_min_size(seller_token, 16) {
+    fail config.invalid("SELLER_TOKEN", "it's under 16 bytes, so it could be guessed")
+  }
+
+  http_config = http.Config { max_body: 65_536, staff_role: Int(Role.seller) }
+
+  // Check the settings first, since a migration can't be undone.
+  http_config.validate(host)
+
+  var opened = db.open_from_settings(db.all_serializable())
+  opened.migrate<database.Migrations>()
+
+  cores.each(config.core_count(port), _ => {
+    with Db = opened {
+      http.serve(
+        host,
+        port,
+        http_config,
+        request => access.sign_in(request, seller_token),
+        http.json_errors,
+        add_routes,
+      )
+    }
+  })
+}

@@ -1,0 +1,40 @@
+// Helpers for tests that run the real server beside an empty database.
+import json
+import keys { FakeKeys }
+import server/db { Schema }
+import server/scenarios { Reply, TestClient, as_user }
+import server/test_db
+import ./database
+import ./main
+
+const seller_token: Str = "the seller's token for tests"
+
+// The test database accepts any client, so its password is empty.
+pub fn fake_keys() -> FakeKeys {
+  FakeKeys.with_keys([("DATABASE_URL", "".bytes), ("SELLER_TOKEN", seller_token.bytes)])
+}
+
+pub fn with_server(scene: fn()) { test_db.run(main.main, database.Migrations.steps, scene) }
+
+fn with_token(name: Str, token: Str) -> TestClient {
+  as_user(name).with_header("authorization", "Bearer {token}")
+}
+
+pub fn seller() -> TestClient { with_token("seller", seller_token) }
+
+pub fn is_refused(reply: Reply, code: Str) -> Bool {
+  reply.status() == 409 and reply.text_at("code") == code
+}
+
+pub fn post_thing(kind: Str, label: Str, inside: Int? = none, sku: Str? = none) -> Reply {
+  body = json.object().put("kind", kind).put("label", label).put("inside", inside).put("sku", sku)
+  seller().post("/things", body.finish())
+}
+
+pub fn add_box(label: Str, inside: Int? = none) -> Int {
+  post_thing("container", label, inside).int_at("items.0.id")
+}
+
+pub fn add_item(sku: Str, inside: Int? = none) -> Int {
+  post_thing("stock", sku, inside, sku).int_at("items.0.id")
+}
