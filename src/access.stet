@@ -3,7 +3,9 @@
 import keys
 import sql
 import server/auth
+import server/db { Tx }
 import server/http
+import server/row
 import server/row_ids { Id }
 import server/tables
 
@@ -37,4 +39,20 @@ pub Things is row_ids.Table {
   fn column() -> row_ids.Column { Things.whole().ids_in("id") }
 }
 
-pub fn things() -> sql.Writable<Things, sql.Everyone> { Things.rows() }
+pub fn things() -> sql.Rows<Things> { Things.rows().read_only() }
+
+type Garages {}
+Garages is tables.Shared { name = "garage" }
+
+// ## Changes
+// Changes take turns, across all copies of the server, so what a handler has read is still true
+// when it commits. Only a Turn gives rows that can be written. Take it before reading anything.
+
+pub check Turn {}
+
+pub fn take_turn(edit tx: Tx) -> Turn {
+  _ = row.required(tx.one<Int>("select id from {Garages.rows()} for update"))
+  Turn {}
+}
+
+pub fn Turn.things(self) -> sql.Writable<Things, sql.Everyone> { Things.rows() }

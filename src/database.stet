@@ -30,5 +30,11 @@ pub Migrations is db.Schema {
         create index thing_by_sku on thing (sku, id)
         """,
     ),
+
+    // Every change locks this one row first.
+    db.step(
+      "create_garage",
+      "create table garage (id int primary key check (id = 1)); insert into garage values (1)",
+    ),
   ]
 }

@@ -1,6 +1,7 @@
 // Helpers for tests that run the real server beside an empty database.
 import json
 import keys { FakeKeys }
+import sql
 import server/db { Schema }
 import server/scenarios { Reply, TestClient, as_user }
 import server/test_db
@@ -37,4 +38,15 @@ pub fn add_box(label: Str, inside: Int? = none) -> Int {
 
 pub fn add_item(sku: Str, inside: Int? = none) -> Int {
   post_thing("stock", sku, inside, sku).int_at("items.0.id")
+}
+
+pub fn ids_in(page: Reply) -> List<Int> {
+  List.filled_by(page.int_at("items.size"), i => page.int_at("items.{i}.id"))
+}
+
+// Writes to the database directly, as no route would.
+pub fn write_sql(statement: Sql) {
+  with db.Pool = db.new_pool(), db.Db = test_db.of_scene() {
+    db.transaction(tx => tx.execute(db.unchecked(statement)))
+  }
 }

@@ -2,12 +2,20 @@
 import error
 import json { Json }
 import sql { Row }
-import server/db { Tx }
-import server/http { Created, Staff }
+import server/db { Page, Tx }
+import server/http { Created, SignedIn, Staff }
+import server/owned
+import server/row
 import server/verbs { Verbs }
 import ./access { ThingId }
+import ./quota
 
-pub fn add_routes(edit router: http.Router<Text>) { router.change("POST /things", add_things) }
+pub fn add_routes(edit router: http.Router<Text>) {
+  router.change("POST /things", add_things)
+  router.read("GET /things", list_things)
+  router.query("GET /things/:id", show_thing)
+  router.change("PATCH /things/:id", relabel)
+}
 
 // Stock is for sale. Clutter, such as a bicycle, only gets in the way.
 pub type Kind = container | stock | clutter
@@ -30,6 +38,8 @@ pub data Thing {
 pub Thing is Json { writes_null = true }
 pub Thing is Row
 
+pub fn find(edit tx: Tx, id: ThingId) -> Thing { error.found(tx.find<Thing>(access.things(), id)) }
+
 type Copies = Int where 1 <= it <= 1_000
 
 data NewThings is Json { kind: Kind, label: Label, sku: Sku?, inside: ThingId?, count: Copies = 1 }
@@ -40,14 +50,15 @@ fn add_things(_: Staff<Text>, edit tx: Tx, new: NewThings) -> Created<Added> {
     fail error.with_field(error.bad_request("Stock needs a sku, and nothing else has one."), "sku")
   }
 
-  if new.inside is some(id) {
-    container = error.found(tx.find<Thing>(access.things(), id))
-    if container.kind is not :container { fail not_a_container() }
-  }
+  turn = access.take_turn(edit tx)
+  if new.inside is some(id) and find(edit tx, id).kind is not :container { fail not_a_container() }
+
+  stored = row.required(tx.one<Int>("select count(*) from {access.things()}"))
+  quota.enforce(:things, stored + new.count)
 
   Created(Added {
     items: tx.execute_all<Thing>("""
-      insert into {access.things()} (kind, label, sku, inside)
+      insert into {turn.things()} (kind, label, sku, inside)
       select {new.kind}, {new.label}, {new.sku}, {new.inside} from generate_series(1, {new.count})
       returning *
       """),
@@ -56,4 +67,24 @@ fn add_things(_: Staff<Text>, edit tx: Tx, new: NewThings) -> Created<Added> {
 
 fn not_a_container() -> error.Error {
   error.conflict("Only a container can hold things.", code: "not_a_container")
+}
+
+data Filter is http.Query { inside: ThingId?, on_floor: Bool?, sku: Text? }
+
+fn list_things(_: SignedIn<Text>, filter: Filter, paging: owned.Wanted<1_000>) -> Page<Thing> {
+  var rows = access.things()
+  if filter.inside is some(id) { rows = rows.where("inside = {id}") }
+  if filter.on_floor is some(on_floor) { rows = rows.where("(inside is null) = {on_floor}") }
+  if filter.sku is some(sku) { rows = rows.where("sku = {sku}") }
+  db.page<Thing>(rows, "id", paging.page())
+}
+
+fn show_thing(_: SignedIn<Text>, edit tx: Tx, id: ThingId) -> Thing { find(edit tx, id) }
+
+data NewLabel is Json { label: Label }
+
+fn relabel(_: Staff<Text>, edit tx: Tx, id: ThingId, new: NewLabel) -> Thing {
+  turn = access.take_turn(edit tx)
+  tx.must_change("update {turn.things()} set label = {new.label} where id = {id}")
+  find(edit tx, id)
 }

@@ -1,6 +1,7 @@
 import keys
+import tasks
 import server/scenarios { anonymous }
-import ./scene { add_box, add_item, is_refused, post_thing, seller, with_server }
+import ./scene { add_box, add_item, ids_in, is_refused, post_thing, seller, with_server }
 
 with scenarios
 with Keys, keys.KeyChecks = scene.fake_keys()
@@ -30,5 +31,36 @@ test "stock has a sku with no space around it, and nothing else has one" {
     expect post_thing("stock", "mug", sku: "MUG ").status() == 400
     expect post_thing("clutter", "bicycle", sku: "BIKE").status() == 400
     expect post_thing("clutter", "bicycle").status() == 201
+  })
+}
+
+test "things are listed by where they are, and by product" {
+  with_server(() => {
+    tub = add_box("tub")
+    (mug, hat) = (add_item("MUG", tub), add_item("HAT"))
+    expect ids_in(seller().get("/things")) == [tub, mug, hat]
+    expect ids_in(seller().get("/things?inside={tub}")) == [mug]
+    expect ids_in(seller().get("/things?on_floor=true")) == [tub, hat]
+    expect ids_in(seller().get("/things?sku=HAT")) == [hat]
+  })
+}
+
+test "a thing can be relabeled" {
+  with_server(() => {
+    tub = add_box("tub")
+    expect seller().patch("/things/{tub}", `{"label":"red tub"}`).status() == 200
+    expect seller().get("/things/{tub}").text_at("label") == "red tub"
+    expect seller().patch("/things/99", `{"label":"red tub"}`).status() == 404
+  })
+}
+
+test "of two additions at once, only one gets the last of the quota" {
+  with_server(() => {
+    scene.write_sql("""
+      insert into thing (kind, label) select 'clutter', 'junk' from generate_series(2, 20000)
+      """)
+    replies = tasks.map_index(2, _ => post_thing("container", "tub"))
+    expect replies.count(reply => reply.status() == 201) == 1
+    expect replies.any(reply => is_refused(reply, "over_quota"))
   })
 }
