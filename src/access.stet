@@ -14,17 +14,31 @@ import server/tables
 // In order of rank, since the library knows a role by its number. The seller is its "staff".
 pub type Role = helper | seller
 
-// The seller's token is a setting.
+data TokenOwner is sql.Row { id: Int }
+
+// The seller's token is a setting. A helper's is stored, as its hash.
 pub fn sign_in(request: http.SignInRequest, seller_token: keys.Key) -> auth.SignIn<Text> {
   proof = auth.verify_key("SELLER_TOKEN", request.bearer(), seller_token) catch e {
     return auth.key_unavailable(e)
   }
 
-  auth.by_proof_lookup(proof, _ => :found("seller", Int(Role.seller)))
+  if proof is not none {
+    return auth.by_proof_lookup(proof, _ => :found("seller", Int(Role.seller)))
+  }
+
+  auth.by_hash(request.bearer(), hash => {
+    helper = Helpers.whole().find_by_token<TokenOwner>("token_hash", hash) else return :unknown
+    :found("helper {helper.id}", Int(Role.helper))
+  })
 }
 
 // ## Tables
 // There's one garage, and everyone who is signed in works in it.
+
+pub type Helpers {}
+Helpers is tables.Shared { name = "helper" }
+
+pub fn helpers(_seller: http.Staff<Text>) -> sql.Writable<Helpers, sql.Everyone> { Helpers.rows() }
 
 pub type Things {}
 pub type ThingId = Id<Things>
@@ -46,7 +60,7 @@ Garages is tables.Shared { name = "garage" }
 
 // ## Changes
 // Changes take turns, across all copies of the server, so what a handler has read is still true
-// when it commits. Only a Turn gives rows that can be written. Take it before reading anything.
+// when it commits. Only a Turn gives the garage's rows for writing. Take it before reading them.
 
 pub check Turn {}
 

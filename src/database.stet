@@ -36,5 +36,14 @@ pub Migrations is db.Schema {
       "create_garage",
       "create table garage (id int primary key check (id = 1)); insert into garage values (1)",
     ),
+    db.step(
+      "create_helper",
+      """
+        create table helper (
+          id bigserial primary key,
+          name text not null,
+          token_hash bytea not null unique)
+        """,
+    ),
   ]
 }

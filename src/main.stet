@@ -9,10 +9,12 @@ import server/db { Db }
 import server/http
 import ./access { Role }
 import ./database
+import ./helpers
 import ./things
 
 fn add_routes(edit router: http.Router<Text>) {
   things.add_routes(edit router)
+  helpers.add_routes(edit router)
   router.health("/healthz", () => true)
 }
 

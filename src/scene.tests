@@ -17,11 +17,16 @@ pub fn fake_keys() -> FakeKeys {
 
 pub fn with_server(scene: fn()) { test_db.run(main.main, database.Migrations.steps, scene) }
 
-fn with_token(name: Str, token: Str) -> TestClient {
+pub fn with_token(name: Str, token: Str) -> TestClient {
   as_user(name).with_header("authorization", "Bearer {token}")
 }
 
 pub fn seller() -> TestClient { with_token("seller", seller_token) }
+
+pub fn hire(name: Str) -> TestClient {
+  added = seller().post("/helpers", json.object().put("name", name).finish())
+  with_token(name, added.text_at("token"))
+}
 
 pub fn is_refused(reply: Reply, code: Str) -> Bool {
   reply.status() == 409 and reply.text_at("code") == code

@@ -1,0 +1,28 @@
+import keys
+import server/scenarios
+import ./scene { add_box, hire, seller, with_server, with_token }
+
+with scenarios
+with Keys, keys.KeyChecks = scene.fake_keys()
+
+test "a helper can look, but can't record things or manage helpers" {
+  with_server(() => {
+    (hal, tub) = (hire("hal"), add_box("tub"))
+    expect hal.get("/things/{tub}").status() == 200
+    expect hal.post("/things", `{"kind":"container","label":"bag"}`).status() == 403
+    expect hal.patch("/things/{tub}", `{"label":"mine"}`).status() == 403
+    expect hal.post("/helpers", `{"name":"friend"}`).status() == 403
+    expect hal.get("/helpers").status() == 403 and hal.delete("/helpers/1").status() == 403
+  })
+}
+
+test "a token that was never issued, or whose helper was dismissed, doesn't work" {
+  with_server(() => {
+    (hal, ida) = (hire("hal"), hire("ida"))
+    expect with_token("stranger", "a guess at a token").get("/things").status() == 401
+
+    id = seller().get("/helpers").int_at("items.0.id")
+    expect seller().delete("/helpers/{id}").status() == 204
+    expect hal.get("/things").status() == 401 and ida.get("/things").status() == 200
+  })
+}
