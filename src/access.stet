@@ -55,6 +55,11 @@ pub Things is row_ids.Table {
 
 pub fn things() -> sql.Rows<Things> { Things.rows().read_only() }
 
+pub type Blocks {}
+Blocks is tables.Shared { name = "block" }
+
+pub fn blocks() -> sql.Rows<Blocks> { Blocks.rows().read_only() }
+
 type Garages {}
 Garages is tables.Shared { name = "garage" }
 
@@ -70,3 +75,4 @@ pub fn take_turn(edit tx: Tx) -> Turn {
 }
 
 pub fn Turn.things(self) -> sql.Writable<Things, sql.Everyone> { Things.rows() }
+pub fn Turn.blocks(self) -> sql.Writable<Blocks, sql.Everyone> { Blocks.rows() }

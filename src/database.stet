@@ -1,5 +1,6 @@
 // The tables, and the rules that the database keeps whichever route writes to them.
 import server/db
+import server/db_rules
 import server/idempotency_sql
 
 pub type Migrations {}
@@ -43,6 +44,25 @@ pub Migrations is db.Schema {
           id bigserial primary key,
           name text not null,
           token_hash bytea not null unique)
+        """,
+    ),
+    db.step(
+      "create_block",
+      """
+        create table block (
+          blocked bigint not null references thing,
+          how text not null check (how in ('under', 'behind')),
+          blocker bigint not null references thing check (blocker <> blocked),
+          primary key (blocked, blocker));
+        create index block_by_blocker on block (blocker)
+        """,
+    ),
+    db_rules.always(
+      "block_joins_neighbors",
+      "block",
+      """
+        (select inside from thing where thing.id = block.blocked) is not distinct from
+        (select inside from thing where thing.id = block.blocker)
         """,
     ),
   ]

@@ -8,6 +8,7 @@ import server/config
 import server/db { Db }
 import server/http
 import ./access { Role }
+import ./blocks
 import ./database
 import ./helpers
 import ./things
@@ -15,6 +16,7 @@ import ./things
 fn add_routes(edit router: http.Router<Text>) {
   things.add_routes(edit router)
   helpers.add_routes(edit router)
+  blocks.add_routes(edit router)
   router.health("/healthz", () => true)
 }
 

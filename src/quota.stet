@@ -3,6 +3,7 @@ import error
 
 pub table Quota | most: Int | noun: Literal {
   things        | 20_000    | "things"
+  blocks        | 50_000    | "blocks"
 }
 
 pub fn enforce(quota: Quota, total: Int) {

@@ -45,6 +45,22 @@ pub fn add_item(sku: Str, inside: Int? = none) -> Int {
   post_thing("stock", sku, inside, sku).int_at("items.0.id")
 }
 
+pub fn try_block(blocked: Int, how: Str, blocker: Int) -> Reply {
+  seller().put("/things/{blocked}/blockers/{blocker}", json.object().put("how", how).finish())
+}
+
+pub fn block(blocked: Int, how: Str, blocker: Int) {
+  expect try_block(blocked, how, blocker).status() == 200
+}
+
+// Each is like "3 under 4".
+pub fn blocks_of(id: Int) -> List<Text> {
+  page = seller().get("/things/{id}/blocks")
+  List.filled_by(page.int_at("items.size"), i => {
+    ["blocked", "how", "blocker"].map(field => page.text_at("items.{i}.{field}")).join(" ")
+  })
+}
+
 pub fn ids_in(page: Reply) -> List<Int> {
   List.filled_by(page.int_at("items.size"), i => page.int_at("items.{i}.id"))
 }

@@ -1,0 +1,83 @@
+// The seller records what each thing is under or behind.
+import error
+import json { Json }
+import sql { Row }
+import server/db { Page, Tx }
+import server/http { SignedIn, Staff }
+import server/owned
+import server/row
+import server/verbs { Verbs }
+import ./access { ThingId }
+import ./quota
+import ./things
+
+pub fn add_routes(edit router: http.Router<Text>) {
+  router.change("PUT /things/:id/blockers/:blocker", put_block)
+  router.change("DELETE /things/:id/blockers/:blocker", remove_block)
+  router.query("GET /things/:id/blocks", list_blocks)
+}
+
+pub type How = under | behind
+pub How is Json
+pub How is Row
+
+// `blocked` is under or behind `blocker`.
+pub data Block { blocked: ThingId, how: How, blocker: ThingId }
+pub Block is Json
+pub Block is Row { keyed_by = ["blocked", "blocker"] }
+
+data NewBlock is Json { how: How }
+
+fn put_block(_: Staff<Text>, edit tx: Tx, id: ThingId, blocker: ThingId, new: NewBlock) -> Block {
+  turn = access.take_turn(edit tx)
+  if things.find(edit tx, id).inside != things.find(edit tx, blocker).inside {
+    fail error.conflict(
+      "A thing and its blocker have to be in the same container, or both on the floor.",
+      code: "not_neighbors",
+    )
+  }
+
+  if would_loop(edit tx, id, blocker) {
+    fail error.conflict("That would put a thing in its own way.", code: "loop")
+  }
+
+  tx.execute("""
+    insert into {turn.blocks()} (blocked, how, blocker) values ({id}, {new.how}, {blocker})
+    on conflict (blocked, blocker) do update set how = excluded.how
+    """)
+  quota.enforce(:blocks, count(edit tx))
+  Block { blocked: id, how: new.how, blocker }
+}
+
+// Whether `blocked` is `blocker`, or is already in its way, however indirectly.
+fn would_loop(edit tx: Tx, blocked: ThingId, blocker: ThingId) -> Bool {
+  found = tx.one<Int>("""
+    with recursive in_the_way (id) as (
+      select {blocker}::bigint
+      union
+      select block.blocker from {access.blocks()} join in_the_way on block.blocked = in_the_way.id)
+    select 1 from in_the_way where id = {blocked}
+    """)
+  found is not none
+}
+
+fn count(edit tx: Tx) -> Int {
+  row.required(tx.one<Int>("select count(*) from {access.blocks()}"))
+}
+
+fn remove_block(_: Staff<Text>, edit tx: Tx, id: ThingId, blocker: ThingId) {
+  turn = access.take_turn(edit tx)
+  tx.must_change("delete from {turn.blocks()} where blocked = {id} and blocker = {blocker}")
+}
+
+// Lists both what blocks the thing, and what it blocks.
+fn list_blocks(
+  _: SignedIn<Text>,
+  edit tx: Tx,
+  id: ThingId,
+  paging: owned.Wanted<1_000>,
+) -> Page<Block> {
+  _ = things.find(edit tx, id)
+  rows = access.blocks().where("blocked = {id} or blocker = {id}")
+  tx.page<Block>(rows, "blocked, blocker", paging.page())
+}
