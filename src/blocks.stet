@@ -7,7 +7,8 @@ import server/http { SignedIn, Staff }
 import server/owned
 import server/row
 import server/verbs { Verbs }
-import ./access { ThingId }
+import ./access { ThingId, Turn }
+import ./gaps
 import ./quota
 import ./things
 
@@ -80,4 +81,15 @@ fn list_blocks(
   _ = things.find(edit tx, id)
   rows = access.blocks().where("blocked = {id} or blocker = {id}")
   tx.page<Block>(rows, "blocked, blocker", paging.page())
+}
+
+// Takes things out of their stacks, before they're moved or removed.
+pub fn pull_out(edit tx: Tx, turn: Turn, leaving: [ThingId]) {
+  removed = tx.execute_all<Block>("""
+    delete from {turn.blocks()} where blocked = any({leaving}) or blocker = any({leaving})
+    returning *
+    """)
+  bridges = gaps.bridges(removed, Set.of(leaving))
+  _ = tx.insert_all(turn.blocks(), bridges, on_conflict: "do nothing")
+  quota.enforce(:blocks, count(edit tx))
 }

@@ -7,7 +7,8 @@ import server/http { Created, SignedIn, Staff }
 import server/owned
 import server/row
 import server/verbs { Verbs }
-import ./access { ThingId }
+import ./access { ThingId, Turn }
+import ./blocks
 import ./quota
 
 pub fn add_routes(edit router: http.Router<Text>) {
@@ -15,6 +16,7 @@ pub fn add_routes(edit router: http.Router<Text>) {
   router.read("GET /things", list_things)
   router.query("GET /things/:id", show_thing)
   router.change("PATCH /things/:id", relabel)
+  router.change("DELETE /things/:id", forget)
 }
 
 // Stock is for sale. Clutter, such as a bicycle, only gets in the way.
@@ -87,4 +89,20 @@ fn relabel(_: Staff<Text>, edit tx: Tx, id: ThingId, new: NewLabel) -> Thing {
   turn = access.take_turn(edit tx)
   tx.must_change("update {turn.things()} set label = {new.label} where id = {id}")
   find(edit tx, id)
+}
+
+fn forget(_: Staff<Text>, edit tx: Tx, id: ThingId) {
+  turn = access.take_turn(edit tx)
+  _ = find(edit tx, id)
+  if tx.one<Int>("select 1 from {access.things()} where inside = {id} limit 1") is not none {
+    fail error.conflict("Empty it first.", code: "not_empty")
+  }
+
+  remove(edit tx, turn, [id])
+}
+
+// None of them may have anything inside.
+pub fn remove(edit tx: Tx, turn: Turn, ids: [ThingId]) {
+  blocks.pull_out(edit tx, turn, ids)
+  tx.execute("delete from {turn.things()} where id = any({ids})")
 }

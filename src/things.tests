@@ -1,7 +1,9 @@
 import keys
 import tasks
 import server/scenarios { anonymous }
-import ./scene { add_box, add_item, ids_in, is_refused, post_thing, seller, with_server }
+import ./scene {
+  add_box, add_item, block, blocks_of, ids_in, is_refused, post_thing, seller, with_server,
+}
 
 with scenarios
 with Keys, keys.KeyChecks = scene.fake_keys()
@@ -62,5 +64,19 @@ test "of two additions at once, only one gets the last of the quota" {
     replies = tasks.map_index(2, _ => post_thing("container", "tub"))
     expect replies.count(reply => reply.status() == 201) == 1
     expect replies.any(reply => is_refused(reply, "over_quota"))
+  })
+}
+
+test "only an empty container can be deleted, and its stack closes up" {
+  with_server(() => {
+    (top, middle, bottom) = (add_box("top"), add_box("middle"), add_box("bottom"))
+    block(middle, "under", top)
+    block(bottom, "under", middle)
+    mug = add_item("MUG", middle)
+    expect is_refused(seller().delete("/things/{middle}"), "not_empty")
+
+    for id in [mug, middle] { expect seller().delete("/things/{id}").status() == 204 }
+    expect seller().delete("/things/{middle}").status() == 404
+    expect blocks_of(bottom) == ["{bottom} under {top}"]
   })
 }
