@@ -10,6 +10,7 @@ import server/http
 import ./access { Role }
 import ./blocks
 import ./database
+import ./directions
 import ./helpers
 import ./things
 
@@ -17,6 +18,7 @@ fn add_routes(edit router: http.Router<Text>) {
   things.add_routes(edit router)
   helpers.add_routes(edit router)
   blocks.add_routes(edit router)
+  directions.add_routes(edit router)
   router.health("/healthz", () => true)
 }
 

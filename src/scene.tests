@@ -61,6 +61,14 @@ pub fn blocks_of(id: Int) -> List<Text> {
   })
 }
 
+pub fn steps_in(reply: Reply) -> Text {
+  steps = List.filled_by(reply.int_at("steps.size"), i => {
+    reply.text_at("steps.{i}.action") + " " + reply.text_at("steps.{i}.thing.label")
+  })
+
+  steps.join(", ")
+}
+
 pub fn ids_in(page: Reply) -> List<Int> {
   List.filled_by(page.int_at("items.size"), i => page.int_at("items.{i}.id"))
 }

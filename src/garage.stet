@@ -1,0 +1,73 @@
+// The whole garage in memory, in an order in which it could be taken apart.
+import graph
+import server/db { Tx }
+import ./access { ThingId }
+import ./blocks { Block }
+import ./things { Thing }
+
+// A thing's place in `Garage.spots`. It only means anything within that one Garage.
+pub type Position = Size
+
+pub data Spot { thing: Thing, container: Position?, blockers: List<Position> }
+
+// Each thing comes after its container and its blockers.
+pub type Garage { pub readonly spots: List<Spot> = [], positions: Map<ThingId, Position> = Map() }
+
+pub fn load(edit tx: Tx) -> Garage {
+  Garage.of(
+    tx.all<Thing>("select * from {access.things()} order by id"),
+    tx.all<Block>("select * from {access.blocks()} order by blocked, blocker"),
+  )
+}
+
+// The routes refuse every loop, so one here is a bug, and panics.
+pub fn Garage.of(all_things: [Thing], all_blocks: [Block]) -> Garage {
+  var blocker_ids = Map<ThingId, List<ThingId>>()
+  for block in all_blocks {
+    blocker_ids.get_or_insert(block.blocked, []).push(block.blocker)
+  }
+
+  var garage = Garage {}
+  for thing in digging_order(all_things, all_blocks) {
+    garage.push(thing, blocker_ids.get(thing.id) else [])
+  }
+
+  if garage.spots.size != all_things.size { panic("a container is inside itself") }
+  garage
+}
+
+fn Garage.push(edit self, thing: Thing, blocker_ids: [ThingId]) {
+  container = thing.inside.map(id => @position(id) else panic("a container comes first"))
+  blockers = blocker_ids.map(id => @position(id) else panic("a blocker comes first"))
+  @positions[thing.id] = @spots.size
+  @spots.push(Spot { thing, container, blockers })
+}
+
+pub fn Garage.position(self, id: ThingId) -> Position? { @positions.get(id) }
+
+// A container's contents come right after it, so that a helper is done with one tub before the
+// next.
+fn digging_order(all_things: [Thing], all_blocks: [Block]) -> List<Thing> {
+  edges = all_blocks.map(block => (block.blocked, block.blocker))
+  :sorted(ids) = graph.dependency_order(all_things.map(thing => thing.id), edges)
+    else panic("a thing blocks itself")
+
+  by_id = Map.of(all_things, thing => (thing.id, thing))
+  var contents = Map<ThingId, List<Thing>>(), to_visit = List<Thing>()
+  for id in reverse ids {
+    thing = by_id.get(id) else panic("a block names a thing that's there")
+    if thing.inside is some(container) {
+      contents.get_or_insert(container, []).push(thing)
+    } else {
+      to_visit.push(thing)
+    }
+  }
+
+  var ordered = List<Thing>()
+  while to_visit.pop() is some(thing) {
+    to_visit.append(contents.swap_remove(thing.id) else [])
+    ordered.push(thing)
+  }
+
+  ordered
+}
