@@ -10,8 +10,16 @@ pub type Position = Size
 
 pub data Spot { thing: Thing, container: Position?, blockers: List<Position> }
 
-// Each thing comes after its container and its blockers.
 pub type Garage { pub readonly spots: List<Spot> = [], positions: Map<ThingId, Position> = Map() }
+  // Each thing comes after its container and its blockers.
+  claim every at, spot in @spots {
+    if spot.container is some(container) { container < at }
+  }
+  claim every at, spot in @spots {
+    every blocker in spot.blockers { blocker < at }
+  }
+
+  claim every _, at in @positions { at < @spots.size }
 
 pub fn load(edit tx: Tx) -> Garage {
   Garage.of(
