@@ -19,7 +19,19 @@ pub type Garage { pub readonly spots: List<Spot> = [], positions: Map<ThingId, P
     every blocker in spot.blockers { blocker < at }
   }
 
-  claim every _, at in @positions { at < @spots.size }
+  claim every id, at in @positions { at < @spots.size and @spots[at].thing.id == id }
+
+  // A spot's container is the one that the seller recorded.
+  claim every spot in @spots {
+    match spot.container {
+      some(at) => at < @spots.size and spot.thing.inside == some(@spots[at].thing.id)
+      none => spot.thing.inside is none
+    }
+  }
+
+spec fn Garage.is_blocked_by(self, spot: Spot, id: ThingId) -> Bool {
+  any at in spot.blockers { at < @spots.size and @spots[at].thing.id == id }
+}
 
 pub fn load(edit tx: Tx) -> Garage {
   Garage.of(
@@ -30,11 +42,14 @@ pub fn load(edit tx: Tx) -> Garage {
 
 // The routes refuse every loop, so one here is a bug, and panics.
 pub fn Garage.of(all_things: [Thing], all_blocks: [Block]) -> Garage {
-  var blocker_ids = Map<ThingId, List<ThingId>>()
-  for block in all_blocks {
-    blocker_ids.get_or_insert(block.blocked, []).push(block.blocker)
+  // No recorded block is overlooked.
+  claim every spot in result.spots {
+    every block in all_blocks {
+      if block.blocked == spot.thing.id { result.is_blocked_by(spot, block.blocker) }
+    }
   }
 
+  blocker_ids = blockers_by_thing(all_blocks)
   var garage = Garage {}
   for thing in digging_order(all_things, all_blocks) {
     garage.push(thing, blocker_ids.get(thing.id) else [])
@@ -44,7 +59,22 @@ pub fn Garage.of(all_things: [Thing], all_blocks: [Block]) -> Garage {
   garage
 }
 
+fn blockers_by_thing(all_blocks: [Block]) -> Map<ThingId, List<ThingId>> {
+  claim every block in all_blocks {
+    result.get(block.blocked) is some(ids) and ids.has(block.blocker)
+  }
+
+  var found = Map<ThingId, List<ThingId>>()
+  for block in all_blocks { found.get_or_insert(block.blocked, []).push(block.blocker) }
+  found
+}
+
 fn Garage.push(edit self, thing: Thing, blocker_ids: [ThingId]) {
+  claim @spots.size == (old @spots).size + 1 and @spots[..@spots.size - 1] == old @spots
+  claim @spots.last() is some(spot)
+    and spot.thing == thing
+    and every id in blocker_ids { @is_blocked_by(spot, id) }
+
   container = thing.inside.map(id => @position(id) else panic("a container comes first"))
   blockers = blocker_ids.map(id => @position(id) else panic("a blocker comes first"))
   @positions[thing.id] = @spots.size
