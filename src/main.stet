@@ -12,6 +12,7 @@ import ./blocks
 import ./database
 import ./directions
 import ./helpers
+import ./moves
 import ./things
 
 fn add_routes(edit router: http.Router<Text>) {
@@ -19,6 +20,7 @@ fn add_routes(edit router: http.Router<Text>) {
   helpers.add_routes(edit router)
   blocks.add_routes(edit router)
   directions.add_routes(edit router)
+  moves.add_routes(edit router)
   router.health("/healthz", () => true)
 }
 

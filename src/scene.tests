@@ -61,6 +61,11 @@ pub fn blocks_of(id: Int) -> List<Text> {
   })
 }
 
+pub fn try_move(moving: [Int], into: Int?, lifted: [Int] = []) -> Reply {
+  body = json.object().put("things", moving).put("into", into).put("lifted", lifted)
+  seller().post("/moves", body.finish())
+}
+
 pub fn steps_in(reply: Reply) -> Text {
   steps = List.filled_by(reply.int_at("steps.size"), i => {
     reply.text_at("steps.{i}.action") + " " + reply.text_at("steps.{i}.thing.label")

@@ -67,7 +67,7 @@ fn add_things(_: Staff<Text>, edit tx: Tx, new: NewThings) -> Created<Added> {
   })
 }
 
-fn not_a_container() -> error.Error {
+pub fn not_a_container() -> error.Error {
   error.conflict("Only a container can hold things.", code: "not_a_container")
 }
 

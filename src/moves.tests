@@ -1,0 +1,65 @@
+import keys
+import tasks
+import server/scenarios
+import ./scene {
+  add_box, add_item, block, blocks_of, is_refused, seller, steps_in, try_move, with_server,
+}
+
+with scenarios
+with Keys, keys.KeyChecks = scene.fake_keys()
+
+test "a box takes its contents with it, stacked as they were" {
+  with_server(() => {
+    (tub, crate) = (add_box("tub"), add_box("crate"))
+    bag = add_box("bag", tub)
+    mug = add_item("MUG", bag)
+    block(mug, "under", add_item("HAT", bag))
+
+    expect try_move([bag], crate).status() == 204
+    expect steps_in(seller().get("/things/{mug}/steps"))
+      == "open crate, open bag, lift HAT, fetch MUG"
+    expect try_move([bag], none).status() == 204
+    expect steps_in(seller().get("/things/{mug}/steps")) == "open bag, lift HAT, fetch MUG"
+  })
+}
+
+test "a move has to clear the way at both ends" {
+  with_server(() => {
+    (tub, crate, lid, bike) = (add_box("tub"), add_box("crate"), add_box("lid"), add_box("bike"))
+    mug = add_item("MUG", tub)
+    block(tub, "under", lid)
+    block(crate, "behind", bike)
+
+    expect is_refused(try_move([mug], crate, [lid]), "blocked")
+    expect try_move([mug], crate, [bike]).text_at("error") == "Thing {lid} has to be lifted first."
+    expect seller().get("/things/{mug}").int_at("inside") == tub
+    expect try_move([mug], crate, [lid, bike]).status() == 204
+  })
+}
+
+test "a stack closes up behind a tub that's moved" {
+  with_server(() => {
+    (top, middle, bottom) = (add_box("top"), add_box("middle"), add_box("bottom"))
+    block(middle, "under", top)
+    block(bottom, "under", middle)
+    expect try_move([middle], none, [top]).status() == 204
+    expect blocks_of(middle).is_empty() and blocks_of(bottom) == ["{bottom} under {top}"]
+  })
+}
+
+test "things only go into a container that isn't moving with them" {
+  with_server(() => {
+    tub = add_box("tub")
+    pouch = add_box("pouch", add_box("bag", tub))
+    expect is_refused(try_move([tub], tub), "loop") and is_refused(try_move([tub], pouch), "loop")
+    expect is_refused(try_move([tub], add_item("MUG")), "not_a_container")
+    expect try_move([tub], 99).status() == 404 and try_move([99], tub).status() == 404
+  })
+}
+
+test "of two tubs that are put into each other at once, only one goes in" {
+  with_server(() => {
+    tubs = [add_box("a"), add_box("b")]
+    expect tasks.map_index(2, i => try_move([tubs[i]], tubs[1 - i]).status()).sorted() == [204, 409]
+  })
+}
