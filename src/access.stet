@@ -60,6 +60,26 @@ Blocks is tables.Shared { name = "block" }
 
 pub fn blocks() -> sql.Rows<Blocks> { Blocks.rows().read_only() }
 
+pub type Orders {}
+pub type OrderId = Id<Orders>
+Orders is tables.Shared { name = "orders" }
+
+pub Orders is row_ids.Table {
+  Key = Int
+  fn column() -> row_ids.Column { Orders.whole().ids_in("id") }
+}
+
+pub fn orders() -> sql.Rows<Orders> { Orders.rows().read_only() }
+
+pub type OrderLines {}
+
+OrderLines is tables.Shared {
+  name = "order_line"
+  fixed = ["order_id", "sku", "quantity"]
+}
+
+pub fn order_lines() -> sql.Rows<OrderLines> { OrderLines.rows().read_only() }
+
 type Garages {}
 Garages is tables.Shared { name = "garage" }
 
@@ -76,3 +96,5 @@ pub fn take_turn(edit tx: Tx) -> Turn {
 
 pub fn Turn.things(self) -> sql.Writable<Things, sql.Everyone> { Things.rows() }
 pub fn Turn.blocks(self) -> sql.Writable<Blocks, sql.Everyone> { Blocks.rows() }
+pub fn Turn.orders(self) -> sql.Writable<Orders, sql.Everyone> { Orders.rows() }
+pub fn Turn.order_lines(self) -> sql.Writable<OrderLines, sql.Everyone> { OrderLines.rows() }

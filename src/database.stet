@@ -65,5 +65,16 @@ pub Migrations is db.Schema {
         (select inside from thing where thing.id = block.blocker)
         """,
     ),
+    db.step(
+      "create_orders",
+      """
+        create table orders (id bigserial primary key, reference text not null unique);
+        create table order_line (
+          order_id bigint not null references orders on delete cascade,
+          sku text not null,
+          quantity int not null check (quantity > 0),
+          primary key (order_id, sku))
+        """,
+    ),
   ]
 }

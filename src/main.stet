@@ -13,6 +13,7 @@ import ./database
 import ./directions
 import ./helpers
 import ./moves
+import ./orders
 import ./things
 
 fn add_routes(edit router: http.Router<Text>) {
@@ -21,6 +22,7 @@ fn add_routes(edit router: http.Router<Text>) {
   blocks.add_routes(edit router)
   directions.add_routes(edit router)
   moves.add_routes(edit router)
+  orders.add_routes(edit router)
   router.health("/healthz", () => true)
 }
 

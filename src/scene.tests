@@ -66,6 +66,20 @@ pub fn try_move(moving: [Int], into: Int?, lifted: [Int] = []) -> Reply {
   seller().post("/moves", body.finish())
 }
 
+pub fn try_order(reference: Str, wanted: [(Str, Int)]) -> Reply {
+  lines = wanted.map(
+    ((sku, quantity)) => json.object().put("sku", sku).put("quantity", quantity).finish()
+  )
+  seller().post(
+    "/orders",
+    `{"reference":` + json.quote(reference) + `,"lines":[` + lines.join(",") + "]}",
+  )
+}
+
+pub fn order(reference: Str, wanted: [(Str, Int)]) -> Int {
+  try_order(reference, wanted).int_at("id")
+}
+
 pub fn steps_in(reply: Reply) -> Text {
   steps = List.filled_by(reply.int_at("steps.size"), i => {
     reply.text_at("steps.{i}.action") + " " + reply.text_at("steps.{i}.thing.label")

@@ -1,0 +1,79 @@
+// The seller enters the orders that have to be fetched.
+import error
+import json { Json }
+import sql { Row }
+import server/db { Page, Tx }
+import server/http { Created, SignedIn, Staff }
+import server/owned
+import server/row
+import server/row_ids
+import server/verbs { Verbs }
+import ./access { OrderId }
+import ./quota
+import ./things { Label, Sku }
+
+pub fn add_routes(edit router: http.Router<Text>) {
+  router.change("POST /orders", add_order)
+  router.read("GET /orders", list_orders)
+  router.query("GET /orders/:id", show_order)
+  router.change("DELETE /orders/:id", cancel)
+}
+
+pub type Quantity = Int where 1 <= it <= quota.most_items_on_order
+
+pub data Line { sku: Sku, quantity: Quantity }
+pub Line is Json
+pub Line is Row
+
+pub type Lines = List<Line>
+  where not it.is_empty() and has_each_sku_once(it), "needs one line for each product"
+
+fn has_each_sku_once(lines: [Line]) -> Bool {
+  Set.of(lines.map(line => line.sku)).size == lines.size
+}
+
+pub data Order { id: OrderId, reference: Text, lines: json.AsText<Lines> }
+pub Order is Json { writes_null = true }
+pub Order is Row
+pub Order is row_ids.Searchable { skip lines }
+
+// Each order, with its lines.
+pub fn all() -> sql.Rows<Order> {
+  """
+    select id, reference, coalesce((
+      select json_agg(json_build_object('sku', sku, 'quantity', quantity) order by sku)
+      from {access.order_lines()} where order_line.order_id = orders.id), '[]') as lines
+    from {access.orders()}
+    """
+}
+
+data NewOrder is Json { reference: Label, lines: Lines }
+data StoredLine is Row { order_id: OrderId, line: Line }
+
+fn add_order(_: Staff<Text>, edit tx: Tx, new: NewOrder) -> Created<Order> {
+  turn = access.take_turn(edit tx)
+  on_order = tx.one<Int>("select coalesce(sum(quantity), 0) from {access.order_lines()}")
+  quota.enforce(:items_on_order, row.required(on_order) + new.lines.sum(line => line.quantity))
+
+  id = tx.execute_one<OrderId>("""
+    insert into {turn.orders()} (reference) values ({new.reference})
+    on conflict (reference) do nothing returning id
+    """)
+    else fail error.conflict("An order has that reference already.", code: "duplicate")
+
+  _ = tx.insert_all(turn.order_lines(), new.lines.map(line => StoredLine { order_id: id, line }))
+  Created(find(edit tx, id))
+}
+
+fn find(edit tx: Tx, id: OrderId) -> Order { error.found(tx.find<Order>(all(), id)) }
+
+fn list_orders(_: SignedIn<Text>, paging: owned.Wanted<100>) -> Page<Order> {
+  db.page<Order>(all(), "id", paging.page())
+}
+
+fn show_order(_: SignedIn<Text>, edit tx: Tx, id: OrderId) -> Order { find(edit tx, id) }
+
+fn cancel(_: Staff<Text>, edit tx: Tx, id: OrderId) {
+  turn = access.take_turn(edit tx)
+  tx.must_change("delete from {turn.orders()} where id = {id}")
+}

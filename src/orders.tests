@@ -1,0 +1,43 @@
+import keys
+import server/scenarios
+import ./scene { hire, ids_in, is_refused, order, seller, try_order, with_server }
+
+with scenarios
+with Keys, keys.KeyChecks = scene.fake_keys()
+
+test "the seller enters and cancels an order, and a helper can only read it" {
+  with_server(() => {
+    (hal, id) = (hire("hal"), order("A1", [("MUG", 2), ("HAT", 1)]))
+    expect hal.get("/orders/{id}").json_at("lines")
+      == `[{"sku":"HAT","quantity":1},{"sku":"MUG","quantity":2}]`
+    expect ids_in(hal.get("/orders")) == [id]
+    expect hal.delete("/orders/{id}").status() == 403
+    expect hal.post("/orders", `{"reference":"A2","lines":[{"sku":"MUG","quantity":1}]}`).status()
+      == 403
+
+    expect seller().delete("/orders/{id}").status() == 204
+    expect hal.get("/orders/{id}").status() == 404
+  })
+}
+
+test "an order isn't entered twice" {
+  with_server(() => {
+    _ = order("A1", [("MUG", 1)])
+    expect is_refused(try_order("A1", [("MUG", 1)]), "duplicate")
+  })
+}
+
+test "an order asks for something, and for each product once" {
+  with_server(() => {
+    expect try_order("A1", []).status() == 400
+    expect try_order("A1", [("MUG", 0)]).status() == 400
+    expect try_order("A1", [("MUG", 1), ("MUG", 2)]).status() == 400
+  })
+}
+
+test "only so many items can be on order" {
+  with_server(() => {
+    _ = order("A1", [("MUG", 4_999), ("HAT", 1)])
+    expect is_refused(try_order("A2", [("MUG", 1)]), "over_quota")
+  })
+}
