@@ -39,3 +39,48 @@ fn name(edit found: Map<Text, Thing>, label: Str) -> ThingId {
 pub fn position_of(garage: Garage, label: Str) -> Position {
   garage.spots.find_where(spot => spot.thing.label == label) else panic("no such label")
 }
+
+pub type Few = Int where 0 <= it < 12
+
+// One thing of a generated garage. Its numbers pick among the things that it could be linked to.
+pub data Drawn { product: Product?, inside: Few?, blockers: List<Few> }
+pub type Product = mug | hat | pen
+pub type Drawing = List<Drawn> where it.size <= 24
+
+// Ids run against the order of the links, so that no order of rows is relied on.
+pub fn rows_of(drawing: Drawing) -> (List<Thing>, List<Block>) {
+  var made = List<Thing>(), links = List<Block>()
+  for index, drawn in drawing {
+    id = ThingId(100 - index)
+    boxes = made.filter(thing => thing.kind is :container)
+    inside = if drawn.inside is some(n) and not boxes.is_empty() {
+      boxes[n % boxes.size].id
+    } else {
+      none
+    }
+
+    neighbors = made.filter(thing => thing.inside == inside)
+    for n in drawn.blockers.first_items(if neighbors.is_empty() { 0 } else { 2 }) {
+      links.push_unique(Block {
+        blocked: id,
+        how: :under,
+        blocker: neighbors[n % neighbors.size].id,
+      })
+    }
+
+    made.push(Thing {
+      id,
+      kind: if drawn.product is none { :container } else { :stock },
+      label: "thing {id}",
+      sku: drawn.product.map(product => Text(product.name)),
+      inside,
+    })
+  }
+
+  (made.reversed(), links)
+}
+
+pub fn garage_from(drawing: Drawing) -> Garage {
+  (made, links) = rows_of(drawing)
+  Garage.of(made, links)
+}

@@ -1,0 +1,86 @@
+// Keeps count of the steps that a changing set of items needs, so that trying one more costs only
+// as much time as the steps that it adds.
+import graph { Graph }
+import ./garage { Garage, Position }
+
+// Each thing has two steps. One clears it, by lifting or fetching it, and the other opens it.
+fn clearing(at: Position) -> Size { 2 * at }
+fn opening(at: Position) -> Size { 2 * at + 1 }
+
+pub type Tally {
+  waits_for: Graph,
+  users: List<Size>,  // For each step, how many items and other steps need it directly.
+
+  // These are `added_by`'s, and are kept only to save allocating them.
+  seen_in: List<Size>,
+  search: Size = 0,
+  pending: List<Size> = [],
+}
+
+pub fn Tally.new(garage: Garage) -> Tally {
+  size = 2 * garage.spots.size
+  waits_for = Graph.filled_by(size, (edges, step) => {
+    spot = garage.spots[step / 2]
+    if spot.container is some(container) { edges.add(opening(container)) }
+    for blocker in spot.blockers { edges.add(clearing(blocker)) }
+  })
+
+  Tally { waits_for, users: List.filled(size, Size(0)), seen_in: List.filled(size, Size(0)) }
+}
+
+pub fn Tally.add(edit self, item: Position) {
+  var pending: List<Size> = [clearing(item)]
+  while pending.pop() is some(step) {
+    @users[step] += 1
+    if @users[step] > 1 { continue }
+    for earlier in @waits_for.successors(step) { pending.push(earlier) }
+  }
+}
+
+// Undoes an `add`, and returns how many steps that saves.
+pub fn Tally.remove(edit self, item: Position) -> Int {
+  var pending: List<Size> = [clearing(item)], saved = 0
+  while pending.pop() is some(step) {
+    @users[step] -= 1
+    if @users[step] > 0 { continue }
+    saved += 1
+    for earlier in @waits_for.successors(step) { pending.push(earlier) }
+  }
+
+  saved
+}
+
+// Returns how many steps an item would add, or none if that isn't under `limit`. It's 0 for an item
+// that has to be lifted anyway.
+pub fn Tally.added_by(edit self, item: Position, limit: Int) -> Int? {
+  if limit <= 0 { return none }
+  if @users[clearing(item)] > 0 { return 0 }
+
+  @search += 1
+  @pending.clear()
+  @pending.push(clearing(item))
+  var added = 1
+  while added < limit and @pending.pop() is some(step) {
+    for earlier in @waits_for.successors(step) {
+      if @users[earlier] > 0 or @seen_in[earlier] == @search { continue }
+      @seen_in[earlier] = @search
+      @pending.push(earlier)
+      added += 1
+    }
+  }
+
+  if added < limit { added } else { none }
+}
+
+pub data Cheapest { index: Size, steps: Int }
+
+// Finds the first of the items that add the fewest steps, if any adds fewer than `limit`.
+pub fn Tally.cheapest(edit self, items: [Position], limit: Int = Int.max_value()) -> Cheapest? {
+  var best: Cheapest? = none
+  for index, item in items {
+    steps = @added_by(item, best?.steps else limit) else continue
+    best = Cheapest { index, steps }
+  }
+
+  best
+}
