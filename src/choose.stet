@@ -1,0 +1,82 @@
+// Chooses among identical items by how much digging they add.
+import ./garage { Garage, Position }
+import ./tally { Tally }
+
+// `count` of these identical items are needed.
+pub data Need { items: List<Position>, count: Size }
+
+// Reorders each need's items so that its first `count` are the ones to fetch. Afterward, exchanging
+// one of those for another of its items wouldn't save a step.
+pub fn cheapest_first(garage: Garage, edit needs: List<Need>) {
+  require needs.all(need => need.count <= need.items.size)
+
+  prefer_company(garage, edit needs)
+
+  // Products with little choice go first, so that the others can share digging that has to be done.
+  var tally = Tally(garage)
+  turns = List.filled_by(needs.size, i => i).sorted_by(i => needs[i].items.size - needs[i].count)
+  for i in turns { needs[i].choose(edit tally) }
+
+  // An early choice can look poor once the later ones are made. Each exchange saves a step, so this
+  // ends.
+  var has_improved = true
+  while has_improved {
+    has_improved = false
+    for edit need in needs {
+      if need.improve(edit tally) { has_improved = true }
+    }
+  }
+}
+
+fn Need.choose(edit self, edit tally: Tally) {
+  for chosen in 0..@count {
+    best = tally.cheapest(@items[chosen..]) else panic("there are enough items")
+
+    // A swap would disturb the order that settles ties.
+    item = @items.remove(chosen + best.index)
+    @items.insert(chosen, item)
+    tally.add(item)
+  }
+}
+
+fn Need.improve(edit self, edit tally: Tally) -> Bool {
+  var has_improved = false
+  for chosen in 0..@count {
+    saved = tally.remove(@items[chosen])
+    if tally.cheapest(@items[@count..], limit: saved) is some(better) {
+      @items.swap(chosen, @count + better.index)
+      has_improved = true
+    }
+
+    tally.add(@items[chosen])
+  }
+
+  has_improved
+}
+
+// Settles ties in favor of the tub, and then the bag, that could supply the most of what's needed.
+// Otherwise three mugs might come from three tubs, when one tub has them all.
+fn prefer_company(garage: Garage, edit needs: List<Need>) {
+  var outermost = List<Position>()
+  for at, spot in garage.spots {
+    outermost.push(if spot.container is some(container) { outermost[container] } else { at })
+  }
+
+  var supplies = List.filled(garage.spots.size, 0)
+  for need in needs {
+    var held = Map<Position, Int>()
+    for item in need.items {
+      container = garage.spots[item].container else continue
+      held.increment(container)
+      if outermost[item] != container { held.increment(outermost[item]) }
+    }
+
+    for container, count in held { supplies[container] += min(count, need.count) }
+  }
+
+  for edit need in needs {
+    need.items.sort_by(item => {
+      (-supplies[outermost[item]], -supplies[garage.spots[item].container else item])
+    })
+  }
+}

@@ -1,0 +1,68 @@
+import ./dig
+import ./sketch { Drawing, Few, Product, garage_from, garage_of }
+
+fn items_of(drawn: Garage, sku: Str) -> List<Position> {
+  every_position = List.filled_by(drawn.spots.size, at => Position(at))
+  every_position.filter(at => drawn.spots[at].thing.sku == sku)
+}
+
+fn chosen_in(needs: [Need]) -> List<Position> {
+  needs.flat_map(need => copy need.items[..need.count])
+}
+
+fn choice(phrases: [Str], wanted: [(Str, Size)]) -> Text {
+  drawn = garage_of(phrases)
+  var needs = wanted.map(((sku, count)) => Need { items: items_of(drawn, sku), count })
+  cheapest_first(drawn, edit needs)
+  chosen_in(needs).map(at => drawn.spots[at].thing.label).sorted().join(" ")
+}
+
+test "the item that's least buried is chosen" {
+  expect choice(["MUG1 in low", "MUG2 in high", "low under high"], [("MUG", 1)]) == "MUG2"
+}
+
+test "a buried item is chosen if its tub has to be dug out anyway" {
+  phrases = ["MUG1 in easy", "MUG2 in deep", "HAT1 in deep", "deep under a", "a under b"]
+  expect choice(phrases, [("MUG", 1)]) == "MUG1"
+  expect choice(phrases, [("MUG", 1), ("HAT", 1)]) == "HAT1 MUG2"
+}
+
+test "an item that has to be lifted anyway is chosen over one that's lying out" {
+  expect choice(["MUG1", "HAT1 under MUG2"], [("MUG", 1), ("HAT", 1)]) == "HAT1 MUG2"
+}
+
+test "an early choice is exchanged once a later one has opened a better tub" {
+  phrases = [
+    "MUG1 in easy", "MUG2 in deep", "deep under a", "HAT1 in deep", "HAT2 in deeper",
+    "HAT3 in deeper", "deeper under deep",
+  ]
+  expect choice(phrases, [("MUG", 1), ("HAT", 1)]) == "HAT1 MUG2"
+}
+
+test "a tie goes to the tub that can supply the most" {
+  mugs = ["MUG1 in a", "MUG2 in b", "MUG3 in c", "MUG4 in c"]
+  expect choice(mugs, [("MUG", 2)]) == "MUG3 MUG4"
+
+  mixed = ["MUG1 in a", "MUG2 in a", "MUG3 in a", "HAT1 in b", "HAT2 in c", "MUG4 in c"]
+  expect choice(mixed, [("MUG", 1), ("HAT", 1)]) == "HAT2 MUG4"
+}
+
+test "no exchange of one item would shorten the list" (drawing: Drawing, counts: [Few; 3]) {
+  drawn = garage_from(drawing)
+  var needs = Product.all.map(product => {
+    items = items_of(drawn, product.name)
+    Need { items, count: counts[Int(product)] % (items.size + 1) }
+  })
+
+  cheapest_first(drawn, edit needs)
+  steps = dig.steps(drawn, chosen_in(needs)).size
+  for i, need in needs {
+    for chosen in 0..need.count {
+      for spare in need.count..need.items.size {
+        var other = copy needs
+        other[i].items.swap(chosen, spare)
+        expect dig.steps(drawn, chosen_in(other)).size >= steps
+      }
+    }
+  }
+}
