@@ -76,5 +76,22 @@ pub Migrations is db.Schema {
           primary key (order_id, sku))
         """,
     ),
+
+    // An item has room for only one order, and can't be taken from one for another.
+    db.step(
+      "set_items_aside",
+      """
+        alter table thing
+          add order_id bigint,
+          add constraint only_stock_is_set_aside check (order_id is null or kind = 'stock'),
+          add constraint was_ordered foreign key (order_id, sku) references order_line;
+        create index thing_by_order on thing (order_id, sku)
+        """,
+    ),
+    db_rules.on_update(
+      "item_keeps_its_order",
+      "thing",
+      "old.order_id is null or new.order_id is null or new.order_id = old.order_id",
+    ),
   ]
 }

@@ -83,6 +83,18 @@ fn Garage.push(edit self, thing: Thing, blocker_ids: [ThingId]) {
 
 pub fn Garage.position(self, id: ThingId) -> Position? { @positions.get(id) }
 
+// The items of each product that aren't set aside for an order.
+pub fn Garage.spare_items(self) -> Map<Text, List<Position>> {
+  var found = Map<Text, List<Position>>()
+  for at, spot in @spots {
+    if spot.thing.sku is some(sku) and spot.thing.order_id is none {
+      found.get_or_insert(sku, []).push(at)
+    }
+  }
+
+  found
+}
+
 // A container's contents come right after it, so that a helper is done with one tub before the
 // next.
 fn digging_order(all_things: [Thing], all_blocks: [Block]) -> List<Thing> {

@@ -7,7 +7,7 @@ import server/http { Created, SignedIn, Staff }
 import server/owned
 import server/row
 import server/verbs { Verbs }
-import ./access { ThingId, Turn }
+import ./access { OrderId, ThingId, Turn }
 import ./blocks
 import ./quota
 
@@ -34,7 +34,8 @@ pub data Thing {
   kind: Kind,
   label: Text,
   sku: Text?,
-  inside: ThingId?,  // It's none for a thing on the floor.
+  inside: ThingId?,           // It's none for a thing on the floor.
+  order_id: OrderId? = none,  // The order that an item has been set aside for.
 }
 
 pub Thing is Json { writes_null = true }
