@@ -80,6 +80,11 @@ OrderLines is tables.Shared {
 
 pub fn order_lines() -> sql.Rows<OrderLines> { OrderLines.rows().read_only() }
 
+pub type Lists {}
+Lists is tables.Shared { name = "picking_list" }
+
+pub fn lists() -> sql.Rows<Lists> { Lists.rows().read_only() }
+
 type Garages {}
 Garages is tables.Shared { name = "garage" }
 
@@ -98,3 +103,4 @@ pub fn Turn.things(self) -> sql.Writable<Things, sql.Everyone> { Things.rows() }
 pub fn Turn.blocks(self) -> sql.Writable<Blocks, sql.Everyone> { Blocks.rows() }
 pub fn Turn.orders(self) -> sql.Writable<Orders, sql.Everyone> { Orders.rows() }
 pub fn Turn.order_lines(self) -> sql.Writable<OrderLines, sql.Everyone> { OrderLines.rows() }
+pub fn Turn.lists(self) -> sql.Writable<Lists, sql.Everyone> { Lists.rows() }

@@ -93,5 +93,30 @@ pub Migrations is db.Schema {
       "thing",
       "old.order_id is null or new.order_id is null or new.order_id = old.order_id",
     ),
+    db.step(
+      "create_picking_list",
+      """
+        create table picking_list (
+          id bigserial primary key,
+          created_at timestamptz not null,
+          finished_at timestamptz);
+        alter table orders
+          add status text not null default 'waiting' check (status in ('waiting', 'listed', 'picked')),
+          add list_id bigint references picking_list,
+          add constraint waits_for_list check ((status = 'waiting') = (list_id is null));
+        create index orders_by_status on orders (status, id);
+        create index orders_by_list on orders (list_id, id)
+        """,
+    ),
+    db_rules.always(
+      "order_gets_what_it_asked_for",
+      "order_line",
+      """
+        (select count(*) from thing
+          where thing.order_id = order_line.order_id and thing.sku = order_line.sku)
+        = case (select status from orders where orders.id = order_line.order_id)
+          when 'listed' then quantity else 0 end
+        """,
+    ),
   ]
 }

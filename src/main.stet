@@ -12,6 +12,7 @@ import ./blocks
 import ./database
 import ./directions
 import ./helpers
+import ./lists
 import ./moves
 import ./orders
 import ./things
@@ -23,6 +24,7 @@ fn add_routes(edit router: http.Router<Text>) {
   directions.add_routes(edit router)
   moves.add_routes(edit router)
   orders.add_routes(edit router)
+  lists.add_routes(edit router)
   router.health("/healthz", () => true)
 }
 

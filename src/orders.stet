@@ -8,7 +8,7 @@ import server/owned
 import server/row
 import server/row_ids
 import server/verbs { Verbs }
-import ./access { OrderId }
+import ./access { OrderId, Turn }
 import ./quota
 import ./things { Label, Sku }
 
@@ -32,19 +32,39 @@ fn has_each_sku_once(lines: [Line]) -> Bool {
   Set.of(lines.map(line => line.sku)).size == lines.size
 }
 
-pub data Order { id: OrderId, reference: Text, lines: json.AsText<Lines> }
+pub type Status = waiting | listed | picked
+pub Status is Json
+pub Status is Row
+
+pub data Order {
+  id: OrderId,
+  reference: Text,
+  lines: json.AsText<Lines>,
+  status: Status = :waiting,
+  list_id: Int? = none,
+}
+
 pub Order is Json { writes_null = true }
 pub Order is Row
 pub Order is row_ids.Searchable { skip lines }
 
 // Each order, with its lines.
-pub fn all() -> sql.Rows<Order> {
+fn all() -> sql.Rows<Order> {
   """
-    select id, reference, coalesce((
+    select id, reference, status, list_id, coalesce((
       select json_agg(json_build_object('sku', sku, 'quantity', quantity) order by sku)
       from {access.order_lines()} where order_line.order_id = orders.id), '[]') as lines
     from {access.orders()}
     """
+}
+
+// The oldest comes first.
+pub fn waiting(edit tx: Tx) -> List<Order> {
+  tx.all<Order>("select * from {all()} where status = 'waiting' order by id")
+}
+
+pub fn on_list(edit tx: Tx, list_id: Int) -> List<Order> {
+  tx.all<Order>("select * from {all()} where list_id = {list_id} order by id")
 }
 
 data NewOrder is Json { reference: Label, lines: Lines }
@@ -67,13 +87,22 @@ fn add_order(_: Staff<Text>, edit tx: Tx, new: NewOrder) -> Created<Order> {
 
 fn find(edit tx: Tx, id: OrderId) -> Order { error.found(tx.find<Order>(all(), id)) }
 
-fn list_orders(_: SignedIn<Text>, paging: owned.Wanted<100>) -> Page<Order> {
-  db.page<Order>(all(), "id", paging.page())
+data Filter is http.Query { status: Status? }
+
+fn list_orders(_: SignedIn<Text>, filter: Filter, paging: owned.Wanted<100>) -> Page<Order> {
+  var rows = all()
+  if filter.status is some(status) { rows = rows.where("status = {status}") }
+  db.page<Order>(rows, "id", paging.page())
 }
 
 fn show_order(_: SignedIn<Text>, edit tx: Tx, id: OrderId) -> Order { find(edit tx, id) }
 
 fn cancel(_: Staff<Text>, edit tx: Tx, id: OrderId) {
   turn = access.take_turn(edit tx)
+  release_items(edit tx, turn, [id])
   tx.must_change("delete from {turn.orders()} where id = {id}")
+}
+
+pub fn release_items(edit tx: Tx, turn: Turn, ids: [OrderId]) {
+  tx.execute("update {turn.things()} set order_id = null where order_id = any({ids})")
 }

@@ -94,7 +94,10 @@ fn relabel(_: Staff<Text>, edit tx: Tx, id: ThingId, new: NewLabel) -> Thing {
 
 fn forget(_: Staff<Text>, edit tx: Tx, id: ThingId) {
   turn = access.take_turn(edit tx)
-  _ = find(edit tx, id)
+  if find(edit tx, id).order_id is some(order_id) {
+    fail error.conflict("It's set aside for order {order_id}.", code: "set_aside")
+  }
+
   if tx.one<Int>("select 1 from {access.things()} where inside = {id} limit 1") is not none {
     fail error.conflict("Empty it first.", code: "not_empty")
   }

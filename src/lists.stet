@@ -1,0 +1,113 @@
+// Picking lists. A list only stores which items it has set aside. Its steps are worked out on each
+// read, so they stay right when the seller restacks the garage.
+import error
+import json { Json }
+import sql { Row }
+import server/db { Page, Tx }
+import server/http { Created, SignedIn }
+import server/owned
+import server/row
+import server/verbs { Verbs }
+import ./access { OrderId, ThingId }
+import ./directions { Direction }
+import ./garage { Garage, Position }
+import ./orders { Order }
+import ./plan
+
+pub fn add_routes(edit router: http.Router<Text>) {
+  router.with(http.Options { cpu: 10s }, group => {
+    group.change_then("POST /lists", make_list, show_new_list)
+  })
+
+  router.read("GET /lists", list_lists)
+  router.query("GET /lists/:id", show_list)
+  router.change("DELETE /lists/:id", abandon)
+}
+
+data Summary { id: Int, created_at: Moment, finished_at: Moment? }
+Summary is Json { writes_null = true }
+Summary is Row
+
+data PickingList {
+  id: Int,
+  created_at: Moment,
+  finished_at: Moment?,
+  orders: List<Order>,
+  steps: List<Direction>,
+}
+
+PickingList is Json { writes_null = true }
+
+// Takes in every waiting order that can be filled, and returns the list's id.
+fn make_list(_: SignedIn<Text>, edit tx: Tx) -> http.Noted<db.NoNote, Int> {
+  turn = access.take_turn(edit tx)
+  loaded = garage.load(edit tx)
+  picks = plan.for_orders(loaded, orders.waiting(edit tx)).picks
+  if picks.is_empty() {
+    fail error.conflict("No waiting order can be filled.", code: "nothing_to_pick")
+  }
+
+  id = row.required(
+    tx.execute_one<Int>("insert into {turn.lists()} (created_at) values (now()) returning id")
+  )
+  order_ids: List<OrderId> = picks.values()
+  item_ids: List<ThingId> = picks.keys().map(at => loaded.spots[at].thing.id)
+  tx.execute(
+    "update {turn.orders()} set status = 'listed', list_id = {id} where id = any({order_ids})"
+  )
+  tx.execute("""
+    update {turn.things()}
+    set order_id = ({order_ids}::bigint[])[array_position({item_ids}::bigint[], id)]
+    where id = any({item_ids})
+    """)
+  http.Noted { note: (), reply: id }
+}
+
+fn show_new_list(_: SignedIn<Text>, edit tx: Tx, id: Int) -> Created<PickingList>? {
+  summary = try tx.find<Summary>(access.lists(), id)
+  Created(in_full(edit tx, summary))
+}
+
+fn show_list(_: SignedIn<Text>, edit tx: Tx, id: Int) -> PickingList {
+  summary = error.found(tx.find<Summary>(access.lists(), id))
+  in_full(edit tx, summary)
+}
+
+fn in_full(edit tx: Tx, summary: Summary) -> PickingList {
+  listed = orders.on_list(edit tx, summary.id)
+  loaded = garage.load(edit tx)
+  PickingList {
+    id: summary.id,
+    created_at: summary.created_at,
+    finished_at: summary.finished_at,
+    steps: directions.to_fetch(loaded, set_aside_for(loaded, listed)),
+    orders: listed,
+  }
+}
+
+fn set_aside_for(garage: Garage, listed: [Order]) -> List<Position> {
+  ids = Set.of(listed.map(order => order.id))
+  var items = List<Position>()
+  for at, spot in garage.spots {
+    if spot.thing.order_id is some(id) and ids.has(id) { items.push(at) }
+  }
+
+  items
+}
+
+data Filter is http.Query { open: Bool? }
+
+fn list_lists(_: SignedIn<Text>, filter: Filter, paging: owned.Wanted<100>) -> Page<Summary> {
+  var rows = access.lists()
+  if filter.open is some(is_open) { rows = rows.where("(finished_at is null) = {is_open}") }
+  db.page<Summary>(rows, "id", paging.page())
+}
+
+// Its items are spare again, and its orders go back to waiting.
+fn abandon(_: SignedIn<Text>, edit tx: Tx, id: Int) {
+  turn = access.take_turn(edit tx)
+  ids = orders.on_list(edit tx, id).map(order => order.id)
+  orders.release_items(edit tx, turn, ids)
+  tx.execute("update {turn.orders()} set status = 'waiting', list_id = null where list_id = {id}")
+  tx.must_change("delete from {turn.lists()} where id = {id}")
+}

@@ -1,0 +1,89 @@
+import keys
+import tasks
+import server/scenarios
+import ./scene {
+  add_box, add_item, block, hire, ids_in, is_refused, order, seller, steps_in, try_move,
+  with_server,
+}
+
+with scenarios
+with Keys, keys.KeyChecks = scene.fake_keys()
+
+test "one list fetches every waiting order, and says which item is whose" {
+  with_server(() => {
+    (top, bottom) = (add_box("top"), add_box("bottom"))
+    block(bottom, "under", top)
+    _ = [add_item("MUG", top), add_item("HAT", bottom), add_item("MUG", bottom)]
+    (first, second) = (order("A1", [("HAT", 1)]), order("A2", [("MUG", 1)]))
+
+    list = hire("hal").post("/lists", "")
+    expect list.status() == 201 and steps_in(list) == "lift top, open bottom, fetch HAT, fetch MUG"
+    expect list.int_at("steps.2.thing.order_id") == first
+    expect list.int_at("steps.3.thing.order_id") == second
+    expect ids_in(seller().get("/orders?status=listed")) == [first, second]
+    expect is_refused(seller().post("/lists", ""), "nothing_to_pick")
+  })
+}
+
+test "a list's steps follow the garage when it's restacked" {
+  with_server(() => {
+    (tub, crate) = (add_box("tub"), add_box("crate"))
+    _ = (add_item("MUG", tub), order("A1", [("MUG", 1)]))
+    id = seller().post("/lists", "").int_at("id")
+
+    expect try_move([tub], crate).status() == 204
+    block(crate, "behind", add_box("bike"))
+    expect steps_in(seller().get("/lists/{id}")) == "lift bike, open crate, open tub, fetch MUG"
+  })
+}
+
+test "an item stays set aside until its order is canceled or its list is abandoned" {
+  with_server(() => {
+    (mug, first) = (add_item("MUG"), order("A1", [("MUG", 1)]))
+    id = seller().post("/lists", "").int_at("id")
+    second = order("A2", [("MUG", 1)])
+    expect is_refused(seller().post("/lists", ""), "nothing_to_pick")
+    expect is_refused(seller().delete("/things/{mug}"), "set_aside")
+
+    expect seller().delete("/lists/{id}").status() == 204
+    expect ids_in(seller().get("/orders?status=waiting")) == [first, second]
+    again = seller().post("/lists", "")
+    expect again.int_at("steps.0.thing.order_id") == first
+
+    expect seller().delete("/orders/{first}").status() == 204
+    expect steps_in(seller().get("/lists/{again.int_at("id")}")) == ""
+    expect seller().post("/lists", "").int_at("steps.0.thing.order_id") == second
+  })
+}
+
+test "when helpers ask for a list at once, only one is sent for the item" {
+  with_server(() => {
+    helpers = [hire("hal"), hire("ida"), hire("jo")]
+    _ = (add_item("MUG"), order("A1", [("MUG", 1)]), order("A2", [("MUG", 1)]))
+    statuses = tasks.map_index(3, i => helpers[i].post("/lists", "").status())
+    expect statuses.sorted() == [201, 409, 409]
+  })
+}
+
+test "a helper whose reply was lost gets the same list on a retry" {
+  with_server(() => {
+    hal = hire("hal").with_header("idempotency-key", "monday")
+    _ = (add_item("MUG"), order("A1", [("MUG", 1)]))
+    _ = simulate(only: [:lost_reply], () => hal.post("/lists", ""))
+    expect steps_in(hal.post("/lists", "")) == "fetch MUG"
+    expect hal.get("/lists?open=true").int_at("items.size") == 1
+  })
+}
+
+test "the database refuses to take an item from its order, or to give an order more or less" {
+  with_server(() => {
+    mugs = [add_item("MUG"), add_item("MUG"), add_item("MUG")]
+    ids = [order("A1", [("MUG", 1)]), order("A2", [("MUG", 1)])]
+    expect seller().post("/lists", "").status() == 201
+
+    expect scene.write_sql("update thing set order_id = {ids.sum()} - order_id") fails _
+    expect scene.write_sql("update thing set order_id = {ids[0]} where id = {mugs[2]}") fails _
+    expect scene.write_sql("delete from thing where id = {mugs[0]}") fails _
+    scene.write_sql("delete from thing where id = {mugs[2]}")
+  })
+}
