@@ -13,10 +13,12 @@ import ./directions { Direction }
 import ./garage { Garage, Position }
 import ./orders { Order }
 import ./plan
+import ./things
 
 pub fn add_routes(edit router: http.Router<Text>) {
   router.with(http.Options { cpu: 10s }, group => {
     group.change_then("POST /lists", make_list, show_new_list)
+    group.change("POST /lists/:id/finish", finish)
   })
 
   router.read("GET /lists", list_lists)
@@ -103,11 +105,30 @@ fn list_lists(_: SignedIn<Text>, filter: Filter, paging: owned.Wanted<100>) -> P
   db.page<Summary>(rows, "id", paging.page())
 }
 
+fn check_is_open(edit tx: Tx, id: Int) {
+  if error.found(tx.find<Summary>(access.lists(), id)).finished_at is not none {
+    fail error.conflict("That list has been finished.", code: "finished")
+  }
+}
+
+// Its items have left the garage, and whatever was lifted has been put back.
+fn finish(_: SignedIn<Text>, edit tx: Tx, id: Int) {
+  turn = access.take_turn(edit tx)
+  check_is_open(edit tx, id)
+  loaded = garage.load(edit tx)
+  fetched = set_aside_for(loaded, orders.on_list(edit tx, id))
+
+  things.remove(edit tx, turn, fetched.map(at => loaded.spots[at].thing.id))
+  tx.execute("update {turn.orders()} set status = 'picked' where list_id = {id}")
+  tx.execute("update {turn.lists()} set finished_at = now() where id = {id}")
+}
+
 // Its items are spare again, and its orders go back to waiting.
 fn abandon(_: SignedIn<Text>, edit tx: Tx, id: Int) {
   turn = access.take_turn(edit tx)
+  check_is_open(edit tx, id)
   ids = orders.on_list(edit tx, id).map(order => order.id)
   orders.release_items(edit tx, turn, ids)
   tx.execute("update {turn.orders()} set status = 'waiting', list_id = null where list_id = {id}")
-  tx.must_change("delete from {turn.lists()} where id = {id}")
+  tx.execute("delete from {turn.lists()} where id = {id}")
 }

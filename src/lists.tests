@@ -2,7 +2,7 @@ import keys
 import tasks
 import server/scenarios
 import ./scene {
-  add_box, add_item, block, hire, ids_in, is_refused, order, seller, steps_in, try_move,
+  add_box, add_item, block, blocks_of, hire, ids_in, is_refused, order, seller, steps_in, try_move,
   with_server,
 }
 
@@ -85,5 +85,45 @@ test "the database refuses to take an item from its order, or to give an order m
     expect scene.write_sql("update thing set order_id = {ids[0]} where id = {mugs[2]}") fails _
     expect scene.write_sql("delete from thing where id = {mugs[0]}") fails _
     scene.write_sql("delete from thing where id = {mugs[2]}")
+  })
+}
+
+test "finishing a list removes its items for good, and closes up their stacks" {
+  with_server(() => {
+    (top, mug, bottom) = (add_item("HAT"), add_item("MUG"), add_item("PEN"))
+    block(mug, "under", top)
+    block(bottom, "under", mug)
+    (hal, first) = (hire("hal"), order("A1", [("MUG", 1)]))
+    id = hal.post("/lists", "").int_at("id")
+    expect hal.post("/lists/{id}/finish", "").status() == 204
+
+    expect ids_in(hal.get("/things")) == [top, bottom]
+      and blocks_of(top) == ["{bottom} under {top}"]
+    expect hal.get("/orders/{first}").text_at("status") == "picked"
+    expect steps_in(hal.get("/lists/{id}")) == "" and ids_in(hal.get("/lists?open=false")) == [id]
+    expect is_refused(hal.post("/lists/{id}/finish", ""), "finished")
+    expect is_refused(hal.delete("/lists/{id}"), "finished")
+    expect is_refused(seller().delete("/orders/{first}"), "picked")
+
+    // A picked order no longer counts against the quota.
+    _ = order("A2", [("MUG", 5_000)])
+  })
+}
+
+test "a list that's finished and abandoned at once is only one or the other" {
+  with_server(() => {
+    (mug, first) = (add_item("MUG"), order("A1", [("MUG", 1)]))
+    id = seller().post("/lists", "").int_at("id")
+    calls = [("POST", "/lists/{id}/finish"), ("DELETE", "/lists/{id}")]
+    statuses = simulate(only: [], () => {
+      tasks.map_index(2, i => seller().call(calls[i].0, calls[i].1, "").status())
+    })
+
+    outcome = (
+      statuses,
+      seller().get("/things/{mug}").status(),
+      seller().get("/orders/{first}").text_at("status"),
+    )
+    expect outcome == ([204, 409], 404, "picked") or outcome == ([404, 204], 200, "waiting")
   })
 }

@@ -72,7 +72,11 @@ data StoredLine is Row { order_id: OrderId, line: Line }
 
 fn add_order(_: Staff<Text>, edit tx: Tx, new: NewOrder) -> Created<Order> {
   turn = access.take_turn(edit tx)
-  on_order = tx.one<Int>("select coalesce(sum(quantity), 0) from {access.order_lines()}")
+  on_order = tx.one<Int>("""
+    select coalesce(sum(quantity), 0)
+    from {access.order_lines()} join {access.orders()} on orders.id = order_line.order_id
+    where status in ('waiting', 'listed')
+    """)
   quota.enforce(:items_on_order, row.required(on_order) + new.lines.sum(line => line.quantity))
 
   id = tx.execute_one<OrderId>("""
@@ -99,8 +103,12 @@ fn show_order(_: SignedIn<Text>, edit tx: Tx, id: OrderId) -> Order { find(edit 
 
 fn cancel(_: Staff<Text>, edit tx: Tx, id: OrderId) {
   turn = access.take_turn(edit tx)
+  if find(edit tx, id).status is :picked {
+    fail error.conflict("That order has been picked.", code: "picked")
+  }
+
   release_items(edit tx, turn, [id])
-  tx.must_change("delete from {turn.orders()} where id = {id}")
+  tx.execute("delete from {turn.orders()} where id = {id}")
 }
 
 pub fn release_items(edit tx: Tx, turn: Turn, ids: [OrderId]) {
