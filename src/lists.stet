@@ -12,7 +12,7 @@ import ./access { OrderId, ThingId }
 import ./directions { Direction }
 import ./garage { Garage, Position }
 import ./orders { Order }
-import ./plan
+import ./plan { Shortage }
 import ./things
 
 pub fn add_routes(edit router: http.Router<Text>) {
@@ -24,6 +24,7 @@ pub fn add_routes(edit router: http.Router<Text>) {
   router.read("GET /lists", list_lists)
   router.query("GET /lists/:id", show_list)
   router.change("DELETE /lists/:id", abandon)
+  router.query("GET /shortages", show_shortages)
 }
 
 data Summary { id: Int, created_at: Moment, finished_at: Moment? }
@@ -44,9 +45,9 @@ PickingList is Json { writes_null = true }
 fn make_list(_: SignedIn<Text>, edit tx: Tx) -> http.Noted<db.NoNote, Int> {
   turn = access.take_turn(edit tx)
   loaded = garage.load(edit tx)
-  picks = plan.for_orders(loaded, orders.waiting(edit tx)).picks
+  picks = plan.for_orders(loaded, orders.waiting(edit tx)).picks(loaded)
   if picks.is_empty() {
-    fail error.conflict("No waiting order can be filled.", code: "nothing_to_pick")
+    fail error.conflict("No waiting order can be filled. See /shortages.", code: "nothing_to_pick")
   }
 
   id = row.required(
@@ -131,4 +132,12 @@ fn abandon(_: SignedIn<Text>, edit tx: Tx, id: Int) {
   orders.release_items(edit tx, turn, ids)
   tx.execute("update {turn.orders()} set status = 'waiting', list_id = null where list_id = {id}")
   tx.execute("delete from {turn.lists()} where id = {id}")
+}
+
+data Shortages is Json { items: List<Shortage> }
+
+// Says why orders would be left off the next list.
+fn show_shortages(_: SignedIn<Text>, edit tx: Tx) -> Shortages {
+  loaded = garage.load(edit tx)
+  Shortages { items: plan.for_orders(loaded, orders.waiting(edit tx)).short }
 }

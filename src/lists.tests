@@ -127,3 +127,17 @@ test "a list that's finished and abandoned at once is only one or the other" {
     expect outcome == ([204, 409], 404, "picked") or outcome == ([404, 204], 200, "waiting")
   })
 }
+
+test "an order that's short waits, and is listed once there's stock" {
+  with_server(() => {
+    _ = add_item("MUG")
+    id = order("A1", [("MUG", 2)])
+    expect is_refused(seller().post("/lists", ""), "nothing_to_pick")
+    expect seller().get("/shortages").json_at("items")
+      == `[{"order_id":1,"sku":"MUG","wanted":2,"spare":1}]`
+
+    _ = add_item("MUG")
+    expect seller().get("/shortages").int_at("items.size") == 0
+    expect seller().post("/lists", "").int_at("orders.0.id") == id
+  })
+}

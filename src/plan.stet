@@ -9,7 +9,11 @@ import ./orders { Order }
 pub data Shortage { order_id: OrderId, sku: Text, wanted: Int, spare: Int }
 pub Shortage is Json
 
-pub data Plan { picks: Map<Position, OrderId>, short: List<Shortage> }
+// One product's spare items, and an order for each of those that's been promised.
+data Stock { items: List<Position>, promised_to: List<OrderId> = [] }
+
+// How the stock is shared out, before any item has been chosen.
+pub type Plan { products: List<Stock>, pub readonly short: List<Shortage> }
 
 // An order is filled whole or not at all, and earlier ones are served first.
 pub fn for_orders(garage: Garage, waiting: [Order]) -> Plan {
@@ -29,11 +33,8 @@ pub fn for_orders(garage: Garage, waiting: [Order]) -> Plan {
     }
   }
 
-  Plan { picks: pick(garage, stock.values()), short }
+  Plan { products: stock.values(), short }
 }
-
-// One product's spare items, and an order for each of those that's been promised.
-data Stock { items: List<Position>, promised_to: List<OrderId> = [] }
 
 fn shortages(stock: Map<Text, Stock>, order: Order) -> List<Shortage> {
   order.lines.value.filter_map(line => {
@@ -48,13 +49,13 @@ fn shortages(stock: Map<Text, Stock>, order: Order) -> List<Shortage> {
   })
 }
 
-fn pick(garage: Garage, products: [Stock]) -> Map<Position, OrderId> {
+pub fn Plan.picks(self, garage: Garage) -> Map<Position, OrderId> {
   var needs =
-    products.map(product => Need { items: product.items, count: product.promised_to.size })
+    @products.map(product => Need { items: product.items, count: product.promised_to.size })
   choose.cheapest_first(garage, edit needs)
 
   var picks = Map<Position, OrderId>()
-  for i, product in products {
+  for i, product in @products {
     for chosen, order_id in product.promised_to { picks[needs[i].items[chosen]] = order_id }
   }
 

@@ -8,7 +8,8 @@ fn order_of(id: Int, wanted: [(Str, Int)]) -> Order {
 }
 
 fn items_for(drawn: Garage, made: Plan, order_id: OrderId) -> List<things.Thing> {
-  made.picks.filter_map((at, id) => if id == order_id { copy drawn.spots[at].thing } else { none })
+  made.picks(drawn)
+    .filter_map((at, id) => if id == order_id { copy drawn.spots[at].thing } else { none })
 }
 
 test "an order that's short holds nothing, so a later one gets the stock" {
@@ -19,7 +20,7 @@ test "an order that's short holds nothing, so a later one gets the stock" {
     order_of(3, [("MUG", 1)]),
   ]
   made = for_orders(drawn, waiting)
-  expect made.picks.values() == [OrderId(2)]
+  expect made.picks(drawn).values() == [OrderId(2)]
   expect made.short == [
     Shortage { order_id: OrderId(1), sku: "PEN", wanted: 2, spare: 0 },
     Shortage { order_id: OrderId(3), sku: "MUG", wanted: 1, spare: 0 },
