@@ -83,6 +83,16 @@ fn Garage.push(edit self, thing: Thing, blocker_ids: [ThingId]) {
 
 pub fn Garage.position(self, id: ThingId) -> Position? { @positions.get(id) }
 
+// For each thing, whether anything has to be lifted to reach it.
+pub fn Garage.buried(self) -> List<Bool> {
+  var found = List<Bool>()
+  for spot in @spots {
+    found.push(not spot.blockers.is_empty() or (spot.container is some(at) and found[at]))
+  }
+
+  found
+}
+
 // The items of each product that aren't set aside for an order.
 pub fn Garage.spare_items(self) -> Map<Text, List<Position>> {
   var found = Map<Text, List<Position>>()
