@@ -118,5 +118,12 @@ pub Migrations is db.Schema {
           when 'listed' then quantity else 0 end
         """,
     ),
+    db.step(
+      "remember_digging",
+      """
+        alter table picking_list add buried_skus text[] not null default array[]::text[];
+        create index picking_list_by_finish on picking_list (finished_at)
+        """,
+    ),
   ]
 }

@@ -13,6 +13,7 @@ import ./directions { Direction }
 import ./garage { Garage, Position }
 import ./orders { Order }
 import ./plan { Shortage }
+import ./suggestions
 import ./things
 
 pub fn add_routes(edit router: http.Router<Text>) {
@@ -119,6 +120,7 @@ fn finish(_: SignedIn<Text>, edit tx: Tx, id: Int) {
   loaded = garage.load(edit tx)
   fetched = set_aside_for(loaded, orders.on_list(edit tx, id))
 
+  suggestions.record_digging(edit tx, turn, loaded, id, fetched)
   things.remove(edit tx, turn, fetched.map(at => loaded.spots[at].thing.id))
   tx.execute("update {turn.orders()} set status = 'picked' where list_id = {id}")
   tx.execute("update {turn.lists()} set finished_at = now() where id = {id}")

@@ -15,6 +15,7 @@ import ./helpers
 import ./lists
 import ./moves
 import ./orders
+import ./suggestions
 import ./things
 
 fn add_routes(edit router: http.Router<Text>) {
@@ -25,6 +26,7 @@ fn add_routes(edit router: http.Router<Text>) {
   moves.add_routes(edit router)
   orders.add_routes(edit router)
   lists.add_routes(edit router)
+  suggestions.add_routes(edit router)
   router.health("/healthz", () => true)
 }
 

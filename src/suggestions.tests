@@ -1,0 +1,66 @@
+import keys
+import server/scenarios { day, kill, start, wait }
+import ./scene { add_box, add_item, block, order, seller, steps_in, with_server }
+
+with scenarios
+with Keys, keys.KeyChecks = scene.fake_keys()
+
+fn sell(reference: Str, wanted: [(Str, Int)]) {
+  _ = order(reference, wanted)
+  id = seller().post("/lists", "").int_at("id")
+  expect seller().post("/lists/{id}/finish", "").status() == 204
+}
+
+fn count_suggestions() -> Int { seller().get("/suggestions").int_at("items.size") }
+
+// Returns the tub on top, which has hats. The one under it has mugs.
+fn stack_tubs() -> Int {
+  (top, bottom) = (add_box("top"), add_box("bottom"))
+  block(bottom, "under", top)
+  for _ in 0..9 { _ = (add_item("HAT", top), add_item("MUG", bottom)) }
+  top
+}
+
+test "a product that's dug out three times gets a home, and the move can be sent as it is" {
+  with_server(() => {
+    top = stack_tubs()
+    sell("A1", [("MUG", 2), ("HAT", 1)])
+    sell("A2", [("MUG", 1), ("HAT", 1)])
+    expect count_suggestions() == 0
+
+    sell("A3", [("MUG", 1), ("HAT", 1)])
+    found = seller().get("/suggestions")
+    expect found.int_at("items.size") == 1 and found.text_at("items.0.sku") == "MUG"
+    expect found.int_at("items.0.move.into") == top
+      and found.int_at("items.0.move.things.size") == 4
+
+    expect seller().post("/moves", found.json_at("items.0.move")).status() == 204
+    expect count_suggestions() == 0
+    _ = order("A4", [("MUG", 1)])
+    expect steps_in(seller().post("/lists", "")) == "open top, fetch MUG"
+  })
+}
+
+test "sales that needed no digging don't count" {
+  with_server(() => {
+    top = stack_tubs()
+    for reference in ["A1", "A2", "A3"] { sell(reference, [("HAT", 1)]) }
+    block(top, "behind", add_box("crate"))
+    expect count_suggestions() == 0
+  })
+}
+
+test "digging is forgotten after 30 days" {
+  with_server(() => {
+    _ = stack_tubs()
+    for reference in ["A1", "A2", "A3"] { sell(reference, [("MUG", 1)]) }
+
+    // Time passes quickest while the server is off.
+    for (pause, expected) in [(day * 30 - 1h, 1), (2h, 0)] {
+      kill()
+      wait(pause)
+      start([])
+      expect count_suggestions() == expected
+    }
+  })
+}
