@@ -1,0 +1,42 @@
+import keys
+import server/access_test { Customer }
+import server/request_search
+import server/scenarios
+import ./scene { add_box, add_item, block, hire, order, seller, try_move, with_server }
+
+with scenarios
+with Keys, keys.KeyChecks = scene.fake_keys()
+
+// Gives each route something to work on.
+fn set_up(name: Str) -> Customer {
+  (helper, top, bottom) = (hire(name), add_box("top"), add_box("bottom"))
+  block(bottom, "under", top)
+  mugs = List.filled_by(4, _ => add_item("MUG", bottom))
+  expect seller().post("/things", `{"kind":"clutter","label":"chair","count":2}`).status() == 201
+  expect try_move([mugs[0]], top, [top]).status() == 204
+  for day in 0..2 {
+    _ = order("{name} {day}", [("MUG", 1)])
+    id = helper.post("/lists", "").int_at("id")
+    if day == 0 { expect helper.post("/lists/{id}/finish", "").status() == 204 }
+  }
+
+  _ = order("{name} waits", [("MUG", 1)])
+  _ = order("{name} is short", [("HAT", 1)])
+  Customer {
+    people: [seller(), helper],
+    refused: [
+      (helper, "POST PUT PATCH DELETE /* except /lists/*"),
+      (helper, "GET /helpers /suggestions"),
+    ],
+  }
+}
+
+test "a stranger can do nothing, and a helper can change nothing but lists" {
+  set_time_limit(5m)
+  access_test.run(with_server, set_up, [:shared("/*")])
+}
+
+test "no request breaks a rule of the database, or gets a 500" (seed: request_search.Seed) {
+  set_time_limit(5m)
+  request_search.run(with_server, seed, set_up, requests: 300)
+}
