@@ -215,8 +215,7 @@ const morning: List<Action> = [
 
 const evening: List<Action> = [:make_list, :finish, :order(:mug, 1), :order(:hat, 1), :make_list]
 
-test "the server agrees with the model, and a helper can follow every list" (actions: Actions) {
-  set_time_limit(5m)
+fn play(actions: [Action]) {
   with_server(() => {
     var model = Model {}
     for turn, action in morning + actions + evening {
@@ -224,4 +223,14 @@ test "the server agrees with the model, and a helper can follow every list" (act
       if turn >= morning.size { model.compare() }
     }
   })
+}
+
+test "the server agrees with the model, and a helper can follow every list" (actions: Actions) {
+  set_time_limit(5m)
+  play(actions)
+}
+
+// Generated days seldom do this.
+test "a list can be followed after the middle of a stack has gone" {
+  play(each([Action.move(1, 3, true)], [Action.delete(4)]))
 }
