@@ -17,11 +17,8 @@ import ./suggestions
 import ./things
 
 pub fn add_routes(edit router: http.Router<Text>) {
-  router.with(http.Options { cpu: 10s }, group => {
-    group.change_then("POST /lists", make_list, show_new_list)
-    group.change("POST /lists/:id/finish", finish)
-  })
-
+  router.change_then("POST /lists", make_list, show_new_list)
+  router.change("POST /lists/:id/finish", finish)
   router.read("GET /lists", list_lists)
   router.query("GET /lists/:id", show_list)
   router.change("DELETE /lists/:id", abandon)

@@ -30,6 +30,9 @@ fn add_routes(edit router: http.Router<Text>) {
   router.health("/healthz", () => true)
 }
 
+// The largest garages take a few seconds to plan, and that happens inside a transaction.
+const longest_plan: Duration = 20s
+
 // HOSTS lists the names that the server answers to, and DATABASE_URL names the database.
 pub fn main() {
   host = settings.host("HOST") else "127.0.0.1"
@@ -39,7 +42,9 @@ pub fn main() {
     fail config.invalid("SELLER_TOKEN", "it's under 16 bytes, so it could be guessed")
   }
 
-  http_config = http.Config { max_body: 65_536, staff_role: Int(Role.seller) }
+  // Most routes load the whole garage, and a move or an order may name thousands of things. Every
+  // caller is signed in, so the limits are wide for all of them.
+  http_config = http.Config { max_body: 1 << 20, cpu: longest_plan, staff_role: Int(Role.seller) }
 
   // Check the settings first, since a migration can't be undone.
   http_config.validate(host)
@@ -47,6 +52,7 @@ pub fn main() {
   // A plan reads the whole garage, so serializable changes would keep conflicting. They take turns
   // instead (access.Turn).
   var opened = db.open_from_settings(db.all_read_committed())
+  opened.idle_transaction_timeout = longest_plan
   opened.migrate<database.Migrations>()
 
   cores.each(config.core_count(port), _ => {

@@ -10,10 +10,7 @@ import ./dig
 import ./garage { Garage, Position }
 import ./things
 
-pub fn add_routes(edit router: http.Router<Text>) {
-  // `lifted` may name nearly everything in the garage.
-  router.with(http.Options { max_body: 1 << 20 }, group => group.change("POST /moves", move))
-}
+pub fn add_routes(edit router: http.Router<Text>) { router.change("POST /moves", move) }
 
 pub data Move {
   things: List<ThingId>,

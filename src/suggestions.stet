@@ -8,7 +8,7 @@ import ./garage { Garage, Position }
 import ./homes { Suggestion, Trouble }
 
 pub fn add_routes(edit router: http.Router<Text>) {
-  router.with(http.Options { cpu: 10s }, group => group.query("GET /suggestions", show_suggestions))
+  router.query("GET /suggestions", show_suggestions)
 }
 
 const lately: Duration = 30 * 24h
