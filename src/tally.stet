@@ -66,6 +66,7 @@ pub fn Tally.added_by(edit self, item: Position, limit: Int) -> Int? {
       @seen_in[earlier] = @search
       @pending.push(earlier)
       added += 1
+      if added == limit { break }
     }
   }
 
@@ -76,6 +77,17 @@ pub data Cheapest { index: Size, steps: Int }
 
 // Finds the first of the items that add the fewest steps, if any adds fewer than `limit`.
 pub fn Tally.cheapest(edit self, items: [Position], limit: Int = Int.max_value()) -> Cheapest? {
+  // Look for cheap items before dear ones, so that no search goes much deeper than the answer.
+  var bound = 0
+  while not items.is_empty() and bound < limit {
+    bound = min(2 * bound + 2, limit)
+    if @cheapest_under(items, bound) is some(best) { return best }
+  }
+
+  none
+}
+
+fn Tally.cheapest_under(edit self, items: [Position], limit: Int) -> Cheapest? {
   var best: Cheapest? = none
   for index, item in items {
     steps = @added_by(item, best?.steps else limit) else continue
