@@ -1,0 +1,180 @@
+#!/usr/bin/env python3
+"""Runs garages at the quotas through the routes that load them: one ordinary, and some cruel."""
+import os
+import random
+import subprocess
+import sys
+
+from lib.service import running
+
+THINGS, BLOCKS, ON_ORDER = 20_000, 50_000, 5_000
+
+
+class Garage:
+    def __init__(self):
+        self.things = {}  # id: (sku, inside)
+        self.blocks = set()  # (blocked, blocker)
+        self.orders = []  # each is {sku: quantity}
+
+    def add(self, sku=None, inside=None):
+        self.things[len(self.things) + 1] = (sku, inside)
+        return len(self.things)
+
+    def stack(self, ids):
+        """The first is on top."""
+        self.blocks.update(zip(ids[1:], ids))
+
+    def store(self):
+        """Loads the rows directly, since a request for each would take minutes."""
+        assert len(self.things) <= THINGS and len(self.blocks) <= BLOCKS
+
+        def table(name, rows):
+            lines = (",".join("" if cell is None else str(cell) for cell in row) for row in rows)
+            return f"copy {name} from stdin csv;\n" + "".join(line + "\n" for line in lines) + "\\.\n"
+
+        things = (
+            (id, "stock" if sku else "container", "x" * 100, sku, inside)
+            for id, (sku, inside) in self.things.items()
+        )
+        lines = (
+            (id, sku, quantity)
+            for id, order in enumerate(self.orders, 1)
+            for sku, quantity in order.items()
+        )
+        script = (
+            "delete from block; delete from thing; delete from orders; delete from picking_list;\n"
+            + "select setval('orders_id_seq', 1, false);\n"
+            + table("thing (id, kind, label, sku, inside)", things)
+            + table("block (blocked, blocker, how)", (pair + ("under",) for pair in self.blocks))
+            + table("orders (reference)", ((i,) for i in range(len(self.orders))))
+            + table("order_line (order_id, sku, quantity)", lines)
+            + "select setval('thing_id_seq', max(id)) from thing;\n"
+            + "analyze thing, block, orders, order_line;\n"
+        )
+        run_sql(script)
+
+
+def run_sql(script):
+    command = ["psql", "-qX", "-v", "ON_ERROR_STOP=1", os.environ["DATABASE_URL"]]
+    subprocess.run(command, input=script, text=True, check=True, stdout=subprocess.DEVNULL)
+
+
+def ordinary(garage):
+    """Rows of stacked tubs, with bags of 500 products, and an order for each item."""
+    chance = random.Random(1)
+    tubs = [garage.add() for _ in range(600)]
+    for i in range(0, 600, 5):
+        garage.stack(tubs[i:i + 5])
+    garage.blocks.update((tubs[i], tubs[i - 100]) for i in range(100, 600))
+    for tub in tubs:
+        bags = [garage.add(None, tub) for _ in range(4)]
+        garage.stack(bags)
+        for bag in bags:
+            items = [garage.add(f"P{chance.randrange(500)}", bag) for _ in range(7)]
+            garage.blocks.update((items[i], items[j]) for i in range(7) for j in range(i) if i - j < 5)
+    garage.orders = [{f"P{i % 500}": 1} for i in range(ON_ORDER)]
+
+
+def one_heap(garage):
+    """Every item is a candidate for every pick."""
+    tub = garage.add()
+    for _ in range(THINGS - 1):
+        garage.add("P", tub)
+    garage.orders = [{"P": ON_ORDER}]
+
+
+def one_tower(garage):
+    """Half of the things are stacked on a tub that holds the other half."""
+    tubs = [garage.add() for _ in range(THINGS // 2)]
+    garage.stack(tubs)
+    for i in range(THINGS // 2):
+        garage.add(f"P{i % ON_ORDER}", tubs[-1])
+    garage.orders = [{f"P{i}": 1 for i in range(ON_ORDER)}]
+
+
+def nested(garage):
+    """Each box holds an item and the next box."""
+    box = None
+    for _ in range(THINGS // 2):
+        box = garage.add(None, box)
+        garage.add("P", box)
+    garage.orders = [{"P": ON_ORDER}]
+
+
+def wide_gap(garage):
+    """The whole order is one stack, which has a lid, and everything else under it."""
+    pile = [garage.add("LID")] + [garage.add("P") for _ in range(ON_ORDER)]
+    garage.stack(pile)
+    while len(garage.things) < THINGS:
+        garage.blocks.add((garage.add(), pile[-1]))
+    garage.orders = [{"P": ON_ORDER}]
+
+
+def wide_lid(garage):
+    """The whole order is one stack, which is under everything else, and on one tub."""
+    pile = [garage.add("P") for _ in range(ON_ORDER)] + [garage.add()]
+    garage.stack(pile)
+    while len(garage.things) < THINGS:
+        garage.blocks.add((pile[0], garage.add()))
+    garage.orders = [{"P": ON_ORDER}]
+
+
+def false_hope(garage):
+    """The tub with the most items is under a tower, and as many others are lying in bags."""
+    tubs = [garage.add() for _ in range(ON_ORDER)]
+    garage.stack(tubs)
+    for _ in range(ON_ORDER):
+        garage.add("P", tubs[-1])
+        garage.add("P", garage.add())
+    garage.orders = [{"P": ON_ORDER}]
+
+
+def follow(garage, steps):
+    blockers = {}
+    for blocked, blocker in garage.blocks:
+        blockers.setdefault(blocked, []).append(blocker)
+
+    cleared, opened = set(), {None}
+    for step in steps:
+        id = step["thing"]["id"]
+        assert garage.things[id][1] in opened and cleared.issuperset(blockers.get(id, []))
+        done = opened if step["action"] == "open" else cleared
+        assert id not in done
+        done.add(id)
+
+
+garages = [ordinary, wide_gap, false_hope]
+if "--all" in sys.argv:
+    garages += [one_heap, one_tower, nested, wide_lid]
+
+with running() as server:
+    for build in garages:
+        print(build.__name__, flush=True)
+        garage = Garage()
+        build(garage)
+        garage.store()
+
+        assert server.call("GET", "/shortages") == {"items": []}
+        server.call("DELETE", f"/lists/{server.call('POST', '/lists')['id']}")
+        picking = server.call("POST", "/lists")
+        follow(garage, picking["steps"])
+        assert sum(step["action"] == "fetch" for step in picking["steps"]) == ON_ORDER
+        server.call("POST", f"/lists/{picking['id']}/finish")
+
+        # Three such lists make every product that was buried a candidate for a new home.
+        run_sql("""
+            insert into picking_list (created_at, finished_at, buried_skus)
+            select created_at, finished_at, buried_skus from picking_list, generate_series(1, 2)
+            """)
+        for suggestion in server.call("GET", "/suggestions")["items"][:1]:
+            server.call("POST", "/moves", suggestion["move"])
+
+        new = {"kind": "stock", "sku": "NEW", "label": "new", "count": 1_000}
+        added = server.call("POST", "/things", new)["items"][0]["id"]
+        first = server.call("GET", "/things?on_floor=true&limit=1")["items"][0]["id"]
+        server.call("PUT", f"/things/{added}/blockers/{first}", {"how": "behind"})
+        server.call("GET", f"/things/{added}/steps")
+        server.call("POST", "/orders", {
+            "reference": "big",
+            "lines": [{"sku": f"{i:064}", "quantity": 1} for i in range(ON_ORDER)],
+        })
