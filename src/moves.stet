@@ -12,8 +12,10 @@ import ./things
 
 pub fn add_routes(edit router: http.Router<Text>) { router.change("POST /moves", move) }
 
+pub type Moving = List<ThingId> where not it.is_empty(), "can't be empty"
+
 pub data Move {
-  things: List<ThingId>,
+  things: Moving,
   into: ThingId?,              // It's none for the floor.
   lifted: List<ThingId> = [],  // These were in the way, and have been put back.
 }

@@ -53,6 +53,7 @@ test "things only go into a container that isn't moving with them" {
     pouch = add_box("pouch", add_box("bag", tub))
     expect is_refused(try_move([tub], tub), "loop") and is_refused(try_move([tub], pouch), "loop")
     expect is_refused(try_move([tub], add_item("MUG")), "not_a_container")
+    expect try_move([], tub).status() == 400
     expect try_move([tub], 99).status() == 404 and try_move([99], tub).status() == 404
   })
 }
