@@ -1,3 +1,82 @@
 # Dig Out the Order
 
-An HTTP service on Postgres that knows which boxes are inside, under and behind others in a seller's garage, and plans how to reach the day's orders.
+An HTTP service on Postgres that knows which boxes are inside, under and behind others in a seller's garage. It turns the waiting orders into one list of things to lift, open and fetch, choosing among identical items by the digging that they add. It also suggests new homes for popular products that keep getting buried.
+
+## Running it
+`stet build` writes the program to tmp/main. It needs Postgres 14 or later, and creates its own tables.
+
+    export SELLER_TOKEN=$(openssl rand -hex 16)
+    sh kit/bin/with-database tmp/main &
+
+That starts a development database too, unless `DATABASE_URL` names one. It listens on `HOST` and `PORT`, or 127.0.0.1:8080. If it's reached by a domain name, list that in `HOSTS`. Any number of copies can share a database.
+
+## A day's work
+On an empty database:
+
+    api() { curl -s -H "Authorization: Bearer $SELLER_TOKEN" -X "$1" "127.0.0.1:8080$2" ${3:+--json} ${3:+"$3"}; echo; }
+
+    api POST /things '{"kind":"container","label":"red tub"}'
+    api POST /things '{"kind":"container","label":"blue tub"}'
+    api PUT /things/2/blockers/1 '{"how":"under"}'
+    api POST /things '{"kind":"stock","label":"mug","sku":"MUG","inside":1}'
+    api POST /things '{"kind":"container","label":"bag","inside":2}'
+    api POST /things '{"kind":"stock","label":"mug","sku":"MUG","inside":4,"count":3}'
+    api POST /things '{"kind":"stock","label":"hat","sku":"HAT","inside":4}'
+    api POST /orders '{"reference":"A1","lines":[{"sku":"MUG","quantity":1},{"sku":"HAT","quantity":1}]}'
+    api POST /lists
+    api POST /lists/1/finish
+
+The list's steps are to lift the red tub, open the blue tub, open the bag, and fetch a mug and the hat. The mug in the red tub is left alone, since the bag has to be opened anyway.
+
+## The API
+Every route but `GET /healthz` needs a bearer token. The seller can call them all, and a helper those marked H.
+
+| Route | | What it does |
+|-|-|-|
+| `POST /things` | | Adds `count` (or one) of `{kind, label, sku, inside}`. The kind is `container`, `stock` (which has a `sku`) or `clutter`. With no `inside`, it's on the floor |
+| `GET /things` | H | Lists things. Filters: `inside`, `on_floor`, `sku` |
+| `GET /things/:id` | H | Shows a thing. Its `order_id` is the order that it's set aside for |
+| `PATCH /things/:id` | | Changes its `{label}` |
+| `DELETE /things/:id` | | Forgets a thing that's empty and isn't set aside |
+| `PUT /things/:id/blockers/:blocker` | | Records that it's `{"how":"under"}` or `{"how":"behind"}` a thing in the same place |
+| `DELETE /things/:id/blockers/:blocker` | | Removes that block |
+| `GET /things/:id/blocks` | H | Lists what blocks it, and what it blocks |
+| `GET /things/:id/steps` | H | Gives the steps that fetch it |
+| `POST /moves` | | Records that `{things}` went `{into}` a container, or null for the floor. `{lifted}` has to name all that was in the way at both ends |
+| `POST /orders` | | Adds `{reference, lines: [{sku, quantity}]}` |
+| `GET /orders`, `GET /orders/:id` | H | Shows orders. Filter: `status`, which is `waiting`, `listed` or `picked` |
+| `DELETE /orders/:id` | | Cancels an order that hasn't been picked |
+| `GET /shortages` | H | Says which waiting orders can't be filled, and what they lack |
+| `POST /lists` | H | Makes one list for all the waiting orders that can be filled, and sets their items aside |
+| `GET /lists`, `GET /lists/:id` | H | Shows lists. Filter: `open`. A single list has its `orders` and `steps`, each `{action, thing}` |
+| `POST /lists/:id/finish` | H | Records that its items have left, and that all else was put back |
+| `DELETE /lists/:id` | H | Abandons an open list, so its orders wait again |
+| `GET /suggestions` | | Suggests new homes. Each has a `move`, to send to `POST /moves` once it's been done |
+| `POST /helpers` | | Adds `{name}`, and shows their `token` once |
+| `GET /helpers`, `DELETE /helpers/:id` | | Lists helpers, or withdraws one's token |
+
+Lists of things, blocks, orders, lists and helpers come as `{items, next}`. Pass `next` as `after` for the following page, and `limit` for shorter ones. A write that's repeated with the same `Idempotency-Key` header is done once, apart from `POST /helpers`.
+
+An error is `{error, code}`. The codes for a 409 are `blocked`, `loop`, `not_neighbors`, `not_a_container`, `not_empty`, `set_aside`, `duplicate`, `picked`, `finished`, `nothing_to_pick` and `over_quota`. The quotas are 20,000 things, 50,000 blocks, and 5,000 items on orders that haven't been picked. At those sizes a list takes a second or two.
+
+## What's proved, checked and tested
+**Proved,** of the steps that are worked out from the things and blocks that were read (src/dig.stet and src/garage.stet):
+- Nothing is lifted, opened or fetched before everything that blocks it has been cleared, and its container has been opened.
+- No container is opened twice, and nothing is lifted or fetched twice.
+- Every item that they're asked for is fetched, and no other.
+- Nothing is lifted or opened unless another step needs it, or it's the container that a move fills.
+
+Reading and sorting the rows, finding a list's items among them, and turning the steps into a reply are only tested. If the rows had a loop, the request would fail instead of giving steps.
+
+**Checked by the database at every commit:**
+- An item is set aside for at most one order, and can't be switched to another without being released.
+- An order on an open list has exactly the products and quantities that it asked for.
+- Only containers hold things, and a block joins two things in the same place.
+
+**Only tested,** by examples, by generated days against a model, and by scripts that run the largest garages and race two copies:
+- A box carries its contents when it's moved, and a move is refused until its way is clear.
+- Loops are refused, and a stack closes up when something leaves it.
+- Older orders are served first, and no exchange of one item for an identical spare would shorten a new list. It isn't always the shortest possible.
+- The suggestions, and who may call what.
+
+NOTES.md has the decisions that the brief left open.
