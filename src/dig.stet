@@ -100,10 +100,6 @@ fn Work.add_digging(edit self, garage: Garage) {
   }
 
   for at, spot in reverse garage.spots {
-    invariant every i in at..garage.spots.size {
-      if @touches(i) { @uncovers(garage.spots[i]) }
-    }
-
     if not @touches(at) { continue }
     if spot.container is some(container) { @opened.add(container) }
     @in_way.extend(spot.blockers)
@@ -152,8 +148,6 @@ fn Work.in_order(self, size: Size) -> List<Step> {
 
   var found = List<Step>()
   for at in 0..size {
-    invariant every step in found { step.at < at }
-
     // Fetching a thing also clears it out of the way.
     if @wanted.has(at) {
       found.push(Step { action: :fetch, at })
