@@ -8,6 +8,7 @@ import server/owned
 import server/row
 import server/verbs { Verbs }
 import ./access
+import ./things { Label }
 
 pub fn add_routes(edit router: http.Router<Text>) {
   // A token is never stored, so a retry can't be sent the same one. It adds another helper.
@@ -16,9 +17,7 @@ pub fn add_routes(edit router: http.Router<Text>) {
   router.change("DELETE /helpers/:id", dismiss)
 }
 
-type Name = Text where 1 <= it.char_count() <= 100
-
-data NewHelper is Json { name: Name }
+data NewHelper is Json { name: Label }
 data Helper is Json, Row { id: Int, name: Text }
 
 fn add_helper(seller: Staff<Text>, edit tx: Tx, new: NewHelper) -> http.Response {

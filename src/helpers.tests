@@ -26,3 +26,10 @@ test "a token that was never issued, or whose helper was dismissed, doesn't work
     expect hal.get("/things").status() == 401 and ida.get("/things").status() == 200
   })
 }
+
+test "a helper's name has no space at either end" {
+  with_server(() => {
+    expect seller().post("/helpers", `{"name":"Hal "}`).status() == 400
+    expect seller().post("/helpers", `{"name":"Hal Jones"}`).status() == 201
+  })
+}

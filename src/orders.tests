@@ -27,6 +27,28 @@ test "an order isn't entered twice" {
   })
 }
 
+test "a space at either end of a reference doesn't make a second order" {
+  with_server(() => {
+    id = order("Q1", [("MUG", 1)])
+    for reference in ["Q1 ", " Q1", "Q1\n", "Q1\u{a0}"] {
+      expect try_order(reference, [("MUG", 1)]).status() == 400
+    }
+
+    expect ids_in(seller().get("/orders")) == [id]
+    expect try_order("Q 1", [("MUG", 1)]).status() == 201
+  })
+}
+
+test "an order that was saved with a space in its reference is still picked" {
+  with_server(() => {
+    _ = (scene.add_item("MUG"), order("Q1", [("MUG", 1)]))
+    scene.write_sql("update orders set reference = 'Q1 '")
+    scene.write_sql("update thing set label = ' mug'")
+    list = seller().post("/lists", "")
+    expect list.text_at("orders.0.reference") == "Q1 " and scene.steps_in(list) == "fetch  mug"
+  })
+}
+
 test "an order asks for something, and for each product once" {
   with_server(() => {
     expect try_order("A1", []).status() == 400

@@ -2,6 +2,7 @@
 import error
 import json { Json }
 import sql { Row }
+import unicode
 import server/db { Page, Tx }
 import server/http { Created, SignedIn, Staff }
 import server/owned
@@ -24,7 +25,11 @@ pub type Kind = container | stock | clutter
 pub Kind is Json
 pub Kind is Row
 
-pub type Label = Text where 1 <= it.char_count() <= 100
+// What a person calls a thing, an order or a helper. A space at one end can't be seen, so it would
+// let "Q1 " pass for a new reference.
+pub type Label = Text
+  where 1 <= it.char_count() <= 100 and unicode.trim(it) == it,
+    "needs 1 to 100 characters, with no space at either end"
 
 // A product's code. Items with the same one are identical.
 pub type Sku = Text where 1 <= it.char_count() <= 64 and it.trim() == it

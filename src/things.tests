@@ -36,6 +36,17 @@ test "stock has a sku with no space around it, and nothing else has one" {
   })
 }
 
+test "a label has 1 to 100 characters, with no space at either end" {
+  with_server(() => {
+    tub = add_box("é".repeat(100))
+    for label in ["", " ", "tub ", "\ttub", "é".repeat(101)[..]] {
+      expect post_thing("container", label).status() == 400
+      body = json.object().put("label", label).finish()
+      expect seller().patch("/things/{tub}", body).status() == 400
+    }
+  })
+}
+
 test "things are listed by where they are, and by product" {
   with_server(() => {
     tub = add_box("tub")
