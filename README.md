@@ -72,6 +72,7 @@ Reading and sorting the rows, finding a list's items among them, and turning the
 - An item is set aside for at most one order, and can't be switched to another without being released.
 - An order on an open list has exactly the products and quantities that it asked for.
 - Only containers hold things, and a block joins two things in the same place.
+- Nothing is inside itself or in its own way, however indirectly (src/no_loops.sql).
 
 **Only tested,** by examples, by generated days against a model, and by scripts that run the largest garages and race two copies:
 - A box carries its contents when it's moved, and a move is refused until its way is clear.

@@ -1,9 +1,12 @@
 // The tables, and the rules that the database keeps whichever route writes to them.
+import sql
 import server/db
 import server/db_rules
 import server/idempotency_sql
 
 pub type Migrations {}
+
+const no_loops: Sql = embed "no_loops.sql"
 
 // At startup the server runs any of these that it hasn't run before. To change a table, add a step
 // at the end, and never edit one that has run.
@@ -125,5 +128,9 @@ pub Migrations is db.Schema {
         create index picking_list_by_finish on picking_list (finished_at)
         """,
     ),
+
+    // A rule of db_rules would follow the links again for each row, which is too slow for a tall
+    // stack. These triggers follow them once for each statement. An older build saves no loops.
+    db.step("no_loops", no_loops).ignorable(),
   ]
 }

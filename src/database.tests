@@ -2,6 +2,8 @@
 import keys
 import sql
 import server/scenarios
+import server/test_db
+import ./main
 import ./scene { add_box, add_item, block, order, seller, with_server, write_sql }
 
 with scenarios
@@ -11,6 +13,7 @@ with Keys, keys.KeyChecks = scene.fake_keys()
 fn refuser(statement: Sql) -> Text {
   write_sql(statement) catch e {
     if e.cause is :foreign_key(name) { return name }
+    if e.code == "P0001" and e.status == 500 { return "no_loops" }  // Nothing else uses `raise`.
     return "{e}".trim_prefix("it broke the rule ")
   }
 
@@ -67,5 +70,77 @@ test "an order has items just while it's listed, and only of its own products" {
       "insert into order_line values ({listed}, 'PEN', 1)",
     ]
     for statement in statements { expect refuser(statement) == "order_gets_what_it_asked_for" }
+  })
+}
+
+test "nothing can be put inside itself, however indirectly" {
+  with_server(() => {
+    tub = add_box("tub")
+    bag = add_box("bag", tub)
+    (pouch, crate, chest) = (add_box("pouch", bag), add_box("crate"), add_box("chest"))
+    statements: List<Sql> = [
+      "update thing set inside = id where id = {crate}",
+      "update thing set inside = {pouch} where id = {tub}",
+      "update thing set inside = {pouch} where id = {bag}",
+      "update thing set inside = {crate + chest} - id where id in ({crate}, {chest})",
+      "insert into thing (id, kind, label, inside) values (50, 'container', 'a', 50)",
+      """
+        insert into thing (id, kind, label, inside)
+        values (50, 'container', 'a', 51), (51, 'container', 'b', 50)
+        """,
+    ]
+    for statement in statements { expect refuser(statement) == "no_loops" }
+
+    // Turning a nest inside out makes no loop.
+    write_sql("update thing set inside = nullif(id + 1, {pouch + 1}) where id <= {pouch}")
+  })
+}
+
+test "nothing can be put in its own way, however indirectly" {
+  with_server(() => {
+    (a, b, c, d) = (add_box("a"), add_box("b"), add_box("c"), add_box("d"))
+    block(a, "under", b)
+    block(b, "behind", c)
+    block(c, "under", d)
+    statements: List<Sql> = [
+      "insert into block values ({b}, 'under', {a})",
+      "insert into block values ({d}, 'behind', {a})",
+      "update block set blocker = {a} where blocked = {c}",
+      "update block set blocked = {d} where blocked = {a}",
+    ]
+    for statement in statements { expect refuser(statement) == "no_loops" }
+
+    write_sql("insert into block values ({a}, 'under', {c}), ({b}, 'under', {d})")
+  })
+}
+
+// Each of n's 12 bits says whether one thing is in the way of another. Four things can be linked
+// with no loop in 543 ways (OEIS A003024), one of which has no links.
+test "loops are told apart among all the ways to link four things" {
+  with_server(() => {
+    counts = test_db.rows("""
+      with pair as (
+        select tail::bigint, head::bigint, (row_number() over ())::int - 1 as place
+        from generate_series(10, 40, 10) tail, generate_series(10, 40, 10) head where tail <> head)
+      select count(*) from generate_series(1, 4095) n
+      where not (
+        select has_loop(array_agg(tail order by tail, head), array_agg(head order by tail, head))
+        from pair where n >> place & 1 = 1)
+      """)
+    expect counts == [[some("542")]]
+  })
+}
+
+test "a garage that was saved before loops were checked is kept, and is checked from then on" {
+  rows: List<Sql> = [
+    """
+      insert into thing (kind, label, inside)
+      values ('container', 'tub', null), ('container', 'lid', null), ('container', 'bag', 1)
+      """,
+    "insert into block values (1, 'under', 2)",
+  ]
+  test_db.run(main.main, Migrations.steps[..13], inserts: rows, () => {
+    expect scene.steps_in(seller().get("/things/3/steps")) == "lift lid, open tub, fetch bag"
+    expect refuser("insert into block values (2, 'under', 1)") == "no_loops"
   })
 }

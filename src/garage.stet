@@ -40,7 +40,7 @@ pub fn load(edit tx: Tx) -> Garage {
   )
 }
 
-// The routes refuse every loop, so one here is a bug, and panics.
+// The routes and the database both refuse every loop, so one here is a bug, and panics.
 pub fn Garage.of(all_things: [Thing], all_blocks: [Block]) -> Garage {
   // No recorded block is overlooked.
   claim every spot in result.spots {

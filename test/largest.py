@@ -54,9 +54,13 @@ class Garage:
         run_sql(script)
 
 
-def run_sql(script):
+def run_sql(script, refused_by=None):
     command = ["psql", "-qX", "-v", "ON_ERROR_STOP=1", os.environ["DATABASE_URL"]]
-    subprocess.run(command, input=script, text=True, check=True, stdout=subprocess.DEVNULL)
+    done = subprocess.run(command, input=script, text=True, capture_output=True)
+    if refused_by:
+        assert done.returncode != 0 and refused_by in done.stderr, done.stderr
+    else:
+        assert done.returncode == 0, done.stderr
 
 
 def ordinary(garage):
@@ -178,3 +182,13 @@ with running() as server:
             "reference": "big",
             "lines": [{"sku": f"{i:064}", "quantity": 1} for i in range(ON_ORDER)],
         })
+
+    # The longest loop is refused by the route, and by the database if the route is passed by.
+    print("longest_loop", flush=True)
+    garage = Garage()
+    garage.stack([garage.add() for _ in range(THINGS)])
+    garage.store()
+    server.call("PUT", f"/things/{THINGS}/blockers/{THINGS - 2}", {"how": "behind"})
+    refusal = server.call("PUT", f"/things/1/blockers/{THINGS}", {"how": "behind"}, status=409)
+    assert refusal["code"] == "loop"
+    run_sql(f"insert into block values (1, 'behind', {THINGS})", refused_by="no_loops")
