@@ -23,8 +23,8 @@
 - Between items that add equal digging, the one whose tub, and then bag, could supply the most of the list is chosen.
 - Several lists can be open at once. A list keeps its items, but its steps are worked out on each read, so they follow any restacking. A finished list has no steps.
 - A list is finished whole. If an item is missing, cancel its order, delete the item, and enter the order again. Canceling makes an order's items spare where they were recorded, so put back any that were fetched.
-- A thing that's moved, even within its container, loses its own blocks, and those among its contents stay. Record its new blocks afterward.
-- When a thing is moved, fetched or deleted, what blocked it now blocks what it blocked: `under` if both links were, and otherwise `behind`. If that would pass the quota of blocks, the change is refused until some are removed.
+- A thing that's moved, even within its container, loses its own blocks, and those among its contents stay. Record its new blocks afterward. A move that names both a box and something in it puts them side by side.
+- When a thing is moved, fetched or deleted, what blocked it now blocks what it blocked: `under` if both links were, and otherwise `behind`. If there are several ways across the gap, `under` wins, but a block that's recorded already stays as it is. If that would pass the quota of blocks, the change is refused until some are removed.
 - A product counts as buried on a list if, when that was finished, any of its items there was blocked, or was inside something that was.
 - A suggestion moves the product's easiest item and those in the same container, up to as many as were sold in the 30 days. Its home is the unblocked container on the floor that holds the fewest things, counting earlier suggestions, or the floor if there's none. It's only made if it saves a step. At most 20 are shown, by times buried × steps saved.
 - Skus and references are compared exactly, including case. A reference can't be used again unless its order was canceled. An order has one line for each product.
