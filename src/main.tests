@@ -2,6 +2,7 @@
 // The model doesn't plan. It plays the helper, and follows each list a step at a time.
 import json
 import keys
+import random
 import server/scenarios { Reply, kill, start }
 import server/test_db
 import ./scene { add_box, add_item, ids_in, seller, try_block, try_move, with_server }
@@ -14,7 +15,7 @@ type Picks = List<Pick> where it.size <= 2
 type Product = mug | hat
 type How = under | behind
 type Lifting = all | all_but(Pick) | nothing
-type Count = Int where 1 <= it <= 2
+type Count = Int where 0 <= it <= 2
 
 type Action =
   | add(Product?, Pick)
@@ -23,23 +24,28 @@ type Action =
   | unblock(Pick)
   | move(Pick, Picks, Pick, Lifting)  // A thing, any others that go with it, and where to.
   | delete(Pick)
-  | order(Product, Count)
+  | order(mugs: Count, hats: Count)
+  | cancel(Pick)
   | make_list
-  | finish
-  | abandon
+  | finish(Pick)
+  | abandon(Pick)
+  | take_suggestion(Pick)
   | crash
 
 type Actions = List<Action> where it.size <= 24
 
-data ModelThing { id: Int, sku: Text?, inside: Int? }
+data ModelThing { id: Int, sku: Text?, inside: Int?, order: Int? = none }
 data ModelBlock { blocked: Int, blocker: Int, how: How }
-data ModelOrder { id: Int, sku: Text, count: Int, list: Int? = none }
+data ModelMove is json.Json { things: List<Int>, into: Int?, lifted: List<Int> }
+data ModelLine { sku: Text, count: Int }
+data ModelOrder { id: Int, lines: List<ModelLine>, list: Int? = none, is_picked: Bool = false }
 
 type Model {
   things: List<ModelThing> = [],
-  orders: List<ModelOrder> = [],  // Those that haven't been picked.
-  set_aside: Set<Int> = Set(),
   blocks: List<ModelBlock> = [],
+  orders: List<ModelOrder> = [],
+  open_lists: List<Int> = [],
+  times_buried: Map<Text, Int> = Map(),
 }
 
 fn pick<T: Copy>(choices: [T], n: Pick) -> T? { copy choices.get(n % max(choices.size, 1)) }
@@ -152,39 +158,79 @@ fn Model.move(edit self, moving: [Int], into: Int?, lifting: Lifting) {
   }
 
   expect outcome(try_move(moving, into, lifted)) == expected
-  if expected != "204" { return }
+  if expected == "204" { @put(moving, into) }
+}
 
+fn Model.put(edit self, moving: [Int], into: Int?) {
   @pull_out(moving)
   for edit thing in @things {
     if moving.has(thing.id) { thing.inside = into }
   }
 }
 
-fn Model.make_list(edit self) {
-  var spare = @things.filter(thing => not @set_aside.has(thing.id)), filled = List<Int>()
-  for order in @orders {
-    matching = spare.filter(thing => thing.sku == order.sku)
-    if order.list is not none or matching.size < order.count { continue }
-    spare.retain(thing => not matching.first_items(order.count).has(thing))
-    filled.push(order.id)
+fn Model.spare(self, sku: Str) -> List<ModelThing> {
+  @things.filter(thing => thing.sku == sku and thing.order is none)
+}
+
+fn Model.release(edit self, order: Int) {
+  for edit thing in @things {
+    if thing.order == order { thing.order = none }
+  }
+}
+
+fn Model.cancel(edit self, order: ModelOrder) {
+  reply = seller().delete("/orders/{order.id}")
+  expect outcome(reply) == if order.is_picked { "picked" } else { "204" }
+  if order.is_picked { return }
+
+  @release(order.id)
+  @orders.retain(each => each.id != order.id)
+}
+
+// Returns the waiting orders that can be filled, oldest first, and what the others lack.
+fn Model.share_out(self) -> (List<Int>, List<Text>) {
+  var promised = List<ModelLine>(), filled = List<Int>(), short = List<Text>()
+  for order in @orders.filter(each => each.list is none) {
+    lacks = order.lines.filter_map(line => {
+      spare = @spare(line.sku).size
+        - promised.filter(each => each.sku == line.sku).sum(each => each.count)
+      if spare < line.count { "{order.id} {line.sku} {line.count} {spare}" } else { none }
+    })
+
+    short.extend(lacks)
+    if lacks.is_empty() {
+      promised.extend(order.lines)
+      filled.push(order.id)
+    }
   }
 
+  (filled, short)
+}
+
+fn Model.make_list(edit self) {
+  (filled, short) = @share_out()
+  shortages = scene.rows_in(seller().get("/shortages"), ["order_id", "sku", "wanted", "spare"])
+  expect shortages.sorted() == short.sorted()
+
   list = seller().post("/lists", "")
-  expect list.status() == if filled.is_empty() { 409 } else { 201 }
+  expect outcome(list) == if filled.is_empty() { "nothing_to_pick" } else { "201" }
   if filled.is_empty() { return }
 
+  @open_lists.push(list.int_at("id"))
   for edit order in @orders {
     if filled.has(order.id) { order.list = list.int_at("id") }
   }
 
-  for item in @follow(list) {
-    expect not @set_aside.has(item)
-    @set_aside.add(item)
+  for (item, order) in @follow(list) {
+    edit thing = @things.first_where(each => each.id == item.id) else panic("it was just fetched")
+    expect thing.order is none
+    thing.order = order
   }
 }
 
-// Checks each step as a helper would find it, and returns the items that were fetched.
-fn Model.follow(self, list: Reply) -> List<Int> {
+// Checks each step as a helper would find it, and returns each item that was fetched, with its
+// order.
+fn Model.follow(self, list: Reply) -> List<(ModelThing, Int)> {
   var cleared = Set<Int>(), opened = Set<Int>(), fetched = List<(ModelThing, Int)>()
   for i in 0..list.int_at("steps.size") {
     (action, id) = (list.text_at("steps.{i}.action"), list.int_at("steps.{i}.thing.id"))
@@ -202,28 +248,84 @@ fn Model.follow(self, list: Reply) -> List<Int> {
   }
 
   listed = @orders.filter(order => order.list == list.int_at("id"))
-  expect fetched.size == listed.sum(order => order.count)
+  expect fetched.size == listed.sum(order => order.lines.sum(line => line.count))
   for order in listed {
-    expect fetched.count(((item, id)) => id == order.id and item.sku == order.sku) == order.count
-  }
-
-  fetched.map(((item, _)) => item.id)
-}
-
-fn Model.end_list(edit self, is_finished: Bool) {
-  id = @orders.filter_map(order => order.list).first() else return
-  items = @follow(seller().get("/lists/{id}"))
-  @set_aside.retain(item => not items.has(item))
-  if is_finished {
-    expect seller().post("/lists/{id}/finish", "").status() == 204
-    @remove(items)
-    @orders.retain(order => order.list != id)
-  } else {
-    expect seller().delete("/lists/{id}").status() == 204
-    for edit order in @orders {
-      if order.list == id { order.list = none }
+    for line in order.lines {
+      expect fetched.count(((item, id)) => id == order.id and item.sku == line.sku) == line.count
     }
   }
+
+  items = fetched.map(((item, _)) => item.id)
+  expect list.int_at("steps.size") == @steps_for(items)
+  fetched
+}
+
+// Each item is fetched, all that's in its way is cleared, and each container around it is opened.
+fn Model.steps_for(self, items: [Int]) -> Int {
+  Set.of(items + items.flat_map(id => @in_way(id))).size
+    + Set.of(items.flat_map(id => copy @chain(id)[1..])).size
+}
+
+fn Model.finish(edit self, id: Int) {
+  items = @follow(seller().get("/lists/{id}")).map(((item, _)) => item)
+  expect seller().post("/lists/{id}/finish", "").status() == 204
+  buried = items.filter(item => not @in_way(item.id).is_empty())
+  for sku in Set.of(buried.filter_map(item => item.sku)) { @times_buried.increment(sku) }
+
+  @remove(items.map(item => item.id))
+  @open_lists.retain(each => each != id)
+  for edit order in @orders {
+    if order.list == id { order.is_picked = true }
+  }
+}
+
+fn Model.abandon(edit self, id: Int) {
+  expect seller().delete("/lists/{id}").status() == 204
+  for order in @orders.filter(each => each.list == id) { @release(order.id) }
+  @open_lists.retain(each => each != id)
+  for edit order in @orders {
+    if order.list == id { order.list = none }
+  }
+}
+
+// The fewest steps that fetch a spare item of this product.
+fn Model.easiest(self, sku: Str) -> Int? { @spare(sku).map(item => @steps_for([item.id])).min() }
+
+fn Model.sold(self, sku: Str) -> Int {
+  lines = @orders.filter(order => order.is_picked).flat_map(order => order.lines)
+  lines.filter(line => line.sku == sku).sum(line => line.count)
+}
+
+fn Model.take_suggestion(edit self, n: Pick) {
+  has_home = @things.any(each => {
+    each.sku is none and each.inside is none and @blockers(each.id).is_empty()
+  })
+
+  steps_after = if has_home { 2 } else { 1 }
+  expected = @times_buried.filter_map((sku, times) => {
+    steps = try @easiest(sku)
+    is_buried = @spare(sku).all(item => not @in_way(item.id).is_empty())
+    if times < 3 or not is_buried or steps <= steps_after { return none }
+    "{sku} {times} {steps} {steps_after}"
+  })
+
+  found = seller().get("/suggestions")
+  expect scene.rows_in(found, ["sku", "times_buried", "steps_now", "steps_after"]).sorted()
+    == expected.sorted()
+  if expected.is_empty() { return }
+
+  taken = "items.{n % expected.size}"
+  (sku, move) =
+    (found.text_at("{taken}.sku"), json.decode<ModelMove>(found.json_at("{taken}.move")))
+  first = @spare(sku).first_where(item => item.id == move.things[0]) else panic("it isn't spare")
+  beside = @spare(sku).filter(item => item.inside == first.inside).map(item => item.id)
+  expect @easiest(sku) == @steps_for([first.id]) and move.things.all(id => beside.has(id))
+  expect Set.of(move.things).size == min(beside.size, @sold(sku))
+  expect Set.of(move.lifted) == Set.of(@to_lift(move.things, move.into))
+
+  expect seller().post("/moves", found.json_at("{taken}.move")).status() == 204
+  @put(move.things, move.into)
+  expect @easiest(sku) == steps_after
 }
 
 fn Model.act(edit self, action: Action, turn: Int) {
@@ -245,18 +347,30 @@ fn Model.act(edit self, action: Action, turn: Int) {
       if not moving.is_empty() { @move(moving, @pick_place(place), lifting) }
     }
     :delete(n) => {
-      id = (@pick(n) else return).id
-      is_free = not @set_aside.has(id) and not @things.any(thing => thing.inside == id)
-      expect seller().delete("/things/{id}").status() == if is_free { 204 } else { 409 }
-      if is_free { @remove([id]) }
+      thing = @pick(n) else return
+      expected = if thing.order is not none {
+        "set_aside"
+      } else if @things.any(each => each.inside == thing.id) {
+        "not_empty"
+      } else {
+        "204"
+      }
+
+      expect outcome(seller().delete("/things/{thing.id}")) == expected
+      if expected == "204" { @remove([thing.id]) }
     }
-    :order(product, count) => {
-      id = scene.order("order {turn}", [(product.name, count)])
-      @orders.push(ModelOrder { id, sku: product.name, count })
+    :order(mugs, hats) => {
+      both = [ModelLine { sku: "mug", count: mugs }, ModelLine { sku: "hat", count: hats }]
+      lines = both.filter(line => line.count > 0)
+      reply = scene.try_order("order {turn}", lines.map(line => (line.sku[..], line.count)))
+      expect reply.status() == if lines.is_empty() { 400 } else { 201 }
+      if not lines.is_empty() { @orders.push(ModelOrder { id: reply.int_at("id"), lines }) }
     }
+    :cancel(n) => @cancel(pick(@orders.reversed(), n) else return)
     :make_list => @make_list()
-    :finish => @end_list(true)
-    :abandon => @end_list(false)
+    :finish(n) => @finish(pick(@open_lists, n) else return)
+    :abandon(n) => @abandon(pick(@open_lists, n) else return)
+    :take_suggestion(n) => @take_suggestion(n)
     :crash => {
       kill()
       start([])
@@ -269,6 +383,22 @@ fn Model.compare(self) {
   expect ids_in(stored) == @things.map(thing => thing.id)
   for i, thing in @things {
     expect stored.json_at("items.{i}.inside") == json.encode(thing.inside)
+    expect stored.json_at("items.{i}.order_id") == json.encode(thing.order)
+  }
+
+  entered = seller().get("/orders")
+  expect ids_in(entered) == @orders.map(order => order.id)
+  for i, order in @orders {
+    status = if order.is_picked {
+      "picked"
+    } else if order.list is none {
+      "waiting"
+    } else {
+      "listed"
+    }
+
+    expect entered.text_at("items.{i}.status") == status
+    expect entered.json_at("items.{i}.list_id") == json.encode(order.list)
   }
 
   saved = test_db.rows("select concat_ws(' ', blocked, how, blocker) from block")
@@ -276,18 +406,24 @@ fn Model.compare(self) {
   expect saved.sorted()
     == @blocks.map(block => "{block.blocked} {block.how.name} {block.blocker}").sorted()
 
-  for id in Set.of(@orders.filter_map(order => order.list)) {
-    _ = @follow(seller().get("/lists/{id}"))
-  }
+  expect ids_in(seller().get("/lists?open=true")) == @open_lists
+  for id in @open_lists { _ = @follow(seller().get("/lists/{id}")) }
 }
 
-// Random actions seldom build much, so each day starts with a stack of three stocked tubs.
-const morning: List<Action> = [
+// A mug is put in the bottom tub, and dug out again.
+const sale: List<Action> = [:add(:mug, 0), :order(1, 0), :make_list, :finish(0)]
+
+// Random actions seldom build much, so each day starts with a stack of three stocked tubs, out of
+// which mugs have been dug often enough to want a new home.
+const stack: List<Action> = [
   :add(none, 0),
   :add(none, 1),
   :add(none, 2),
   :block(0, :under, 1),
   :block(1, :under, 2),
+]
+
+const stock: List<Action> = [
   :add(:mug, 0),
   :add(:mug, 0),
   :add(:hat, 0),
@@ -295,10 +431,18 @@ const morning: List<Action> = [
   :block(4, :under, 5),
   :add(:mug, 1),
   :add(:hat, 1),
-  :order(:mug, 2),
+  :order(2, 0),
 ]
 
-const evening: List<Action> = [:make_list, :finish, :order(:mug, 1), :order(:hat, 1), :make_list]
+const morning: List<Action> = stack + sale + sale + sale + stock
+
+const evening: List<Action> = [
+  :make_list,
+  :finish(0),
+  :take_suggestion(0),
+  :order(1, 1),
+  :make_list,
+]
 
 fn play(actions: [Action]) {
   with_server(() => {
@@ -336,4 +480,54 @@ test "several things move together, and a gap with two ways across it closes" {
 
 test "a block that's recorded already is kept when a gap closes across it" {
   play([:block(0, :behind, 2), :block(3, :under, 5), :move(1, [4], 3, :all)])
+}
+
+test "an order is canceled while it waits, while it shares a list, and after it's picked" {
+  play([
+    :order(1, 1),
+    :order(0, 2),
+    :order(0, 1),
+    :make_list,
+    :cancel(each(0..5)),
+    :make_list,
+    :abandon(1),
+  ])
+}
+
+test "a suggestion is taken with items set aside, and with no tub clear" {
+  play(
+    each(
+      [Action.take_suggestion(0)],
+      [Action.make_list, :take_suggestion(0)],
+      [Action.add(:hat, 3), :block(2, :behind, 8), :take_suggestion(0)],
+    )
+  )
+}
+
+type Seed = u32 where it < 32
+
+// Generated lists of actions are mostly short, and stay near the morning's garage.
+test "the server agrees with the model through a long day" (seed: Seed) {
+  set_time_limit(5m)
+  var rng = random.new(seed)
+  play(List.filled_by(60, _ => draw(edit rng)))
+}
+
+fn draw(edit rng: random.Rng) -> Action {
+  (a, b, c) = (Pick(rng.below(12)), Pick(rng.below(12)), Pick(rng.below(12)))
+  how = How.all[rng.below(2)]
+  match rng.below(20) {
+    0 => :add(none, a)
+    1..=3 => :add(Product.all[b % 2], a)
+    4..=8 => :block_with_neighbor(a, how, b)
+    9 => :unblock(a)
+    10 => :move(a, [b], c, :all)
+    11 => :move(a, [], c, if how is :under { :all } else { :all_but(b) })
+    12 => :delete(a)
+    13 | 14 => :order(a % 3, b % 3)
+    15 => if how is :under { :cancel(a) } else { :abandon(a) }
+    16 | 17 => :make_list
+    18 => :finish(a)
+    else => :take_suggestion(a)
+  }
 }

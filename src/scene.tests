@@ -53,12 +53,16 @@ pub fn block(blocked: Int, how: Str, blocker: Int) {
   expect try_block(blocked, how, blocker).status() == 200
 }
 
+// Gives some fields of each of a page's items, with spaces between them.
+pub fn rows_in(page: Reply, fields: [Str]) -> List<Text> {
+  List.filled_by(page.int_at("items.size"), i => {
+    fields.map(field => page.text_at("items.{i}.{field}")).join(" ")
+  })
+}
+
 // Each is like "3 under 4".
 pub fn blocks_of(id: Int) -> List<Text> {
-  page = seller().get("/things/{id}/blocks")
-  List.filled_by(page.int_at("items.size"), i => {
-    ["blocked", "how", "blocker"].map(field => page.text_at("items.{i}.{field}")).join(" ")
-  })
+  rows_in(seller().get("/things/{id}/blocks"), ["blocked", "how", "blocker"])
 }
 
 pub fn try_move(moving: [Int], into: Int?, lifted: [Int] = []) -> Reply {
