@@ -19,7 +19,9 @@ pub type Garage { pub readonly spots: List<Spot> = [], positions: Map<ThingId, P
     every blocker in spot.blockers { blocker < at }
   }
 
+  // Each thing has one spot, and is found there.
   claim every id, at in @positions { at < @spots.size and @spots[at].thing.id == id }
+  claim every at, spot in @spots { @positions.get(spot.thing.id) == some(at) }
 
   // A spot's container is the one that the seller recorded.
   claim every spot in @spots {
@@ -49,6 +51,21 @@ pub fn Garage.of(all_things: [Thing], all_blocks: [Block]) -> Garage {
     }
   }
 
+  // No block is made up.
+  claim every spot in result.spots {
+    every at in spot.blockers {
+      any block in all_blocks {
+        block.blocked == spot.thing.id and block.blocker == result.spots[at].thing.id
+      }
+    }
+  }
+
+  // It holds just the things that were recorded.
+  claim every spot in result.spots { all_things.has(spot.thing) }
+  claim every thing in all_things {
+    any spot in result.spots { spot.thing == thing }
+  }
+
   blocker_ids = blockers_by_thing(all_blocks)
   var garage = Garage {}
   for thing in digging_order(all_things, all_blocks) {
@@ -56,12 +73,19 @@ pub fn Garage.of(all_things: [Thing], all_blocks: [Block]) -> Garage {
   }
 
   if garage.spots.size != all_things.size { panic("a container is inside itself") }
+  proof pigeonhole(garage.spots, spot => spot.thing, all_things)
   garage
 }
 
 fn blockers_by_thing(all_blocks: [Block]) -> Map<ThingId, List<ThingId>> {
   claim every block in all_blocks {
     result.get(block.blocked) is some(ids) and ids.has(block.blocker)
+  }
+
+  claim every blocked, ids in result {
+    every id in ids {
+      any block in all_blocks { block.blocked == blocked and block.blocker == id }
+    }
   }
 
   var found = Map<ThingId, List<ThingId>>()
@@ -74,7 +98,10 @@ fn Garage.push(edit self, thing: Thing, blocker_ids: [ThingId]) {
   claim @spots.last() is some(spot)
     and spot.thing == thing
     and every id in blocker_ids { @is_blocked_by(spot, id) }
+  claim @spots.last() is some(spot)
+    and every at in spot.blockers { blocker_ids.has(@spots[at].thing.id) }
 
+  if @positions.has(thing.id) { panic("a thing comes once") }
   container = thing.inside.map(id => @position(id) else panic("a container comes first"))
   blockers = blocker_ids.map(id => @position(id) else panic("a blocker comes first"))
   @positions[thing.id] = @spots.size
@@ -108,13 +135,21 @@ pub fn Garage.spare_items(self) -> Map<Text, List<Position>> {
 // A container's contents come right after it, so that a helper is done with one tub before the
 // next.
 fn digging_order(all_things: [Thing], all_blocks: [Block]) -> List<Thing> {
+  claim every thing in result { all_things.has(thing) }
+
   edges = all_blocks.map(block => (block.blocked, block.blocker))
   :sorted(ids) = graph.dependency_order(all_things.map(thing => thing.id), edges)
     else panic("a thing blocks itself")
 
   by_id = Map.of(all_things, thing => (thing.id, thing))
+  prove every _, thing in by_id { all_things.has(thing) }
   var contents = Map<ThingId, List<Thing>>(), to_visit = List<Thing>()
   for id in reverse ids {
+    invariant every thing in to_visit { all_things.has(thing) }
+    invariant every _, inside in contents {
+      every thing in inside { all_things.has(thing) }
+    }
+
     thing = by_id.get(id) else panic("a block names a thing that's there")
     if thing.inside is some(container) {
       contents.get_or_insert(container, []).push(thing)
@@ -125,6 +160,13 @@ fn digging_order(all_things: [Thing], all_blocks: [Block]) -> List<Thing> {
 
   var ordered = List<Thing>()
   while to_visit.pop() is some(thing) {
+    invariant every each in to_visit { all_things.has(each) }
+    invariant every _, inside in contents {
+      every each in inside { all_things.has(each) }
+    }
+
+    invariant every each in ordered { all_things.has(each) }
+
     to_visit.append(contents.swap_remove(thing.id) else [])
     ordered.push(thing)
   }
