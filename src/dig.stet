@@ -12,7 +12,7 @@ spec fn clears(step: Step, at: Int) -> Bool { step.at == at and step.action is n
 spec fn opens(step: Step, at: Int) -> Bool { step.at == at and step.action is :open }
 
 // Whether a later step is held up until this one is done.
-spec fn makes_way(garage: Garage, step: Step, later: Step) -> Bool {
+pub spec fn makes_way(garage: Garage, step: Step, later: Step) -> Bool {
   spot = garage.spots.get(later.at) else return false
   if step.action is :open { spot.container == some(step.at) } else { spot.blockers.has(step.at) }
 }

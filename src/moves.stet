@@ -1,4 +1,6 @@
 // The seller records that things have been moved.
+part proofs/moves
+
 import error
 import json { Json }
 import server/db { Tx }
@@ -23,38 +25,135 @@ pub data Move {
 pub Move is Json { writes_null = true }
 
 fn move(_: Staff<Text>, edit tx: Tx, asked: Move) {
+  // Nothing is written until the move has been checked against the garage as it's stored.
+  claim before access.Turn.blocks(_) {
+    any garage.load(_) returned loaded { check_move(loaded, asked) returned _ }
+  }
+
+  claim before access.Turn.things(_) {
+    any garage.load(_) returned loaded { check_move(loaded, asked) returned _ }
+  }
+
   turn = access.take_turn(edit tx)
   check_move(garage.load(edit tx), asked)
   blocks.pull_out(edit tx, turn, asked.things)
   tx.execute("update {turn.things()} set inside = {asked.into} where id = any({asked.things})")
 }
 
+spec fn Move.clears(self, id: ThingId) -> Bool { @things.has(id) or @lifted.has(id) }
+
+spec fn is_cleared(garage: Garage, at: Int, asked: Move) -> Bool {
+  garage.spots.get(at) is some(spot) and asked.clears(spot.thing.id)
+}
+
+// Whether a move clears all that blocks a thing or its containers, and all that blocks those.
+spec fn can_reach(garage: Garage, at: Int, asked: Move) -> Bool {
+  decreases at
+
+  spot = garage.spots.get(at) else return false
+  (if spot.container is some(container) { can_reach(garage, container, asked) })
+    and every blocker in spot.blockers {
+      is_cleared(garage, blocker, asked) and can_reach(garage, blocker, asked)
+    }
+}
+
+// Whether a thing would be carried off with the `moving` things.
+spec fn goes_along(garage: Garage, at: Int, moving: Set<ThingId>) -> Bool {
+  decreases at
+
+  spot = garage.spots.get(at) else return false
+  moving.has(spot.thing.id)
+    or (spot.container is some(container) and goes_along(garage, container, moving))
+}
+
+spec fn is_possible(garage: Garage, asked: Move) -> Bool {
+  (every id in asked.things {
+    garage.position(id) is some(at) and can_reach(garage, at, asked)
+  })
+    and if asked.into is some(id) {
+      garage.position(id) is some(at)
+        and garage.spots[at].thing.kind is :container
+        and can_reach(garage, at, asked)
+        and not goes_along(garage, at, Set.of(asked.things))
+    }
+}
+
 fn check_move(garage: Garage, asked: Move) {
+  // A move is accepted just when its way is clear at both ends, and it puts nothing inside itself.
+  claim succeeds == is_possible(garage, asked)
+
   moving = asked.things.map(id => error.found(garage.position(id)))
   into = asked.into.map(id => error.found(garage.position(id)))
   if into is some(at) {
     if garage.spots[at].thing.kind is not :container { fail things.not_a_container() }
-    if is_within(garage, at, Set.of(moving)) {
+    if is_within(garage, at, Set.of(asked.things)) {
       fail error.conflict("That would put a container inside itself.", code: "loop")
     }
   }
 
   lifted = Set.of(asked.lifted)
-  if in_the_way(garage, moving, into).first_where(id => not lifted.has(id)) is some(id) {
+  needed = in_the_way(garage, moving, into)
+  prove every at in moving { is_cleared(garage, at, asked) }
+  prove every id in needed { not asked.things.has(id) }
+  prove needed.all(id => asked.clears(id)) == is_open_to(garage, moving, into, asked)
+  if needed.first_where(id => not lifted.has(id)) is some(id) {
     fail error.conflict("Thing {id} has to be lifted first.", code: "blocked")
   }
 }
 
 // Whether a thing is one of `boxes`, or is inside one at any depth.
-fn is_within(garage: Garage, start: Position, boxes: Set<Position>) -> Bool {
+fn is_within(garage: Garage, start: Position, boxes: Set<ThingId>) -> Bool {
+  claim result == goes_along(garage, start, boxes)
+
   var at = start
-  while not boxes.has(at) { at = garage.spots[at].container else return false }
+  while not boxes.has(garage.spots[at].thing.id) {
+    invariant goes_along(garage, at, boxes) == goes_along(garage, start, boxes)
+
+    at = garage.spots[at].container else return false
+  }
+
   true
+}
+
+spec fn is_open_to(garage: Garage, moving: [Position], into: Position?, asked: Move) -> Bool {
+  (every at in moving { can_reach(garage, at, asked) })
+    and if into is some(at) { can_reach(garage, at, asked) }
 }
 
 // What has to be lifted to get some things out, and to open the container that they're going into.
 pub fn in_the_way(garage: Garage, moving: [Position], into: Position?) -> List<ThingId> {
+  // Lifting these clears the way, and no other way of clearing it leaves one out.
+  claim every asked: Move {
+    if every at in moving { is_cleared(garage, at, asked) } {
+      result.all(id => asked.clears(id)) == is_open_to(garage, moving, into, asked)
+    }
+  }
+
+  claim every at in moving { not result.has(garage.spots[at].thing.id) }
+
   to_open: List<Position> = if into is some(at) { [at] } else { [] }
-  lifts = dig.steps(garage, moving, to_open).filter(step => step.action is :lift)
-  lifts.map(step => garage.spots[step.at].thing.id)
+  steps = dig.steps(garage, moving, to_open)
+  prove is_complete(garage, steps)
+  prove every asked: Move {
+    if every step in steps { step.action is :open or is_cleared(garage, step.at, asked) } {
+      every step in steps { can_reach(garage, step.at, asked) }
+    }
+  } by {
+    prove every step in steps { can_reach(garage, step.at, asked) } by {
+      steps_are_enough(garage, steps, asked, step.at)
+    }
+  }
+
+  prove every asked: Move {
+    if (every at in moving { is_cleared(garage, at, asked) })
+        and is_open_to(garage, moving, into, asked) {
+      every step in steps { is_covered(garage, step, asked) }
+    }
+  } by {
+    prove every step in steps { is_covered(garage, step, asked) } by {
+      step_is_needed(garage, steps, asked, step)
+    }
+  }
+
+  steps.filter(step => step.action is :lift).map(step => garage.spots[step.at].thing.id)
 }
