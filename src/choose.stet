@@ -5,10 +5,20 @@ import ./tally { Tally }
 // `count` of these identical items are needed.
 pub data Need { items: List<Position>, count: Size }
 
+// Whether the needs are the same, apart from the order of each one's items.
+pub spec fn is_reordering(needs: [Need], before: [Need]) -> Bool {
+  needs.size == before.size and every i, need in needs {
+    need.count == before[i].count and is_permutation(need.items, before[i].items)
+  }
+}
+
 // Reorders each need's items so that its first `count` are the ones to fetch. Afterward, exchanging
 // one of those for another of its items wouldn't save a step.
 pub fn cheapest_first(garage: Garage, edit needs: List<Need>) {
   require needs.all(need => need.count <= need.items.size)
+
+  // No item is lost, repeated or given to another product.
+  claim is_reordering(needs, old needs)
 
   prefer_company(garage, edit needs)
 
@@ -29,6 +39,8 @@ pub fn cheapest_first(garage: Garage, edit needs: List<Need>) {
 }
 
 fn Need.choose(edit self, edit tally: Tally) {
+  claim @count == old @count and is_permutation(@items, old @items)
+
   for chosen in 0..@count {
     best = tally.cheapest(@items[chosen..]) else panic("there are enough items")
 
@@ -40,6 +52,8 @@ fn Need.choose(edit self, edit tally: Tally) {
 }
 
 fn Need.improve(edit self, edit tally: Tally) -> Bool {
+  claim @count == old @count and is_permutation(@items, old @items)
+
   var has_improved = false
   for chosen in 0..@count {
     saved = tally.remove(@items[chosen])
@@ -57,6 +71,8 @@ fn Need.improve(edit self, edit tally: Tally) -> Bool {
 // Settles ties in favor of the tub, and then the bag, that could supply the most of what's needed.
 // Otherwise three mugs might come from three tubs, when one tub has them all.
 fn prefer_company(garage: Garage, edit needs: List<Need>) {
+  claim is_reordering(needs, old needs)
+
   var outermost = List<Position>()
   for at, spot in garage.spots {
     outermost.push(if spot.container is some(container) { outermost[container] } else { at })

@@ -43,7 +43,7 @@ PickingList is Json { writes_null = true }
 fn make_list(_: SignedIn<Text>, edit tx: Tx) -> http.Noted<db.NoNote, Int> {
   turn = access.take_turn(edit tx)
   loaded = garage.load(edit tx)
-  picks = plan.for_orders(loaded, orders.waiting(edit tx)).picks(loaded)
+  picks = plan.pick(loaded, orders.waiting(edit tx))
   if picks.is_empty() {
     fail error.conflict("No waiting order can be filled. See /shortages.", code: "nothing_to_pick")
   }

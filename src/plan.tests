@@ -7,8 +7,8 @@ fn order_of(id: Int, wanted: [(Str, Int)]) -> Order {
   Order { id: OrderId(id), reference: "{id}", lines: json.AsText(lines) }
 }
 
-fn items_for(drawn: Garage, made: Plan, order_id: OrderId) -> List<things.Thing> {
-  made.picks(drawn)
+fn items_for(drawn: Garage, waiting: [Order], order_id: OrderId) -> List<things.Thing> {
+  pick(drawn, waiting)
     .filter_map((at, id) => if id == order_id { copy drawn.spots[at].thing } else { none })
 }
 
@@ -20,7 +20,7 @@ test "an order that's short holds nothing, so a later one gets the stock" {
     order_of(3, [("MUG", 1)]),
   ]
   made = for_orders(drawn, waiting)
-  expect made.picks(drawn).values() == [OrderId(2)]
+  expect pick(drawn, waiting).values() == [OrderId(2)]
   expect made.short == [
     Shortage { order_id: OrderId(1), sku: "PEN", wanted: 2, spare: 0 },
     Shortage { order_id: OrderId(3), sku: "MUG", wanted: 1, spare: 0 },
@@ -50,7 +50,7 @@ test "each order gets exactly what it asked for from the spare items, or is shor
   var left = stored.filter(thing => thing.order_id is none)
   for order in waiting {
     lines = order.lines.value
-    got = items_for(drawn, made, order.id)
+    got = items_for(drawn, waiting, order.id)
     can_fill = lines.all(line => left.count(thing => thing.sku == line.sku) >= line.quantity)
     expect made.short.any(each => each.order_id == order.id) == not can_fill
     expect got.size == if can_fill { lines.sum(line => line.quantity) } else { 0 }
