@@ -41,6 +41,10 @@ PickingList is Json { writes_null = true }
 
 // Takes in every waiting order that can be filled, and returns the list's id.
 fn make_list(_: SignedIn<Text>, edit tx: Tx) -> http.Noted<db.NoNote, Int> {
+  // No other change can take the items or the orders once they've been read.
+  claim before garage.load(_) { access.take_turn returned _ }
+  claim before orders.waiting(_) { access.take_turn returned _ }
+
   turn = access.take_turn(edit tx)
   loaded = garage.load(edit tx)
   picks = plan.pick(loaded, orders.waiting(edit tx))
@@ -87,6 +91,12 @@ fn in_full(edit tx: Tx, summary: Summary) -> PickingList {
 }
 
 fn set_aside_for(garage: Garage, listed: [Order]) -> List<Position> {
+  // A list fetches all of its orders' items, and nobody else's.
+  claim every at in result { at < garage.spots.size }
+  claim every at, spot in garage.spots {
+    result.has(at) == any order in listed { spot.thing.order_id == some(order.id) }
+  }
+
   ids = Set.of(listed.map(order => order.id))
   var items = List<Position>()
   for at, spot in garage.spots {

@@ -25,7 +25,9 @@ pub data Move {
 pub Move is Json { writes_null = true }
 
 fn move(_: Staff<Text>, edit tx: Tx, asked: Move) {
-  // Nothing is written until the move has been checked against the garage as it's stored.
+  // Nothing is written until the move has been checked against the garage as it's stored, which
+  // no other change can alter meanwhile.
+  claim before garage.load(_) { access.take_turn returned _ }
   claim before access.Turn.blocks(_) {
     any garage.load(_) returned loaded { check_move(loaded, asked) returned _ }
   }
