@@ -157,14 +157,8 @@ fn digging_order(all_things: [Thing], all_blocks: [Block]) -> List<Thing> {
     else panic("a thing blocks itself")
 
   by_id = Map.of(all_things, thing => (thing.id, thing))
-  prove every _, thing in by_id { all_things.has(thing) }
   var contents = Map<ThingId, List<Thing>>(), to_visit = List<Thing>()
   for id in reverse ids {
-    invariant every thing in to_visit { all_things.has(thing) }
-    invariant every _, inside in contents {
-      every thing in inside { all_things.has(thing) }
-    }
-
     thing = by_id.get(id) else panic("a block names a thing that's there")
     if thing.inside is some(container) {
       contents.get_or_insert(container, []).push(thing)

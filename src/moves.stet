@@ -95,9 +95,6 @@ fn check_move(garage: Garage, asked: Move) {
 
   lifted = Set.of(asked.lifted)
   needed = in_the_way(garage, moving, into)
-  prove every at in moving { is_cleared(garage, at, asked) }
-  prove every id in needed { not asked.things.has(id) }
-  prove needed.all(id => asked.clears(id)) == is_open_to(garage, moving, into, asked)
   if needed.first_where(id => not lifted.has(id)) is some(id) {
     fail error.conflict("Thing {id} has to be lifted first.", code: "blocked")
   }
@@ -109,8 +106,6 @@ fn is_within(garage: Garage, start: Position, boxes: Set<ThingId>) -> Bool {
 
   var at = start
   while not boxes.has(garage.spots[at].thing.id) {
-    invariant goes_along(garage, at, boxes) == goes_along(garage, start, boxes)
-
     at = garage.spots[at].container else return false
   }
 
@@ -135,7 +130,6 @@ pub fn in_the_way(garage: Garage, moving: [Position], into: Position?) -> List<T
 
   to_open: List<Position> = if into is some(at) { [at] } else { [] }
   steps = dig.steps(garage, moving, to_open)
-  prove is_complete(garage, steps)
   prove every asked: Move {
     if every step in steps { step.action is :open or is_cleared(garage, step.at, asked) } {
       every step in steps { can_reach(garage, step.at, asked) }

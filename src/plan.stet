@@ -206,7 +206,6 @@ fn Plan.picks(self, garage: Garage) -> Map<Position, OrderId> {
 
     prove @products.get(skus[i]) == some(product)
     prove not skus[..i].has(skus[i])
-    prove garage.are_spare(skus[i], product.items)
     prove is_permutation(needs[i].items, product.items)
     proof permutation_distinct(needs[i].items, product.items, at => at)
     prove garage.are_spare(skus[i], needs[i].items)

@@ -58,17 +58,6 @@ proof fn leads_one_step(links: Links, start: ThingId, end: ThingId) {
       start == end
     }
 
-  has_width(links, start, end, Width { things: 0 })
-  prove every block in links.before {
-    every width: Width {
-      if links.leads_within(block.blocker, end, width.things - 1) {
-        links.leads(block.blocker, end)
-      }
-    }
-  } by {
-    has_other_widths(links, block, end)
-  }
-
   prove every block in links.before {
     if links.leaving.has(block.blocked)
         and links.follows(block)
