@@ -57,27 +57,47 @@ Every route but `GET /healthz` needs a bearer token. The seller can call them al
 
 Lists of things, blocks, orders, lists and helpers come as `{items, next}`. Pass `next` as `after` for the following page, and `limit` for shorter ones. A write that's repeated with the same `Idempotency-Key` header is done once, apart from `POST /helpers`.
 
-An error is `{error, code}`. The codes for a 409 are `blocked`, `loop`, `not_neighbors`, `not_a_container`, `not_empty`, `set_aside`, `duplicate`, `picked`, `finished`, `nothing_to_pick` and `over_quota`. The quotas are 20,000 things, 50,000 blocks, and 5,000 items on orders that haven't been picked. At those sizes a list takes a second or two.
+An error is `{error, code}`. The codes for a 409 are `blocked`, `loop`, `not_neighbors`, `not_a_container`, `not_empty`, `set_aside`, `duplicate`, `picked`, `finished`, `nothing_to_pick` and `over_quota`. The quotas are 20,000 things, 50,000 blocks, and 5,000 items on orders that haven't been picked. At those sizes a list takes one to four seconds.
 
 ## What's proved, checked and tested
-**Proved,** of the steps that are worked out from the things and blocks that were read (src/dig.stet and src/garage.stet):
+**Proved,** of what's worked out from the rows that were read:
+
+The steps (src/dig.stet and src/garage.stet)
 - Nothing is lifted, opened or fetched before everything that blocks it has been cleared, and its container has been opened.
 - No container is opened twice, and nothing is lifted or fetched twice.
-- Every item that they're asked for is fetched, and no other.
+- Every item that they're asked for is fetched, and no other. A list asks for just the items that are set aside for its orders.
 - Nothing is lifted or opened unless another step needs it, or it's the container that a move fills.
+- No recorded block is overlooked, and none is made up.
 
-Reading and sorting the rows, finding a list's items among them, and turning the steps into a reply are only tested. If the rows had a loop, the request would fail instead of giving steps.
+Which item goes to which order (src/plan.stet and src/choose.stet)
+- Orders are served in the order in which they were read. Each is filled just if the spare items that earlier ones left are enough for all of it.
+- An order that's filled gets exactly the products and quantities that it asked for, and any other gets nothing.
+- Only spare items are picked, and each goes to one order.
 
-**Checked by the database at every commit:**
+Moves (src/moves.stet)
+- A move passes its check just when its things exist, it names all that's in the way at both ends, and it goes to the floor or into a container that isn't carried along with it.
+- Its route changes no thing or block until that check has passed.
+
+Stacks (src/gaps.stet)
+- When things leave, whatever blocked a thing that stays by way of them is given a block on it, however wide the gap. No other block is made.
+- Such a block says `under` just if some way across the gap was under at every link.
+- This says nothing of a gap that's refused for the quota of blocks. When that happens is only tested.
+
+The proofs stop at the SQL and at the replies. That a statement reads the right rows, with the oldest order first, and saves what was worked out is only tested, and so is turning the steps into a reply. A move and a new list are proved to ask for the garage's lock before they read it. Other changes take the lock too, and what it does is only tested. No proof rules out a panic, which fails the request and saves nothing.
+
+**Checked on every call** that loads the garage: each thing is placed once, after its container and its blockers. If the rows had a loop, the request would fail instead of giving steps.
+
+**Checked by the database,** whichever route or program writes:
 - An item is set aside for at most one order, and can't be switched to another without being released.
-- An order on an open list has exactly the products and quantities that it asked for.
+- A listed order has exactly the products and quantities that it asked for, and any other has no items.
 - Only containers hold things, and a block joins two things in the same place.
-- Nothing is inside itself or in its own way, however indirectly (src/no_loops.sql).
+- Nothing is inside itself or in its own way, however indirectly, even if two writers each add half of a loop (src/no_loops.sql).
 
 **Only tested,** by examples, by generated days against a model, and by scripts that run the largest garages and race two copies:
-- A box carries its contents when it's moved, and a move is refused until its way is clear.
-- Loops are refused, and a stack closes up when something leaves it.
-- Older orders are served first, and no exchange of one item for an identical spare would shorten a new list. It isn't always the shortest possible.
-- The suggestions, and who may call what.
+- A box carries its contents when it's moved.
+- A block that would make a loop gets a 409, before the database has to refuse it.
+- No exchange of one item for an identical spare would shorten a new list. It isn't always the shortest possible.
+- Finishing and abandoning lists, canceling orders, and the shortages that are shown.
+- The suggestions, the quotas, the limits on labels, and who may call what.
 
 NOTES.md has the decisions that the brief left open.
