@@ -14,12 +14,12 @@ class Server:
     def __init__(self, port):
         self.url = f"http://127.0.0.1:{port}"
 
-    def send(self, method, path, body=None):
+    def send(self, method, path, body=None, token=TOKEN):
         request = urllib.request.Request(
             self.url + path,
             method=method,
             data=None if body is None else json.dumps(body).encode(),
-            headers={"authorization": f"Bearer {TOKEN}", "content-type": "application/json"},
+            headers={"authorization": f"Bearer {token}", "content-type": "application/json"},
         )
         try:
             reply = urllib.request.urlopen(request, timeout=60)
