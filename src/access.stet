@@ -1,5 +1,6 @@
 // Who is calling, and the tables that statements may reach.
 
+import error
 import keys
 import sql
 import server/auth
@@ -16,6 +17,9 @@ pub type Role = helper | seller
 
 data TokenOwner is sql.Row { id: Int }
 
+// A helper's id as a caller is this, and then the id of their row.
+const helper_prefix: Str = "helper "
+
 // The seller's token is a setting. A helper's is stored, as its hash.
 pub fn sign_in(request: http.SignInRequest, seller_token: keys.Key) -> auth.SignIn<Text> {
   proof = auth.verify_key("SELLER_TOKEN", request.bearer(), seller_token) catch e {
@@ -28,7 +32,7 @@ pub fn sign_in(request: http.SignInRequest, seller_token: keys.Key) -> auth.Sign
 
   auth.by_hash(request.bearer(), hash => {
     helper = Helpers.whole().find_by_token<TokenOwner>("token_hash", hash) else return :unknown
-    :found("helper {helper.id}", Int(Role.helper))
+    :found("{helper_prefix}{helper.id}", Int(Role.helper))
   })
 }
 
@@ -94,7 +98,23 @@ Garages is tables.Shared { name = "garage" }
 
 pub check Turn {}
 
-pub fn take_turn(edit tx: Tx) -> Turn {
+// A helper may be dismissed while they wait, so they're looked up again. The lock on their row makes
+// a later dismissal wait until this change is over.
+pub fn take_turn(edit tx: Tx, caller: http.SignedIn<Text>) -> Turn {
+  turn = wait_for_turn(edit tx)
+  if caller.role == Int(Role.seller) { return turn }
+
+  id = caller.id.strip_prefix(helper_prefix)?.to_int() else panic("any other caller is a helper")
+  if tx.one<Int>("select id from {Helpers.rows()} where id = {id} for share") is none {
+    fail error.new(401, "That token has been withdrawn.")
+  }
+
+  turn
+}
+
+pub fn take_sellers_turn(edit tx: Tx, _seller: http.Staff<Text>) -> Turn { wait_for_turn(edit tx) }
+
+fn wait_for_turn(edit tx: Tx) -> Turn {
   _ = row.required(tx.one<Int>("select id from {Garages.rows()} for update"))
   Turn {}
 }

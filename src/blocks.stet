@@ -29,8 +29,8 @@ pub Block is Row { keyed_by = ["blocked", "blocker"] }
 
 data NewBlock is Json { how: How }
 
-fn put_block(_: Staff<Text>, edit tx: Tx, id: ThingId, blocker: ThingId, new: NewBlock) -> Block {
-  turn = access.take_turn(edit tx)
+fn put_block(seller: Staff<Text>, edit tx: Tx, id: ThingId, blocker: ThingId, new: NewBlock) -> Block {
+  turn = access.take_sellers_turn(edit tx, seller)
   if things.find(edit tx, id).inside != things.find(edit tx, blocker).inside {
     fail error.conflict(
       "A thing and its blocker have to be in the same container, or both on the floor.",
@@ -66,8 +66,8 @@ fn count(edit tx: Tx) -> Int {
   row.required(tx.one<Int>("select count(*) from {access.blocks()}"))
 }
 
-fn remove_block(_: Staff<Text>, edit tx: Tx, id: ThingId, blocker: ThingId) {
-  turn = access.take_turn(edit tx)
+fn remove_block(seller: Staff<Text>, edit tx: Tx, id: ThingId, blocker: ThingId) {
+  turn = access.take_sellers_turn(edit tx, seller)
   tx.must_change("delete from {turn.blocks()} where blocked = {id} and blocker = {blocker}")
 }
 

@@ -24,10 +24,10 @@ pub data Move {
 
 pub Move is Json { writes_null = true }
 
-fn move(_: Staff<Text>, edit tx: Tx, asked: Move) {
+fn move(seller: Staff<Text>, edit tx: Tx, asked: Move) {
   // Nothing is written until the move has been checked against the garage as it's stored, which
   // no other change can alter meanwhile.
-  claim before garage.load(_) { access.take_turn returned _ }
+  claim before garage.load(_) { access.take_sellers_turn returned _ }
   claim before access.Turn.blocks(_) {
     any garage.load(_) returned loaded { check_move(loaded, asked) returned _ }
   }
@@ -36,7 +36,7 @@ fn move(_: Staff<Text>, edit tx: Tx, asked: Move) {
     any garage.load(_) returned loaded { check_move(loaded, asked) returned _ }
   }
 
-  turn = access.take_turn(edit tx)
+  turn = access.take_sellers_turn(edit tx, seller)
   check_move(garage.load(edit tx), asked)
   blocks.pull_out(edit tx, turn, asked.things)
   tx.execute("update {turn.things()} set inside = {asked.into} where id = any({asked.things})")

@@ -70,8 +70,8 @@ pub fn on_list(edit tx: Tx, list_id: Int) -> List<Order> {
 data NewOrder is Json { reference: Label, lines: Lines }
 data StoredLine is Row { order_id: OrderId, line: Line }
 
-fn add_order(_: Staff<Text>, edit tx: Tx, new: NewOrder) -> Created<Order> {
-  turn = access.take_turn(edit tx)
+fn add_order(seller: Staff<Text>, edit tx: Tx, new: NewOrder) -> Created<Order> {
+  turn = access.take_sellers_turn(edit tx, seller)
   on_order = tx.one<Int>("""
     select coalesce(sum(quantity), 0)
     from {access.order_lines()} join {access.orders()} on orders.id = order_line.order_id
@@ -101,8 +101,8 @@ fn list_orders(_: SignedIn<Text>, filter: Filter, paging: owned.Wanted<100>) -> 
 
 fn show_order(_: SignedIn<Text>, edit tx: Tx, id: OrderId) -> Order { find(edit tx, id) }
 
-fn cancel(_: Staff<Text>, edit tx: Tx, id: OrderId) {
-  turn = access.take_turn(edit tx)
+fn cancel(seller: Staff<Text>, edit tx: Tx, id: OrderId) {
+  turn = access.take_sellers_turn(edit tx, seller)
   if find(edit tx, id).status is :picked {
     fail error.conflict("That order has been picked.", code: "picked")
   }

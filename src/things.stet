@@ -53,12 +53,12 @@ type Copies = Int where 1 <= it <= 1_000
 data NewThings is Json { kind: Kind, label: Label, sku: Sku?, inside: ThingId?, count: Copies = 1 }
 data Added is Json { items: List<Thing> }
 
-fn add_things(_: Staff<Text>, edit tx: Tx, new: NewThings) -> Created<Added> {
+fn add_things(seller: Staff<Text>, edit tx: Tx, new: NewThings) -> Created<Added> {
   if (new.kind is :stock) != (new.sku is not none) {
     fail error.with_field(error.bad_request("Stock needs a sku, and nothing else has one."), "sku")
   }
 
-  turn = access.take_turn(edit tx)
+  turn = access.take_sellers_turn(edit tx, seller)
   if new.inside is some(id) and find(edit tx, id).kind is not :container { fail not_a_container() }
 
   stored = row.required(tx.one<Int>("select count(*) from {access.things()}"))
@@ -91,14 +91,14 @@ fn show_thing(_: SignedIn<Text>, edit tx: Tx, id: ThingId) -> Thing { find(edit 
 
 data NewLabel is Json { label: Label }
 
-fn relabel(_: Staff<Text>, edit tx: Tx, id: ThingId, new: NewLabel) -> Thing {
-  turn = access.take_turn(edit tx)
+fn relabel(seller: Staff<Text>, edit tx: Tx, id: ThingId, new: NewLabel) -> Thing {
+  turn = access.take_sellers_turn(edit tx, seller)
   tx.must_change("update {turn.things()} set label = {new.label} where id = {id}")
   find(edit tx, id)
 }
 
-fn forget(_: Staff<Text>, edit tx: Tx, id: ThingId) {
-  turn = access.take_turn(edit tx)
+fn forget(seller: Staff<Text>, edit tx: Tx, id: ThingId) {
+  turn = access.take_sellers_turn(edit tx, seller)
   if find(edit tx, id).order_id is some(order_id) {
     fail error.conflict("It's set aside for order {order_id}.", code: "set_aside")
   }
