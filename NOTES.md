@@ -18,6 +18,7 @@
 
 ## Other rules
 - There's one garage. Every helper can see all of it, and can finish or abandon any list.
+- Once a helper's dismissal has been answered, they change nothing more. A change of theirs that's under way is finished first, and one that's waiting for its turn gets 401.
 - Each lift, open and fetch counts as one step. Weights, sizes and capacities aren't known.
 - A box that's lifted is set down with its contents, and can be opened there. A wanted item that's in the way is fetched, and not lifted first.
 - Between items that add equal digging, the one whose tub, and then bag, could supply the most of the list is chosen.

@@ -98,8 +98,8 @@ Garages is tables.Shared { name = "garage" }
 
 pub check Turn {}
 
-// A helper may be dismissed while they wait, so they're looked up again. The lock on their row makes
-// a later dismissal wait until this change is over.
+// A helper may be dismissed while they wait, so they're looked up again. The lock on their row
+// makes a later dismissal wait until this change is over.
 pub fn take_turn(edit tx: Tx, caller: http.SignedIn<Text>) -> Turn {
   turn = wait_for_turn(edit tx)
   if caller.role == Int(Role.seller) { return turn }

@@ -29,7 +29,13 @@ pub Block is Row { keyed_by = ["blocked", "blocker"] }
 
 data NewBlock is Json { how: How }
 
-fn put_block(seller: Staff<Text>, edit tx: Tx, id: ThingId, blocker: ThingId, new: NewBlock) -> Block {
+fn put_block(
+  seller: Staff<Text>,
+  edit tx: Tx,
+  id: ThingId,
+  blocker: ThingId,
+  new: NewBlock,
+) -> Block {
   turn = access.take_sellers_turn(edit tx, seller)
   if things.find(edit tx, id).inside != things.find(edit tx, blocker).inside {
     fail error.conflict(

@@ -40,12 +40,12 @@ data PickingList {
 PickingList is Json { writes_null = true }
 
 // Takes in every waiting order that can be filled, and returns the list's id.
-fn make_list(_: SignedIn<Text>, edit tx: Tx) -> http.Noted<db.NoNote, Int> {
+fn make_list(caller: SignedIn<Text>, edit tx: Tx) -> http.Noted<db.NoNote, Int> {
   // No other change can take the items or the orders once they've been read.
   claim before garage.load(_) { access.take_turn returned _ }
   claim before orders.waiting(_) { access.take_turn returned _ }
 
-  turn = access.take_turn(edit tx)
+  turn = access.take_turn(edit tx, caller)
   loaded = garage.load(edit tx)
   picks = plan.pick(loaded, orders.waiting(edit tx))
   if picks.is_empty() {
@@ -121,8 +121,8 @@ fn check_is_open(edit tx: Tx, id: Int) {
 }
 
 // Its items have left the garage, and whatever was lifted has been put back.
-fn finish(_: SignedIn<Text>, edit tx: Tx, id: Int) {
-  turn = access.take_turn(edit tx)
+fn finish(caller: SignedIn<Text>, edit tx: Tx, id: Int) {
+  turn = access.take_turn(edit tx, caller)
   check_is_open(edit tx, id)
   loaded = garage.load(edit tx)
   fetched = set_aside_for(loaded, orders.on_list(edit tx, id))
@@ -134,8 +134,8 @@ fn finish(_: SignedIn<Text>, edit tx: Tx, id: Int) {
 }
 
 // Its items are spare again, and its orders go back to waiting.
-fn abandon(_: SignedIn<Text>, edit tx: Tx, id: Int) {
-  turn = access.take_turn(edit tx)
+fn abandon(caller: SignedIn<Text>, edit tx: Tx, id: Int) {
+  turn = access.take_turn(edit tx, caller)
   check_is_open(edit tx, id)
   ids = orders.on_list(edit tx, id).map(order => order.id)
   orders.release_items(edit tx, turn, ids)
