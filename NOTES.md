@@ -4,6 +4,7 @@
 - **Can something block a thing in another container?** Decided: no. A block joins two things in the same container, or two on the floor. What's in the way of a bag from outside is in the way of its tub, and is recorded there.
 - **Does "nothing is moved until it's cleared" cover the seller's own moves?** Decided: yes. A move has to name everything that was lifted to make it. Adding or deleting a thing only corrects the record, and needs no digging.
 - **Must a list be the shortest possible?** Decided: no, since that's as hard as set cover. Each item is chosen for adding the fewest steps, and no exchange of one item for an identical spare would shorten the list.
+- **What if comparing the items would take minutes?** That can happen with thousands of identical items behind thousands of blocks. Decided: comparing stops after a few seconds' work, and the rest of the list, or of the suggestions, takes the first items that will do. The list can still be followed, but may be longer, and the reply doesn't say so. The alternative is lower quotas.
 - **Who gets the stock when there isn't enough?** Decided: the oldest order that can be filled whole. An order that can't be filled waits and holds nothing, so later, smaller orders can pass it.
 - **What is "popular and keeps getting buried"?** Decided: a product that was buried on at least 3 lists that were finished in the last 30 days, and whose spare items are all buried now.
 

@@ -57,7 +57,7 @@ Every route but `GET /healthz` needs a bearer token. The seller can call them al
 
 Lists of things, blocks, orders, lists and helpers come as `{items, next}`. Pass `next` as `after` for the following page, and `limit` for shorter ones. A write that's repeated with the same `Idempotency-Key` header is done once, apart from `POST /helpers`.
 
-An error is `{error, code}`. The codes for a 409 are `blocked`, `loop`, `not_neighbors`, `not_a_container`, `not_empty`, `set_aside`, `duplicate`, `picked`, `finished`, `nothing_to_pick` and `over_quota`. The quotas are 20,000 things, 50,000 blocks, and 5,000 items on orders that haven't been picked. At those sizes a list takes one to four seconds.
+An error is `{error, code}`. The codes for a 409 are `blocked`, `loop`, `not_neighbors`, `not_a_container`, `not_empty`, `set_aside`, `duplicate`, `picked`, `finished`, `nothing_to_pick` and `over_quota`. The quotas are 20,000 things, 50,000 blocks, and 5,000 items on orders that haven't been picked. At those sizes a list takes one to five seconds.
 
 ## What's proved, checked and tested
 **Proved,** of what's worked out from the rows that were read:
@@ -96,7 +96,7 @@ The proofs stop at the SQL and at the replies. That a statement reads the right 
 **Only tested,** by examples, by generated days against a model, and by scripts that run the largest garages and race two copies:
 - A box carries its contents when it's moved.
 - A block that would make a loop gets a 409, before the database has to refuse it.
-- No exchange of one item for an identical spare would shorten a new list. It isn't always the shortest possible.
+- No exchange of one item for an identical spare would shorten a new list, unless comparing them had to be cut short (NOTES.md). It isn't always the shortest possible.
 - Finishing and abandoning lists, canceling orders, and the shortages that are shown.
 - The suggestions, the quotas, the limits on labels, and who may call what.
 

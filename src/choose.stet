@@ -1,6 +1,6 @@
 // Chooses among identical items by how much digging they add.
 import ./garage { Garage, Position }
-import ./tally { Tally }
+import ./tally { Tally, most_effort }
 
 // `count` of these identical items are needed.
 pub data Need { items: List<Position>, count: Size }
@@ -13,8 +13,8 @@ pub spec fn is_reordering(needs: [Need], before: [Need]) -> Bool {
 }
 
 // Reorders each need's items so that its first `count` are the ones to fetch. Afterward, exchanging
-// one of those for another of its items wouldn't save a step.
-pub fn cheapest_first(garage: Garage, edit needs: List<Need>) {
+// one of those for another of its items wouldn't save a step, unless `effort` ran out first.
+pub fn cheapest_first(garage: Garage, edit needs: List<Need>, effort: Int = most_effort) {
   require needs.all(need => need.count <= need.items.size)
 
   // No item is lost, repeated or given to another product.
@@ -23,14 +23,14 @@ pub fn cheapest_first(garage: Garage, edit needs: List<Need>) {
   prefer_company(garage, edit needs)
 
   // Products with little choice go first, so that the others can share digging that has to be done.
-  var tally = Tally(garage)
+  var tally = Tally(garage, effort)
   turns = List.filled_by(needs.size, i => i).sorted_by(i => needs[i].items.size - needs[i].count)
   for i in turns { needs[i].choose(edit tally) }
 
   // An early choice can look poor once the later ones are made. Each exchange saves a step, so this
   // ends.
   var has_improved = true
-  while has_improved {
+  while has_improved and not tally.is_spent() {
     has_improved = false
     for edit need in needs {
       if need.improve(edit tally) { has_improved = true }

@@ -47,13 +47,16 @@ test "a tie goes to the tub that can supply the most" {
   expect choice(mixed, [("MUG", 1), ("HAT", 1)]) == "HAT2 MUG4"
 }
 
-test "no exchange of one item would shorten the list" (drawing: Drawing, counts: [Few; 3]) {
-  drawn = garage_from(drawing)
-  var needs = Product.all.map(product => {
+fn needs_in(drawn: Garage, counts: [Few; 3]) -> List<Need> {
+  Product.all.map(product => {
     items = items_of(drawn, product.name)
     Need { items, count: counts[Int(product)] % (items.size + 1) }
   })
+}
 
+test "no exchange of one item would shorten the list" (drawing: Drawing, counts: [Few; 3]) {
+  drawn = garage_from(drawing)
+  var needs = needs_in(drawn, counts)
   cheapest_first(drawn, edit needs)
   steps = dig.steps(drawn, chosen_in(needs)).size
   for i, need in needs {
@@ -64,5 +67,14 @@ test "no exchange of one item would shorten the list" (drawing: Drawing, counts:
         expect dig.steps(drawn, chosen_in(other)).size >= steps
       }
     }
+  }
+}
+
+test "enough items are chosen, wherever the effort runs out" (drawing: Drawing, counts: [Few; 3]) {
+  drawn = garage_from(drawing)
+  for effort in 0..100 {
+    var needs = needs_in(drawn, counts)
+    cheapest_first(drawn, edit needs, effort)
+    expect Set.of(chosen_in(needs)).size == needs.sum(need => need.count)
   }
 }

@@ -7,9 +7,14 @@ import ./garage { Garage, Position }
 fn clearing(at: Position) -> Size { 2 * at }
 fn opening(at: Position) -> Size { 2 * at + 1 }
 
+// Comparing every item can take minutes in a garage that's within the quotas. This is how many
+// steps and links a Tally looks at before it stops comparing, and is a few seconds' work.
+pub const most_effort = 1_000_000_000
+
 pub type Tally {
   waits_for: Graph,
   users: List<Size>,  // For each step, how many items and other steps need it directly.
+  effort_left: Int,
 
   // These are `added_by`'s, and are kept only to save allocating them.
   seen_in: List<Size>,
@@ -17,7 +22,7 @@ pub type Tally {
   pending: List<Size> = [],
 }
 
-pub fn Tally.new(garage: Garage) -> Tally {
+pub fn Tally.new(garage: Garage, effort: Int = most_effort) -> Tally {
   size = 2 * garage.spots.size
   waits_for = Graph.filled_by(size, (edges, step) => {
     spot = garage.spots[step / 2]
@@ -25,12 +30,16 @@ pub fn Tally.new(garage: Garage) -> Tally {
     for blocker in spot.blockers { edges.add(clearing(blocker)) }
   })
 
-  Tally { waits_for, users: List.filled(size, Size(0)), seen_in: List.filled(size, Size(0)) }
+  zeros = List.filled(size, Size(0))
+  Tally { waits_for, users: zeros, effort_left: effort, seen_in: zeros }
 }
+
+pub fn Tally.is_spent(self) -> Bool { @effort_left <= 0 }
 
 pub fn Tally.add(edit self, item: Position) {
   var pending: List<Size> = [clearing(item)]
   while pending.pop() is some(step) {
+    @effort_left -= 1
     @users[step] += 1
     if @users[step] > 1 { continue }
     for earlier in @waits_for.successors(step) { pending.push(earlier) }
@@ -41,6 +50,7 @@ pub fn Tally.add(edit self, item: Position) {
 pub fn Tally.remove(edit self, item: Position) -> Int {
   var pending: List<Size> = [clearing(item)], saved = 0
   while pending.pop() is some(step) {
+    @effort_left -= 1
     @users[step] -= 1
     if @users[step] > 0 { continue }
     saved += 1
@@ -53,6 +63,7 @@ pub fn Tally.remove(edit self, item: Position) -> Int {
 // Returns how many steps an item would add, or none if that isn't under `limit`. It's 0 for an item
 // that has to be lifted anyway.
 pub fn Tally.added_by(edit self, item: Position, limit: Int) -> Int? {
+  @effort_left -= 1
   if limit <= 0 { return none }
   if @users[clearing(item)] > 0 { return 0 }
 
@@ -62,6 +73,7 @@ pub fn Tally.added_by(edit self, item: Position, limit: Int) -> Int? {
   var added = 1
   while added < limit and @pending.pop() is some(step) {
     for earlier in @waits_for.successors(step) {
+      @effort_left -= 1
       if @users[earlier] > 0 or @seen_in[earlier] == @search { continue }
       @seen_in[earlier] = @search
       @pending.push(earlier)
@@ -75,12 +87,13 @@ pub fn Tally.added_by(edit self, item: Position, limit: Int) -> Int? {
 
 pub data Cheapest { index: Size, steps: Int }
 
-// Finds the first of the items that add the fewest steps, if any adds fewer than `limit`.
+// Finds the first of the items that add the fewest steps, if any adds fewer than `limit`. Once
+// its effort is spent, it only looks at the first item.
 pub fn Tally.cheapest(edit self, items: [Position], limit: Int = Int.max_value()) -> Cheapest? {
   // Look for cheap items before dear ones, so that no search goes much deeper than the answer.
   var bound = 0
   while not items.is_empty() and bound < limit {
-    bound = min(2 * bound + 2, limit)
+    bound = if @is_spent() { limit } else { min(2 * bound + 2, limit) }
     if @cheapest_under(items, bound) is some(best) { return best }
   }
 
@@ -90,6 +103,7 @@ pub fn Tally.cheapest(edit self, items: [Position], limit: Int = Int.max_value()
 fn Tally.cheapest_under(edit self, items: [Position], limit: Int) -> Cheapest? {
   var best: Cheapest? = none
   for index, item in items {
+    if index > 0 and @is_spent() { break }
     steps = @added_by(item, best?.steps else limit) else continue
     best = Cheapest { index, steps }
   }

@@ -31,3 +31,12 @@ test "the tally agrees with the lists that dig writes" (drawing: Drawing, toggle
     }
   }
 }
+
+test "once its effort is spent, a tally takes the first item, and still counts its steps" {
+  drawn = garage_of(["MUG1 in tub", "tub under lid", "MUG2"])
+  mugs = ["MUG1", "MUG2"].map(label => position_of(drawn, label))
+  var tally = Tally(drawn, effort: 20)
+  expect tally.cheapest(mugs) == Cheapest { index: 1, steps: 1 }
+  for _ in 0..20 { _ = tally.cheapest(mugs) }
+  expect tally.is_spent() and tally.cheapest(mugs) == Cheapest { index: 0, steps: 3 }
+}
