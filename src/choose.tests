@@ -47,6 +47,13 @@ test "a tie goes to the tub that can supply the most" {
   expect choice(mixed, [("MUG", 1), ("HAT", 1)]) == "HAT2 MUG4"
 }
 
+test "a tie goes to the tub that can supply the most, when the tubs are on a shelf" {
+  tubs = ["a in shelf", "b in shelf", "c in shelf"]
+  bags = ["p in a", "q in b", "r in c", "s in c"]
+  mugs = ["MUG1 in p", "MUG2 in q", "MUG3 in r", "MUG4 in s"]
+  expect choice(tubs[..] + bags + mugs, [("MUG", 2)]) == "MUG3 MUG4"
+}
+
 fn needs_in(drawn: Garage, counts: [Few; 3]) -> List<Need> {
   Product.all.map(product => {
     items = items_of(drawn, product.name)
