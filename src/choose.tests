@@ -1,5 +1,6 @@
+import random
 import ./dig
-import ./sketch { Drawing, Few, Product, garage_from, garage_of }
+import ./sketch { Drawing, Drawn, Few, Product, garage_from, garage_of }
 
 fn items_of(drawn: Garage, sku: Str) -> List<Position> {
   every_position = List.filled_by(drawn.spots.size, at => Position(at))
@@ -83,5 +84,45 @@ test "enough items are chosen, wherever the effort runs out" (drawing: Drawing, 
     var needs = needs_in(drawn, counts)
     cheapest_first(drawn, edit needs, effort)
     expect Set.of(chosen_in(needs)).size == needs.sum(need => need.count)
+  }
+}
+
+// From the outermost in.
+fn containers_of(drawn: Garage, at: Position) -> List<Position> {
+  container = drawn.spots[at].container else return []
+  containers_of(drawn, container) + [container]
+}
+
+fn supply_of(drawn: Garage, needs: [Need], container: Position) -> Int {
+  needs.sum(need => {
+    min(need.count, need.items.count(item => containers_of(drawn, item).has(container)))
+  })
+}
+
+// Generated drawings seldom nest deeply, so this has ten boxes, and then items among them.
+fn nested_drawing(seed: u32) -> Drawing {
+  var rng = random.new(seed)
+  List.filled_by(24, i => Drawn {
+    product: if i < 10 { none } else { Product.all[rng.below(3)] },
+    inside: if rng.below(6) == 0 { none } else { Few(rng.below(12)) },
+    blockers: [],
+  })
+}
+
+test "ties go by what each container around an item could supply, from the outermost in" (
+  seed: u32,
+  counts: [Few; 3],
+) {
+  drawn = garage_from(nested_drawing(seed))
+  var needs = needs_in(drawn, counts)
+  prefer_company(drawn, edit needs)
+  for need in needs {
+    supplies =
+      need.items.map(item => containers_of(drawn, item).map(at => supply_of(drawn, needs, at)))
+    for i, later in supplies {
+      for earlier in supplies[..i] {
+        expect earlier.first_items(later.size) >= later.first_items(earlier.size)
+      }
+    }
   }
 }
