@@ -22,7 +22,7 @@
 - Once a helper's dismissal has been answered, they change nothing more. A change of theirs that's under way is finished first, and one that's waiting for its turn gets 401.
 - Each lift, open and fetch counts as one step. Weights, sizes and capacities aren't known.
 - A box that's lifted is set down with its contents, and can be opened there. A wanted item that's in the way is fetched, and not lifted first.
-- Between items that add equal digging, the one whose tub, and then bag, could supply the most of the list is chosen.
+- Between items that add equal digging, the one whose outermost container could supply the most of the list is chosen, and so on inward: shelf, then tub, then bag.
 - Several lists can be open at once. A list keeps its items, but its steps are worked out on each read, so they follow any restacking. A finished list has no steps.
 - A list is finished whole. If an item is missing, cancel its order, delete the item, and enter the order again. Canceling makes an order's items spare where they were recorded, so put back any that were fetched.
 - A thing that's moved, even within its container, loses its own blocks, and those among its contents stay. Record its new blocks afterward. A move that names both a box and something in it puts them side by side.

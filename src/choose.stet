@@ -68,31 +68,58 @@ fn Need.improve(edit self, edit tally: Tally) -> Bool {
   has_improved
 }
 
-// Settles ties in favor of the tub, and then the bag, that could supply the most of what's needed.
-// Otherwise three mugs might come from three tubs, when one tub has them all.
+// Settles ties in favor of the shelf, then the tub and then the bag that could supply the most of
+// what's needed. Otherwise three mugs might come from three tubs, when one tub has them all.
 fn prefer_company(garage: Garage, edit needs: List<Need>) {
   claim is_reordering(needs, old needs)
 
-  var outermost = List<Position>()
-  for at, spot in garage.spots {
-    outermost.push(if spot.container is some(container) { outermost[container] } else { at })
-  }
-
-  var supplies = List.filled(garage.spots.size, 0)
-  for need in needs {
-    var held = Map<Position, Int>()
-    for item in need.items {
-      container = garage.spots[item].container else continue
-      held.increment(container)
-      if outermost[item] != container { held.increment(outermost[item]) }
-    }
-
-    for container, count in held { supplies[container] += min(count, need.count) }
-  }
-
+  ranks = rank_containers(garage, count_supplies(garage, needs))
   for edit need in needs {
     need.items.sort_by(item => {
-      (-supplies[outermost[item]], -supplies[garage.spots[item].container else item])
+      if garage.spots[item].container is some(container) { ranks[container] } else { ranks.size }
     })
   }
+}
+
+// For each container, how many of the items that are needed could come out of it.
+fn count_supplies(garage: Garage, needs: [Need]) -> List<Int> {
+  var supplies = List.filled(garage.spots.size, 0)
+  for need in needs {
+    if need.count == 0 { continue }
+
+    var held = List.filled(garage.spots.size, 0)
+    for item in need.items {
+      // Once a container holds enough, so do those around it.
+      var at = item
+      while garage.spots[at].container is some(container) and held[container] < need.count {
+        held[container] += 1
+        supplies[container] += 1
+        at = container
+      }
+    }
+  }
+
+  supplies
+}
+
+// Numbers the containers from the best, by what the outermost one around each could supply, then
+// the next one in, and so on. Those that tie all the way in share a number.
+fn rank_containers(garage: Garage, supplies: [Int]) -> List<Int> {
+  positions = List.filled_by(garage.spots.size, at => Position(at))
+  contents = positions.group_by(at => garage.spots[at].container)
+
+  var ranks = List.filled(garage.spots.size, 0), rank = 0
+  var pending = ties_in(contents.get(none) else [], supplies)
+  while pending.pop() is some(tie) {
+    for at in tie { ranks[at] = rank }
+    rank += 1
+    pending.append(ties_in(tie.flat_map(at => copy contents.get(at) else []), supplies))
+  }
+
+  ranks
+}
+
+// Groups things by what they could supply, with the best last.
+fn ties_in(things: [Position], supplies: [Int]) -> List<List<Position>> {
+  things.sorted_by(at => supplies[at]).group_by(at => supplies[at]).values()
 }

@@ -49,6 +49,16 @@ def nested(garage):
     garage.orders = [{"P": ON_ORDER}]
 
 
+def nested_products(garage):
+    """One item of each product is in the innermost of all the boxes."""
+    box = None
+    for _ in range(THINGS - ON_ORDER):
+        box = garage.add(None, box)
+    for i in range(ON_ORDER):
+        garage.add(f"P{i}", box)
+    garage.orders = [{f"P{i}": 1 for i in range(ON_ORDER)}]
+
+
 def wide_gap(garage):
     """The whole order is one stack, which has a lid, and everything else under it."""
     pile = [garage.add("LID")] + [garage.add("P") for _ in range(ON_ORDER)]
@@ -79,7 +89,7 @@ def false_hope(garage):
 
 garages = [ordinary, wide_gap, false_hope]
 if "--all" in sys.argv:
-    garages += [one_heap, one_tower, nested, wide_lid]
+    garages += [one_heap, one_tower, nested, nested_products, wide_lid]
 
 with running() as server:
     for build in garages:
