@@ -19,7 +19,7 @@ class Garage:
         """The first is on top."""
         self.blocks.update(zip(ids[1:], ids))
 
-    def store(self):
+    def store(self, analyze=True):
         """Loads the rows directly, since a request for each would take minutes."""
         assert len(self.things) <= THINGS and len(self.blocks) <= BLOCKS
 
@@ -44,7 +44,7 @@ class Garage:
             + table("orders (reference)", ((i,) for i in range(len(self.orders))))
             + table("order_line (order_id, sku, quantity)", lines)
             + "select setval('thing_id_seq', max(id)) from thing;\n"
-            + "analyze thing, block, orders, order_line;\n"
+            + ("analyze thing, block, orders, order_line;\n" if analyze else "")
         )
         run_sql(script)
 
