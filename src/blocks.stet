@@ -1,5 +1,6 @@
 // The seller records what each thing is under or behind.
 import error
+import graph
 import json { Json }
 import sql { Row }
 import server/db { Page, Tx }
@@ -56,16 +57,11 @@ fn put_block(
   Block { blocked: id, how: new.how, blocker }
 }
 
-// Whether `blocked` is `blocker`, or is already in its way, however indirectly.
+// Whether `blocked` is `blocker`, or is already in its way, however indirectly. A recursive query
+// can be planned to read every block again at each step, so this reads them once.
 fn would_loop(edit tx: Tx, blocked: ThingId, blocker: ThingId) -> Bool {
-  found = tx.one<Int>("""
-    with recursive in_the_way (id) as (
-      select {blocker}::bigint
-      union
-      select block.blocker from {access.blocks()} join in_the_way on block.blocked = in_the_way.id)
-    select 1 from in_the_way where id = {blocked}
-    """)
-  found is not none
+  over = tx.all<Block>("select * from {access.blocks()}").group_by(block => block.blocked)
+  graph.reachable([blocker], id => (over.get(id) else []).map(block => block.blocker)).has(blocked)
 }
 
 fn count(edit tx: Tx) -> Int {

@@ -26,18 +26,19 @@ pub fn record_digging(edit tx: Tx, turn: Turn, garage: Garage, list_id: Int, fet
 data Suggestions is Json { items: List<Suggestion> }
 
 fn show_suggestions(_: Staff<Text>, edit tx: Tx) -> Suggestions {
+  // The two counts are made in one grouping, since a join of them can be planned to try every pair.
   troubles = tx.all<Trouble>("""
     with recent as (select id, buried_skus from {access.lists()} where finished_at > now() - {lately}),
-    buried as (
-      select sku, count(*) as times_buried from recent, unnest(buried_skus) as sku group by sku),
-    sales as (
-      select sku, sum(quantity) as sold
+    events as (
+      select unnest(buried_skus) as sku, 1 as buried, 0 as quantity from recent
+      union all
+      select sku, 0, quantity
       from recent
         join {access.orders()} on orders.list_id = recent.id
-        join {access.order_lines()} on order_line.order_id = orders.id
-      group by sku)
-    select sales.sku, times_buried, coalesce(sold, 0) as sold from buried join sales on sales.sku = buried.sku
-    where times_buried >= {least_times_buried} order by sales.sku
+        join {access.order_lines()} on order_line.order_id = orders.id)
+    select sku, sum(buried) as times_buried, sum(quantity) as sold
+    from events group by sku
+    having sum(buried) >= {least_times_buried} and sum(quantity) > 0 order by sku
     """)
   Suggestions { items: homes.suggest(garage.load(edit tx), troubles) }
 }
