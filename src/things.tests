@@ -36,6 +36,18 @@ test "stock has a sku with no space around it, and nothing else has one" {
   })
 }
 
+test "a sku that's pasted with any kind of space doesn't make a second product" {
+  with_server(() => {
+    for sku in ["MUG\u{a0}", "\u{3000}MUG", "MUG\u{2009}", "MUG\n", "\u{a0}"] {
+      expect post_thing("stock", "mug", sku: sku).status() == 400
+      expect scene.try_order("A1", [("HAT", 1), (sku, 1)]).status() == 400
+    }
+
+    expect post_thing("stock", "mug", sku: "BLUE\u{a0}MUG").status() == 201
+    expect scene.try_order("A1", [("BLUE\u{a0}MUG", 1)]).status() == 201
+  })
+}
+
 test "a label has 1 to 100 characters, with no space at either end" {
   with_server(() => {
     tub = add_box("é".repeat(100))
