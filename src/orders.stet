@@ -10,7 +10,7 @@ import server/row_ids
 import server/verbs { Verbs }
 import ./access { OrderId, Turn }
 import ./quota
-import ./things { Label, Sku }
+import ./things { Label, NewSku, Sku }
 
 pub fn add_routes(edit router: http.Router<Text>) {
   router.change("POST /orders", add_order)
@@ -67,7 +67,10 @@ pub fn on_list(edit tx: Tx, list_id: Int) -> List<Order> {
   tx.all<Order>("select * from {all()} where list_id = {list_id} order by id")
 }
 
-data NewOrder is Json { reference: Label, lines: Lines }
+type NewLines = Lines
+  where it.all(line => NewSku.of(line.sku) is not none), "has a sku with a space at one end"
+
+data NewOrder is Json { reference: Label, lines: NewLines }
 data StoredLine is Row { order_id: OrderId, line: Line }
 
 fn add_order(seller: Staff<Text>, edit tx: Tx, new: NewOrder) -> Created<Order> {

@@ -49,6 +49,21 @@ test "an order that was saved with a space in its reference is still picked" {
   })
 }
 
+test "an order that was saved with a no-break space in its sku is still picked" {
+  with_server(() => {
+    scene.write_sql("""
+      with saved as (insert into orders (reference) values ('Q1') returning id)
+      insert into order_line select id, 'MUG' || chr(160), 1 from saved
+      """)
+    scene.write_sql(
+      "insert into thing (kind, label, sku) values ('stock', 'mug', 'MUG' || chr(160))"
+    )
+    list = seller().post("/lists", "")
+    expect list.text_at("orders.0.lines.0.sku") == "MUG\u{a0}"
+      and scene.steps_in(list) == "fetch mug"
+  })
+}
+
 test "an order asks for something, and for each product once" {
   with_server(() => {
     expect try_order("A1", []).status() == 400

@@ -31,8 +31,12 @@ pub type Label = Text
   where 1 <= it.char_count() <= 100 and unicode.trim(it) == it,
     "needs 1 to 100 characters, with no space at either end"
 
-// A product's code. Items with the same one are identical.
+// A product's code. Items with the same one are identical. Saved orders are read through this type,
+// so it can't be narrowed, and it only knows ASCII's white space.
 pub type Sku = Text where 1 <= it.char_count() <= 64 and it.trim() == it
+
+// A sku that a caller sends.
+pub type NewSku = Sku where unicode.trim(it) == it, "can't have a space at either end"
 
 pub data Thing {
   id: ThingId,
@@ -50,7 +54,14 @@ pub fn find(edit tx: Tx, id: ThingId) -> Thing { error.found(tx.find<Thing>(acce
 
 type Copies = Int where 1 <= it <= 1_000
 
-data NewThings is Json { kind: Kind, label: Label, sku: Sku?, inside: ThingId?, count: Copies = 1 }
+data NewThings is Json {
+  kind: Kind,
+  label: Label,
+  sku: NewSku?,
+  inside: ThingId?,
+  count: Copies = 1,
+}
+
 data Added is Json { items: List<Thing> }
 
 fn add_things(seller: Staff<Text>, edit tx: Tx, new: NewThings) -> Created<Added> {
