@@ -3,9 +3,12 @@
 ## Open questions about the spec
 - **Can something block a thing in another container?** Decided: no. A block joins two things in the same container, or two on the floor. What's in the way of a bag from outside is in the way of its tub, and is recorded there.
 - **Does "nothing is moved until it's cleared" cover the seller's own moves?** Decided: yes. A move has to name everything that was lifted to make it. Adding or deleting a thing only corrects the record, and needs no digging.
-- **Must a list be the shortest possible?** Decided: no, since that's as hard as set cover. Each item is chosen for adding the fewest steps, and no exchange of one item for an identical spare would shorten the list.
+- **Must a list be the shortest possible?** Decided: no, since that's as hard as set cover. Each item is chosen for adding the fewest steps, and no exchange of one item for an identical spare would shorten the list. It can still be much longer than the best: for ten mugs, it opens ten bags (20 steps) and not the one covered tub that has them all (12). The alternative is also to try exchanging several items at once.
 - **What if comparing the items would take minutes?** That can happen with thousands of identical items behind thousands of blocks. Decided: comparing stops after a few seconds' work, and the rest of the list, or of the suggestions, takes the first items that will do. The list can still be followed, but may be longer, and the reply doesn't say so. The alternative is lower quotas.
-- **Who gets the stock when there isn't enough?** Decided: the oldest order that can be filled whole. An order that can't be filled waits and holds nothing, so later, smaller orders can pass it.
+- **Who gets the stock when there isn't enough?** Decided: the oldest order that can be filled whole. An order that can't be filled waits and holds nothing, so later, smaller orders can pass it, for as long as stock only trickles in. The alternative is to hold stock for the oldest order.
+- **Does a stack stay stacked when it's moved whole?** Decided: no. A move that names two stacked tubs forgets the block between them, so a list may say to open the lower one first, until the seller records it again. A move that names a box and something in it takes that out of the box. The alternative is to keep the links among the things that move together.
+- **What if an order is canceled while a helper is fetching it?** Decided: its items are spare at once, and the helper isn't told, even on finishing. If they aren't put back, a later list sends someone for an item that has gone. The alternative is for a finish to name the items that were fetched, and be refused if the list has changed.
+- **May the quota of blocks stop a list from being finished?** Decided: yes. Fetching an item that's under 224 things and on 224 others would make over 50,000 blocks, so the finish is refused, though the item has gone, until the seller removes some. The alternative is to let a finish pass the quota.
 - **What is "popular and keeps getting buried"?** Decided: a product that was buried on at least 3 lists that were finished in the last 30 days, and whose spare items are all buried now.
 
 ## Rules that must always hold
@@ -29,7 +32,7 @@
 - When a thing is moved, fetched or deleted, what blocked it now blocks what it blocked: `under` if both links were, and otherwise `behind`. If there are several ways across the gap, `under` wins, but a block that's recorded already stays as it is. If that would pass the quota of blocks, the change is refused until some are removed.
 - A product counts as buried on a list if, when that was finished, any of its items there was blocked, or was inside something that was.
 - A suggestion moves the product's easiest item and those in the same container, up to as many as were sold in the 30 days. Its home is the unblocked container on the floor that holds the fewest things, counting earlier suggestions, or the floor if there's none. It's only made if it saves a step. At most 20 are shown, by times buried × steps saved.
-- Skus and references are compared exactly, including case. A reference can't be used again unless its order was canceled. An order has one line for each product.
+- Skus and references are compared exactly, including case and characters that can't be seen. A reference can't be used again unless its order was canceled. An order has one line for each product.
 - A label, a reference or a name has up to 100 characters, and a sku up to 64. One with white space at either end is refused, and not trimmed. Any that were saved with a space earlier stay as they are, so stock with such a sku has to be entered again before a new order can have it.
 - One request adds up to 1,000 things.
 - Finished lists and picked orders are kept for good.

@@ -73,6 +73,7 @@ Which item goes to which order (src/plan.stet and src/choose.stet)
 - Orders are served in the order in which they were read. Each is filled just if the spare items that earlier ones left are enough for all of it.
 - An order that's filled gets exactly the products and quantities that it asked for, and any other gets nothing.
 - Only spare items are picked, and each goes to one order.
+- This would hold whichever of the identical items were chosen. That they add little digging is only tested.
 
 Moves (src/moves.stet)
 - A move passes its check just when its things exist, it names all that's in the way at both ends, and it goes to the floor or into a container that isn't carried along with it.
@@ -80,7 +81,7 @@ Moves (src/moves.stet)
 
 Stacks (src/gaps.stet)
 - When things leave, whatever blocked a thing that stays by way of them is given a block on it, however wide the gap. No other block is made.
-- Such a block says `under` just if some way across the gap was under at every link.
+- A new block says `under` just if some way across the gap was under at every link. One that's recorded already stays as it is, which is only tested.
 - This says nothing of a gap that's refused for the quota of blocks. When that happens is only tested.
 
 The proofs stop at the SQL and at the replies. That a statement reads the right rows, with the oldest order first, and saves what was worked out is only tested, and so is turning the steps into a reply. A move and a new list are proved to ask for the garage's lock before they read it. Other changes take the lock too, and what it does is only tested. No proof rules out a panic, which fails the request and saves nothing.
@@ -96,8 +97,9 @@ The proofs stop at the SQL and at the replies. That a statement reads the right 
 **Only tested,** by examples, by generated days against a model, and by scripts that run the largest garages and race two copies:
 - A box carries its contents when it's moved.
 - A block that would make a loop gets a 409, before the database has to refuse it.
-- No exchange of one item for an identical spare would shorten a new list, unless comparing them had to be cut short (NOTES.md). It isn't always the shortest possible.
+- No exchange of one item for an identical spare would shorten a new list, and ties go to the containers that could supply the most. A list isn't always the shortest possible, and in an extreme garage comparing is cut short (NOTES.md).
+- Large garages get a list in a few seconds, whatever their shape or the database's statistics.
 - Finishing and abandoning lists, canceling orders, and the shortages that are shown.
-- The suggestions, the quotas, the limits on labels, and who may call what.
+- The suggestions, the quotas, the limits on labels and skus, who may call what, and that a dismissed helper changes nothing more.
 
 NOTES.md has the decisions that the brief left open.
