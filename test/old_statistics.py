@@ -5,8 +5,8 @@ import time
 from lib.garages import Garage, run_sql
 from lib.service import running
 
-# Each of these takes a second or two at most, and half a minute if it's planned badly.
-LONGEST_SECONDS = 12
+# Each of these takes a few seconds at most, and half a minute if it's planned badly.
+LONGEST_SECONDS = 20
 
 
 def call(method, path, body=None):
@@ -61,7 +61,7 @@ with running() as server:
     run_sql("""
         delete from orders;
         delete from picking_list;
-        insert into orders (reference) select generate_series(1, 15000);
+        insert into orders (reference) select generate_series(1, 20000);
         insert into order_line select id, 'P' || id, 1 from orders;
         analyze orders, order_line;
         insert into picking_list (created_at, finished_at, buried_skus)
