@@ -2,7 +2,7 @@ import keys
 import tasks
 import server/scenarios
 import ./scene {
-  add_box, add_item, block, blocks_of, is_refused, seller, steps_in, try_move, with_server,
+  add_box, add_item, block, blocks_of, ids_in, is_refused, seller, steps_in, try_move, with_server,
 }
 
 with scenarios
@@ -44,6 +44,44 @@ test "a stack closes up behind a tub that's moved" {
     block(bottom, "under", middle)
     expect try_move([middle], none, [top]).status() == 204
     expect blocks_of(middle).is_empty() and blocks_of(bottom) == ["{bottom} under {top}"]
+  })
+}
+
+test "a stack that's moved whole is still stacked" {
+  with_server(() => {
+    (shelf, red, blue) = (add_box("shelf"), add_box("red"), add_box("blue"))
+    mug = add_item("MUG", blue)
+    block(blue, "under", red)
+
+    expect try_move([red, blue], shelf).status() == 204
+    expect blocks_of(blue) == ["{blue} under {red}"]
+    expect steps_in(seller().get("/things/{mug}/steps"))
+      == "open shelf, lift red, open blue, fetch MUG"
+  })
+}
+
+test "the middle of a pile keeps its own block, and the rest closes up behind it" {
+  with_server(() => {
+    (shelf, a, b, c, d) = (add_box("shelf"), add_box("a"), add_box("b"), add_box("c"), add_box("d"))
+    block(d, "under", c)
+    block(c, "behind", b)
+    block(b, "under", a)
+
+    expect try_move([b, c], shelf, [a]).status() == 204
+    expect ids_in(seller().get("/things?inside={shelf}")) == [b, c]
+    expect [b, c].all(id => blocks_of(id) == ["{c} behind {b}"])
+    expect [a, d].all(id => blocks_of(id) == ["{d} behind {a}"])
+  })
+}
+
+test "a move makes no new block between its things" {
+  with_server(() => {
+    (shelf, a, b, c) = (add_box("shelf"), add_box("a"), add_box("b"), add_box("c"))
+    block(c, "under", b)
+    block(b, "under", a)
+
+    expect try_move([a, c], shelf, [b]).status() == 204
+    expect [a, b, c].all(id => blocks_of(id).is_empty())
   })
 }
 
