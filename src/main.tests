@@ -11,7 +11,7 @@ with scenarios
 with Keys, keys.KeyChecks = scene.fake_keys()
 
 type Pick = Int where 0 <= it < 12
-type Picks = List<Pick> where it.size <= 2
+type Picks = List<Pick> where it.size <= 12
 type Product = mug | hat
 type How = under | behind
 type Lifting = all | all_but(Pick) | nothing
@@ -161,8 +161,11 @@ fn Model.move(edit self, moving: [Int], into: Int?, lifting: Lifting) {
   if expected == "204" { @put(moving, into) }
 }
 
+// The things keep the blocks between them, and lose those with things that stay.
 fn Model.put(edit self, moving: [Int], into: Int?) {
+  between = @blocks.filter(block => moving.has(block.blocked) and moving.has(block.blocker))
   @pull_out(moving)
+  @blocks.extend(between)
   for edit thing in @things {
     if moving.has(thing.id) { thing.inside = into }
   }
@@ -513,8 +516,29 @@ test "the server agrees with the model through a long day" (seed: Seed) {
   play(List.filled_by(60, _ => draw(edit rng)))
 }
 
+// In a long day, the things of one move seldom touch each other. Here about half of the garage
+// moves.
+test "the server agrees with the model when many things are moved at once" (seed: Seed) {
+  set_time_limit(5m)
+  var rng = random.new(seed), actions = List<Action>()
+  for round in 0..8 {
+    if round < 4 { actions.push(:add(none, draw_pick(edit rng))) }
+    for how in How.all {
+      actions.push(:block_with_neighbor(draw_pick(edit rng), how, draw_pick(edit rng)))
+    }
+
+    others = List.filled_by(rng.below(9), _ => draw_pick(edit rng))
+    lifting: Lifting = if rng.below(4) == 0 { :all_but(draw_pick(edit rng)) } else { :all }
+    actions.push(:move(draw_pick(edit rng), others, draw_pick(edit rng), lifting))
+  }
+
+  play(actions)
+}
+
+fn draw_pick(edit rng: random.Rng) -> Pick { Pick(rng.below(12)) }
+
 fn draw(edit rng: random.Rng) -> Action {
-  (a, b, c) = (Pick(rng.below(12)), Pick(rng.below(12)), Pick(rng.below(12)))
+  (a, b, c) = (draw_pick(edit rng), draw_pick(edit rng), draw_pick(edit rng))
   how = How.all[rng.below(2)]
   match rng.below(20) {
     0 => :add(none, a)
