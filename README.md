@@ -55,6 +55,8 @@ Every route but `GET /healthz` needs a bearer token. The seller can call them al
 | `POST /helpers` | | Adds `{name}`, and shows their `token` once |
 | `GET /helpers`, `DELETE /helpers/:id` | | Lists helpers, or withdraws one's token |
 
+Things that go in the same move keep the blocks between them, and lose those with things that stay. To set things down apart, move them one at a time, or remove the block afterward.
+
 Lists of things, blocks, orders, lists and helpers come as `{items, next}`. Pass `next` as `after` for the following page, and `limit` for shorter ones. A write that's repeated with the same `Idempotency-Key` header is done once, apart from `POST /helpers`.
 
 An error is `{error, code}`. The codes for a 409 are `blocked`, `loop`, `not_neighbors`, `not_a_container`, `not_empty`, `set_aside`, `duplicate`, `picked`, `finished`, `nothing_to_pick` and `over_quota`. The quotas are 20,000 things, 50,000 blocks, and 5,000 items on orders that haven't been picked. At those sizes a list takes one to five seconds.
@@ -95,7 +97,7 @@ The proofs stop at the SQL and at the replies. That a statement reads the right 
 - Nothing is inside itself or in its own way, however indirectly, even if two writers each add half of a loop (src/no_loops.sql).
 
 **Only tested,** by examples, by generated days against a model, and by scripts that run the largest garages and race two copies:
-- A box carries its contents when it's moved.
+- A box carries its contents when it's moved, and things that move together keep the blocks between them.
 - A block that would make a loop gets a 409, before the database has to refuse it.
 - No exchange of one item for an identical spare would shorten a new list, and ties go to the containers that could supply the most. A list isn't always the shortest possible, and in an extreme garage comparing is cut short (NOTES.md).
 - Large garages get a list in a few seconds, whatever their shape or the database's statistics.

@@ -85,13 +85,33 @@ fn list_blocks(
   tx.page<Block>(rows, "blocked, blocker", paging.page())
 }
 
-// Takes things out of their stacks, before they're moved or removed.
+// Takes things out of their stacks, before they're removed.
 pub fn pull_out(edit tx: Tx, turn: Turn, leaving: [ThingId]) {
   removed = tx.execute_all<Block>("""
     delete from {turn.blocks()} where blocked = any({leaving}) or blocker = any({leaving})
     returning *
     """)
-  bridges = gaps.bridges(removed, Set.of(leaving))
+  close_gaps(edit tx, turn, removed, leaving)
+}
+
+// Takes things out of their stacks, before they're moved. They keep the blocks between them.
+pub fn pull_out_together(edit tx: Tx, turn: Turn, moving: [ThingId]) {
+  before = tx.all<Block>(
+    "select * from {access.blocks()} where blocked = any({moving}) or blocker = any({moving})"
+  )
+
+  // A subquery is hashed, where `any` can be planned to search the whole list for each block.
+  tx.execute("""
+    delete from {turn.blocks()}
+    where (blocked in (select unnest({moving}::bigint[])))
+      <> (blocker in (select unnest({moving}::bigint[])))
+    """)
+  close_gaps(edit tx, turn, before, moving)
+}
+
+// `before` has every block that named a thing that's leaving.
+fn close_gaps(edit tx: Tx, turn: Turn, before: [Block], leaving: [ThingId]) {
+  bridges = gaps.bridges(before, Set.of(leaving))
   _ = tx.insert_all(turn.blocks(), bridges, on_conflict: "do nothing")
   quota.enforce(:blocks, count(edit tx))
 }

@@ -38,7 +38,7 @@ fn move(seller: Staff<Text>, edit tx: Tx, asked: Move) {
 
   turn = access.take_sellers_turn(edit tx, seller)
   check_move(garage.load(edit tx), asked)
-  blocks.pull_out(edit tx, turn, asked.things)
+  blocks.pull_out_together(edit tx, turn, asked.things)
   tx.execute("update {turn.things()} set inside = {asked.into} where id = any({asked.things})")
 }
 
