@@ -2,7 +2,8 @@ import keys
 import tasks
 import server/scenarios
 import ./scene {
-  add_box, add_item, block, blocks_of, ids_in, is_refused, seller, steps_in, try_move, with_server,
+  add_box, add_item, block, blocks_of, ids_in, is_refused, post_thing, rows_in, seller, steps_in,
+  try_move, with_server,
 }
 
 with scenarios
@@ -82,6 +83,32 @@ test "a move makes no new block between its things" {
 
     expect try_move([a, c], shelf, [b]).status() == 204
     expect [a, b, c].all(id => blocks_of(id).is_empty())
+  })
+}
+
+test "naming a box and its contents doesn't unpack it" {
+  with_server(() => {
+    (shelf, tub) = (add_box("shelf"), add_box("tub"))
+    bag = add_box("bag", tub)
+    expect try_move(each([tub, bag], [bag, tub]), shelf).status() == 204
+    expect rows_in(seller().get("/things?on_floor=false"), ["label", "inside"])
+      == ["tub {shelf}", "bag {tub}"]
+  })
+}
+
+test "a named thing that's carried keeps its blocks, and nothing is lifted for it" {
+  with_server(() => {
+    (shelf, tub) = (add_box("shelf"), add_box("tub"))
+    (bag, towel) = (add_box("bag", tub), post_thing("clutter", "towel", tub).int_at("items.0.id"))
+    hat = add_item("HAT", bag)
+    block(bag, "under", towel)
+
+    expect try_move([hat, tub], shelf).status() == 204
+    expect rows_in(seller().get("/things?on_floor=false"), ["label", "inside"])
+      == ["tub {shelf}", "bag {tub}", "towel {tub}", "HAT {bag}"]
+    expect blocks_of(bag) == ["{bag} under {towel}"]
+    expect steps_in(seller().get("/things/{hat}/steps"))
+      == "open shelf, open tub, lift towel, open bag, fetch HAT"
   })
 }
 
