@@ -141,7 +141,12 @@ fn Model.to_lift(self, moving: [Int], into: Int?) -> List<Int> {
   (moving.flat_map(id => @in_way(id)) + @in_way(into)).filter(id => not moving.has(id))
 }
 
-fn Model.move(edit self, moving: [Int], into: Int?, lifting: Lifting) {
+// Whether a thing is one of these, or is inside one at any depth.
+fn Model.is_within(self, id: Int?, boxes: [Int]) -> Bool { @chain(id).any(each => boxes.has(each)) }
+
+fn Model.move(edit self, named: [Int], into: Int?, lifting: Lifting) {
+  // A thing that's inside another of them is carried along, as if it hadn't been named.
+  moving = named.filter(id => not @chain(id)[1..].any(box => named.has(box)))
   needed = @to_lift(moving, into)
   lifted: List<Int> = match lifting {
     :all => needed
@@ -149,7 +154,7 @@ fn Model.move(edit self, moving: [Int], into: Int?, lifting: Lifting) {
     :nothing => []
   }
 
-  expected = if @chain(into).any(id => moving.has(id)) {
+  expected = if @is_within(into, named) {
     "loop"
   } else if lifted != needed {
     "blocked"
@@ -157,8 +162,22 @@ fn Model.move(edit self, moving: [Int], into: Int?, lifting: Lifting) {
     "204"
   }
 
-  expect outcome(try_move(moving, into, lifted)) == expected
-  if expected == "204" { @put(moving, into) }
+  expect outcome(try_move(named, into, lifted)) == expected
+  if expected != "204" { return }
+
+  before = copy self
+  @put(moving, into)
+
+  // Whatever the move names, no box loses its contents, and what moves together stays as stacked.
+  for i, thing in before.things {
+    if before.is_within(thing.inside, named) { expect @things[i].inside == thing.inside }
+  }
+
+  for block in before.blocks + @blocks {
+    if before.is_within(block.blocked, named) and before.is_within(block.blocker, named) {
+      expect before.blocks.has(block) and @blocks.has(block)
+    }
+  }
 }
 
 // The things keep the blocks between them, and lose those with things that stay.

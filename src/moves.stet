@@ -36,6 +36,11 @@ fn move(seller: Staff<Text>, edit tx: Tx, asked: Move) {
     any garage.load(_) returned loaded { check_move(loaded, asked) returned _ }
   }
 
+  // Every named thing is taken from its place, unless it's inside another of them.
+  claim before blocks.pull_out_together(_, _, moving) {
+    any garage.load(_) returned loaded { are_outermost(loaded, moving, asked.things) }
+  }
+
   turn = access.take_sellers_turn(edit tx, seller)
   check_move(garage.load(edit tx), asked)
   blocks.pull_out_together(edit tx, turn, asked.things)
@@ -66,6 +71,17 @@ spec fn goes_along(garage: Garage, at: Int, moving: Set<ThingId>) -> Bool {
   spot = garage.spots.get(at) else return false
   moving.has(spot.thing.id)
     or (spot.container is some(container) and goes_along(garage, container, moving))
+}
+
+spec fn is_packed_in(garage: Garage, id: ThingId, boxes: Set<ThingId>) -> Bool {
+  garage.position(id) is some(at)
+    and garage.spots[at].container is some(container)
+    and goes_along(garage, container, boxes)
+}
+
+spec fn are_outermost(garage: Garage, moving: [ThingId], named: [ThingId]) -> Bool {
+  (every id in moving { named.has(id) })
+    and every id in named { moving.has(id) != is_packed_in(garage, id, Set.of(named)) }
 }
 
 spec fn is_possible(garage: Garage, asked: Move) -> Bool {
