@@ -15,7 +15,7 @@
 2. A picking list opens each container at most once.
 3. No item goes to two orders.
 4. An order on a list gets exactly what it asked for.
-5. Moving a box carries all of its contents with it.
+5. Moving a box carries all of its contents with it, whatever else the move names.
 6. Everything can be dug out: nothing is inside itself or blocks itself, however indirectly.
 7. Taking something out of a stack doesn't make the service forget that the rest is still stacked.
 8. Things that move together keep the blocks between them.
@@ -28,7 +28,7 @@
 - Between items that add equal digging, the one whose outermost container could supply the most of the list is chosen, and so on inward: shelf, then tub, then bag.
 - Several lists can be open at once. A list keeps its items, but its steps are worked out on each read, so they follow any restacking. A finished list has no steps.
 - A list is finished whole. If an item is missing, cancel its order, delete the item, and enter the order again. Canceling makes an order's items spare where they were recorded, so put back any that were fetched.
-- A thing that's moved, even within its container, loses its blocks with the things that stay. Record its new blocks afterward. A recorded block between two things of one move stays, with its `how`, and the move makes no new one between them. That goes for a suggested move too. A move that names both a box and something in it puts them side by side.
+- A thing that's moved, even within its container, loses its blocks with the things that stay. Record its new blocks afterward. A recorded block between two things of one move stays, with its `how`, and the move makes no new one between them. That goes for a suggested move too.
 - When a thing is moved, fetched or deleted, what blocked it now blocks what it blocked: `under` if both links were, and otherwise `behind`. If there are several ways across the gap, `under` wins, but a block that's recorded already stays as it is. If that would pass the quota of blocks, the change is refused until some are removed.
 - A product counts as buried on a list if, when that was finished, any of its items there was blocked, or was inside something that was.
 - A suggestion moves the product's easiest item and those in the same container, up to as many as were sold in the 30 days. Its home is the unblocked container on the floor that holds the fewest things, counting earlier suggestions, or the floor if there's none. It's only made if it saves a step. At most 20 are shown, by times buried × steps saved.

@@ -55,7 +55,7 @@ Every route but `GET /healthz` needs a bearer token. The seller can call them al
 | `POST /helpers` | | Adds `{name}`, and shows their `token` once |
 | `GET /helpers`, `DELETE /helpers/:id` | | Lists helpers, or withdraws one's token |
 
-Things that go in the same move keep the blocks between them, and lose those with things that stay. To set things down apart, move them one at a time, or remove the block afterward.
+Things that go in the same move keep the blocks between them, and lose those with things that stay. To set things down apart, move them one at a time, or remove the block afterward. A thing that's inside another of the move's `things`, at any depth, is carried along as if it hadn't been named: it keeps its container and its blocks, and nothing has to be lifted for it. To unpack a box, make two moves.
 
 Lists of things, blocks, orders, lists and helpers come as `{items, next}`. Pass `next` as `after` for the following page, and `limit` for shorter ones. A write that's repeated with the same `Idempotency-Key` header is done once, apart from `POST /helpers`.
 
@@ -78,6 +78,7 @@ Which item goes to which order (src/plan.stet and src/choose.stet)
 - This would hold whichever of the identical items were chosen. That they add little digging is only tested.
 
 Moves (src/moves.stet)
+- The things that a move takes from their places are just those that it names and that aren't inside another of them. It's checked as if it named only those.
 - A move passes its check just when its things exist, it names all that's in the way at both ends, and it goes to the floor or into a container that isn't carried along with it.
 - Its route changes no thing or block until that check has passed.
 

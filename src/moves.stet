@@ -29,11 +29,15 @@ fn move(seller: Staff<Text>, edit tx: Tx, asked: Move) {
   // no other change can alter meanwhile.
   claim before garage.load(_) { access.take_sellers_turn returned _ }
   claim before access.Turn.blocks(_) {
-    any garage.load(_) returned loaded { check_move(loaded, asked) returned _ }
+    any garage.load(_) returned loaded {
+      check_move(loaded, without_contents(loaded, asked)) returned _
+    }
   }
 
   claim before access.Turn.things(_) {
-    any garage.load(_) returned loaded { check_move(loaded, asked) returned _ }
+    any garage.load(_) returned loaded {
+      check_move(loaded, without_contents(loaded, asked)) returned _
+    }
   }
 
   // Every named thing is taken from its place, unless it's inside another of them.
@@ -42,9 +46,26 @@ fn move(seller: Staff<Text>, edit tx: Tx, asked: Move) {
   }
 
   turn = access.take_sellers_turn(edit tx, seller)
-  check_move(garage.load(edit tx), asked)
-  blocks.pull_out_together(edit tx, turn, asked.things)
-  tx.execute("update {turn.things()} set inside = {asked.into} where id = any({asked.things})")
+  loaded = garage.load(edit tx)
+  made = without_contents(loaded, asked)
+  check_move(loaded, made)
+  blocks.pull_out_together(edit tx, turn, made.things)
+  tx.execute("update {turn.things()} set inside = {made.into} where id = any({made.things})")
+}
+
+// A thing that's inside another of the move's is carried along, just as if it hadn't been named.
+fn without_contents(garage: Garage, asked: Move) -> Move {
+  claim are_outermost(garage, result.things, asked.things)
+  claim result.into == asked.into and result.lifted == asked.lifted
+
+  is_going = within(garage, Set.of(asked.things))
+  outermost = asked.things.filter(id => {
+    not (garage.position(id) is some(at)
+      and garage.spots[at].container is some(box)
+      and is_going[box])
+  })
+
+  Move { ..asked, things: outermost }
 }
 
 spec fn Move.clears(self, id: ThingId) -> Bool { @things.has(id) or @lifted.has(id) }
@@ -104,7 +125,7 @@ fn check_move(garage: Garage, asked: Move) {
   into = asked.into.map(id => error.found(garage.position(id)))
   if into is some(at) {
     if garage.spots[at].thing.kind is not :container { fail things.not_a_container() }
-    if is_within(garage, at, Set.of(asked.things)) {
+    if within(garage, Set.of(asked.things))[at] {
       fail error.conflict("That would put a container inside itself.", code: "loop")
     }
   }
@@ -116,16 +137,17 @@ fn check_move(garage: Garage, asked: Move) {
   }
 }
 
-// Whether a thing is one of `boxes`, or is inside one at any depth.
-fn is_within(garage: Garage, start: Position, boxes: Set<ThingId>) -> Bool {
-  claim result == goes_along(garage, start, boxes)
+// For each thing, whether it's one of `boxes`, or is inside one at any depth.
+fn within(garage: Garage, boxes: Set<ThingId>) -> List<Bool> {
+  claim result.size == garage.spots.size
+  claim every at, is_within in result { is_within == goes_along(garage, at, boxes) }
 
-  var at = start
-  while not boxes.has(garage.spots[at].thing.id) {
-    at = garage.spots[at].container else return false
+  var found = List<Bool>()
+  for spot in garage.spots {
+    found.push(boxes.has(spot.thing.id) or (spot.container is some(at) and found[at]))
   }
 
-  true
+  found
 }
 
 spec fn is_open_to(garage: Garage, moving: [Position], into: Position?, asked: Move) -> Bool {
