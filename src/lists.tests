@@ -1,6 +1,6 @@
 import keys
 import tasks
-import server/scenarios
+import server/scenarios { Reply, kill, start }
 import ./scene {
   add_box, add_item, block, blocks_of, hire, ids_in, is_refused, order, seller, steps_in, try_move,
   with_server,
@@ -139,5 +139,94 @@ test "an order that's short waits, and is listed once there's stock" {
     _ = add_item("MUG")
     expect seller().get("/shortages").int_at("items.size") == 0
     expect seller().post("/lists", "").int_at("orders.0.id") == id
+  })
+}
+
+// ## An order that's canceled while its list is open
+
+data Trip { list: Int, tub: Int, cup: Int, pen: Int, pen_order: Int, new_cup_order: Int }
+
+// The cup's order is canceled while the helper is out, and a new one is entered under its
+// reference.
+fn cancel_the_cup() -> Trip {
+  tub = add_box("tub")
+  (cup, pen) = (add_item("CUP", tub), add_item("PEN", tub))
+  block(pen, "under", cup)
+  (cup_order, pen_order) = (order("A", [("CUP", 1)]), order("B", [("PEN", 1)]))
+  list = seller().post("/lists", "")
+  expect steps_in(list) == "open tub, fetch CUP, fetch PEN"
+
+  expect seller().delete("/orders/{cup_order}").status() == 204
+  Trip {
+    list: list.int_at("id"),
+    tub,
+    cup,
+    pen,
+    pen_order,
+    new_cup_order: order("A", [("CUP", 1)]),
+  }
+}
+
+fn orders_in(list: Reply) -> List<Int> {
+  List.filled_by(list.int_at("orders.size"), i => list.int_at("orders.{i}.id"))
+}
+
+test "a list holds the item of a canceled order, even after a restart" {
+  with_server(() => {
+    trip = cancel_the_cup()
+    if each(false, true) {
+      kill()
+      start([])
+    }
+
+    expect is_refused(seller().post("/lists", ""), "nothing_to_pick")
+    expect scene.rows_in(seller().get("/shortages"), ["order_id", "sku", "wanted", "spare"])
+      == ["{trip.new_cup_order} CUP 1 0"]
+
+    (list, cup) = (seller().get("/lists/{trip.list}"), seller().get("/things/{trip.cup}"))
+    expect steps_in(list) == "open tub, lift CUP, fetch PEN"
+    expect list.json_at("put_back") == "[{cup.body}]"
+    expect cup.json_at("order_id") == "null" and cup.int_at("held_by") == trip.list
+  })
+}
+
+test "finishing tells the helper what to put back, which is then spare" {
+  with_server(() => {
+    trip = cancel_the_cup()
+    held = seller().get("/things/{trip.cup}").body
+    finished = hire("hal").post("/lists/{trip.list}/finish", "")
+    expect finished.status() == 200 and finished.body == `{"put_back":[` + held + "]}"
+
+    cup = seller().get("/things/{trip.cup}")
+    expect cup.int_at("inside") == trip.tub and cup.json_at("held_by") == "null"
+    expect seller().get("/things/{trip.pen}").status() == 404
+    expect seller().get("/lists/{trip.list}").json_at("put_back") == "[]"
+
+    next = seller().post("/lists", "")
+    expect orders_in(next) == [trip.new_cup_order] and steps_in(next) == "open tub, fetch CUP"
+  })
+}
+
+test "abandoning a list frees what it held" {
+  with_server(() => {
+    trip = cancel_the_cup()
+    expect seller().delete("/lists/{trip.list}").status() == 204
+
+    next = seller().post("/lists", "")
+    expect orders_in(next) == [trip.pen_order, trip.new_cup_order]
+    expect steps_in(next) == "open tub, fetch CUP, fetch PEN" and next.json_at("put_back") == "[]"
+  })
+}
+
+test "a held item stays held when it's moved, and can be deleted" {
+  with_server(() => {
+    trip = cancel_the_cup()
+    expect try_move([trip.cup], none).status() == 204
+    expect seller().get("/lists/{trip.list}").int_at("put_back.0.id") == trip.cup
+    expect seller().delete("/things/{trip.cup}").status() == 204
+
+    finished = seller().post("/lists/{trip.list}/finish", "")
+    expect finished.status() == 200 and finished.body == `{"put_back":[]}`
+    expect seller().get("/orders/{trip.pen_order}").text_at("status") == "picked"
   })
 }
