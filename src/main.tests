@@ -45,6 +45,7 @@ type Model {
   blocks: List<ModelBlock> = [],
   orders: List<ModelOrder> = [],
   open_lists: List<Int> = [],
+  sent_for: Map<Int, Int> = Map(),  // For each item, the last list that was told to fetch it.
   times_buried: Map<Text, Int> = Map(),
 }
 
@@ -247,6 +248,10 @@ fn Model.make_list(edit self) {
     edit thing = @things.first_where(each => each.id == item.id) else panic("it was just fetched")
     expect thing.order is none
     thing.order = order
+
+    // Whatever has become of its order, another helper may have the item in their hands.
+    if @sent_for.get(item.id) is some(other) { expect not @open_lists.has(other) }
+    @sent_for[item.id] = list.int_at("id")
   }
 }
 
@@ -549,6 +554,27 @@ test "the server agrees with the model when many things are moved at once" (seed
     others = List.filled_by(rng.below(9), _ => draw_pick(edit rng))
     lifting: Lifting = if rng.below(4) == 0 { :all_but(draw_pick(edit rng)) } else { :all }
     actions.push(:move(draw_pick(edit rng), others, draw_pick(edit rng), lifting))
+  }
+
+  play(actions)
+}
+
+// In a long day, an order is seldom canceled while it's listed. Here that happens to most lists.
+test "the server agrees with the model when orders are canceled during their lists" (seed: Seed) {
+  set_time_limit(5m)
+  var rng = random.new(seed), actions = List<Action>()
+  for _ in 0..6 {
+    (a, b) = (draw_pick(edit rng), draw_pick(edit rng))
+    actions.extend([:add(Product.all[a % 2], b), :order(1, 0), :order(b % 2, 1), :make_list])
+    actions.push(:cancel(Pick(rng.below(3))))
+    actions.push(match rng.below(6) {
+      0 => :move(a, [], b, :all)
+      1 => :delete(a)
+      2 => :finish(a)
+      3 => :abandon(a)
+      4 => :take_suggestion(a)
+      else => :cancel(0)
+    })
   }
 
   play(actions)
