@@ -6,7 +6,6 @@
 - **Must a list be the shortest possible?** Decided: no, since that's as hard as set cover. Each item is chosen for adding the fewest steps, and no exchange of one item for an identical spare would shorten the list. It can still be much longer than the best: for ten mugs, it opens ten bags (20 steps) and not the one covered tub that has them all (12). The alternative is also to try exchanging several items at once.
 - **What if comparing the items would take minutes?** That can happen with thousands of identical items behind thousands of blocks. Decided: comparing stops after a few seconds' work, and the rest of the list, or of the suggestions, takes the first items that will do. The list can still be followed, but may be longer, and the reply doesn't say so. The alternative is lower quotas.
 - **Who gets the stock when there isn't enough?** Decided: the oldest order that can be filled whole. An order that can't be filled waits and holds nothing, so later, smaller orders can pass it, for as long as stock only trickles in. The alternative is to hold stock for the oldest order.
-- **What if an order is canceled while a helper is fetching it?** Decided: its items are spare at once, and the helper isn't told, even on finishing. If they aren't put back, a later list sends someone for an item that has gone. The alternative is for a finish to name the items that were fetched, and be refused if the list has changed.
 - **May the quota of blocks stop a list from being finished?** Decided: yes. Fetching an item that's under 224 things and on 224 others would make over 50,000 blocks, so the finish is refused, though the item has gone, until the seller removes some. The alternative is to let a finish pass the quota.
 - **What is "popular and keeps getting buried"?** Decided: a product that was buried on at least 3 lists that were finished in the last 30 days, and whose spare items are all buried now.
 
@@ -19,6 +18,7 @@
 6. Everything can be dug out: nothing is inside itself or blocks itself, however indirectly.
 7. Taking something out of a stack doesn't make the service forget that the rest is still stacked.
 8. Things that move together keep the blocks between them.
+9. No list fetches an item that another open list was sent for, even if its order has been canceled.
 
 ## Other rules
 - There's one garage. Every helper can see all of it, and can finish or abandon any list.
@@ -27,7 +27,7 @@
 - A box that's lifted is set down with its contents, and can be opened there. A wanted item that's in the way is fetched, and not lifted first.
 - Between items that add equal digging, the one whose outermost container could supply the most of the list is chosen, and so on inward: shelf, then tub, then bag.
 - Several lists can be open at once. A list keeps its items, but its steps are worked out on each read, so they follow any restacking. A finished list has no steps.
-- A list is finished whole. If an item is missing, cancel its order, delete the item, and enter the order again. Canceling makes an order's items spare where they were recorded, so put back any that were fetched.
+- A list is finished whole. If an item is missing, cancel its order, delete the item, and enter the order again. Its other items are held until that list is over. A list stays open even if all of its orders are canceled.
 - A thing that's moved, even within its container, loses its blocks with the things that stay. Record its new blocks afterward. A recorded block between two things of one move stays, with its `how`, and the move makes no new one between them. That goes for a suggested move too.
 - When a thing is moved, fetched or deleted, what blocked it now blocks what it blocked: `under` if both links were, and otherwise `behind`. If there are several ways across the gap, `under` wins, but a block that's recorded already stays as it is. If that would pass the quota of blocks, the change is refused until some are removed.
 - A product counts as buried on a list if, when that was finished, any of its items there was blocked, or was inside something that was.

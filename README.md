@@ -35,7 +35,7 @@ Every route but `GET /healthz` needs a bearer token. The seller can call them al
 |-|-|-|
 | `POST /things` | | Adds `count` (or one) of `{kind, label, sku, inside}`. The kind is `container`, `stock` (which has a `sku`) or `clutter`. With no `inside`, it's on the floor |
 | `GET /things` | H | Lists things. Filters: `inside`, `on_floor`, `sku` |
-| `GET /things/:id` | H | Shows a thing. Its `order_id` is the order that it's set aside for |
+| `GET /things/:id` | H | Shows a thing. Its `order_id` is the order that it's set aside for, and `held_by` is the list that holds it |
 | `PATCH /things/:id` | | Changes its `{label}` |
 | `DELETE /things/:id` | | Forgets a thing that's empty and isn't set aside |
 | `PUT /things/:id/blockers/:blocker` | | Records that it's `{"how":"under"}` or `{"how":"behind"}` a thing in the same place |
@@ -48,14 +48,16 @@ Every route but `GET /healthz` needs a bearer token. The seller can call them al
 | `DELETE /orders/:id` | | Cancels an order that hasn't been picked |
 | `GET /shortages` | H | Says which waiting orders can't be filled, and what they lack |
 | `POST /lists` | H | Makes one list for all the waiting orders that can be filled, and sets their items aside |
-| `GET /lists`, `GET /lists/:id` | H | Shows lists. Filter: `open`. A single list has its `orders` and `steps`, each `{action, thing}` |
-| `POST /lists/:id/finish` | H | Records that its items have left, and that all else was put back |
+| `GET /lists`, `GET /lists/:id` | H | Shows lists. Filter: `open`. A single list has its `orders`, its `steps`, each `{action, thing}`, and the things to `put_back` |
+| `POST /lists/:id/finish` | H | Records that its orders' items have left, and that all else was put back. Answers with `{put_back}`, as it stood just before |
 | `DELETE /lists/:id` | H | Abandons an open list, so its orders wait again |
 | `GET /suggestions` | | Suggests new homes. Each has a `move`, to send to `POST /moves` once it's been done |
 | `POST /helpers` | | Adds `{name}`, and shows their `token` once |
 | `GET /helpers`, `DELETE /helpers/:id` | | Lists helpers, or withdraws one's token |
 
 Things that go in the same move keep the blocks between them, and lose those with things that stay. To set things down apart, move them one at a time, or remove the block afterward. A thing that's inside another of the move's `things`, at any depth, is carried along as if it hadn't been named: it keeps its container and its blocks, and nothing has to be lifted for it. To unpack a box, make two moves.
+
+When an order on an open list is canceled, that list holds its items until it's finished or abandoned, since the helper may have fetched them already. They have no `order_id`, and are in the list's `put_back`, in order of id. No list fetches them, and shortages and suggestions don't count them as spare. The seller can still move or delete one. Afterward they're spare where they're recorded, and don't count as sold or buried.
 
 Lists of things, blocks, orders, lists and helpers come as `{items, next}`. Pass `next` as `after` for the following page, and `limit` for shorter ones. A write that's repeated with the same `Idempotency-Key` header is done once, apart from `POST /helpers`.
 
@@ -74,7 +76,7 @@ The steps (src/dig.stet and src/garage.stet)
 Which item goes to which order (src/plan.stet and src/choose.stet)
 - Orders are served in the order in which they were read. Each is filled just if the spare items that earlier ones left are enough for all of it.
 - An order that's filled gets exactly the products and quantities that it asked for, and any other gets nothing.
-- Only spare items are picked, and each goes to one order.
+- Only spare items are picked, which are neither set aside nor held, and each goes to one order.
 - This would hold whichever of the identical items were chosen. That they add little digging is only tested.
 
 Moves (src/moves.stet)
@@ -94,6 +96,7 @@ The proofs stop at the SQL and at the replies. That a statement reads the right 
 **Checked by the database,** whichever route or program writes:
 - An item is set aside for at most one order, and can't be switched to another without being released.
 - A listed order has exactly the products and quantities that it asked for, and any other has no items.
+- A list can only hold an item while it's open, and a held item has no order.
 - Only containers hold things, and a block joins two things in the same place.
 - Nothing is inside itself or in its own way, however indirectly, even if two writers each add half of a loop (src/no_loops.sql).
 
@@ -102,7 +105,7 @@ The proofs stop at the SQL and at the replies. That a statement reads the right 
 - A block that would make a loop gets a 409, before the database has to refuse it.
 - No exchange of one item for an identical spare would shorten a new list, and ties go to the containers that could supply the most. A list isn't always the shortest possible, and in an extreme garage comparing is cut short (NOTES.md).
 - Large garages get a list in a few seconds, whatever their shape or the database's statistics.
-- Finishing and abandoning lists, canceling orders, and the shortages that are shown.
+- Finishing and abandoning lists, canceling orders, and the shortages that are shown. That includes a canceled order's items becoming held, and what's in `put_back`.
 - The suggestions, the quotas, the limits on labels and skus, who may call what, and that a dismissed helper changes nothing more.
 
 NOTES.md has the decisions that the brief left open.

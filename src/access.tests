@@ -17,7 +17,7 @@ fn set_up(name: Str) -> Customer {
   for day in 0..2 {
     _ = order("{name} {day}", [("MUG", 1)])
     id = helper.post("/lists", "").int_at("id")
-    if day == 0 { expect helper.post("/lists/{id}/finish", "").status() == 204 }
+    if day == 0 { expect helper.post("/lists/{id}/finish", "").status() == 200 }
   }
 
   _ = order("{name} waits", [("MUG", 1)])

@@ -132,5 +132,22 @@ pub Migrations is db.Schema {
     // A rule of db_rules would follow the links again for each row, which is too slow for a tall
     // stack. These triggers follow them once for each statement. An older build saves no loops.
     db.step("no_loops", no_loops).ignorable(),
+
+    // An item that a list holds can't be given to an order, and the list can't end with it held.
+    db.step(
+      "hold_items",
+      """
+        alter table thing
+          add held_by bigint constraint held_by_list references picking_list,
+          add constraint only_unordered_stock_is_held
+            check (held_by is null or (kind = 'stock' and order_id is null));
+        create index thing_by_holder on thing (held_by, id) where held_by is not null
+        """,
+    ),
+    db_rules.always(
+      "finished_list_holds_nothing",
+      "picking_list",
+      "finished_at is null or not exists (select 1 from thing where thing.held_by = picking_list.id)",
+    ),
   ]
 }

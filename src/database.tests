@@ -12,7 +12,7 @@ with Keys, keys.KeyChecks = scene.fake_keys()
 // Returns the rule's name, so that a slip in a statement can't pass for a refusal.
 fn refuser(statement: Sql) -> Text {
   write_sql(statement) catch e {
-    if e.cause is :foreign_key(name) { return name }
+    if e.cause is :foreign_key(name) | :constraint(name) { return name }
     if e.code == "P0001" and e.status == 500 { return "no_loops" }  // Nothing else uses `raise`.
     return "{e}".trim_prefix("it broke the rule ")
   }
@@ -70,6 +70,26 @@ test "an order has items just while it's listed, and only of its own products" {
       "insert into order_line values ({listed}, 'PEN', 1)",
     ]
     for statement in statements { expect refuser(statement) == "order_gets_what_it_asked_for" }
+  })
+}
+
+test "only an open list holds an item, and no order can have it meanwhile" {
+  with_server(() => {
+    (tub, mug, _) = (add_box("tub"), add_item("MUG"), order("A1", [("MUG", 1)]))
+    list = seller().post("/lists", "").int_at("id")
+    expect seller().delete("/orders/1").status() == 204
+    waiting = order("A2", [("MUG", 1)])
+
+    expect refuser("update thing set order_id = {waiting} where id = {mug}")
+      == "only_unordered_stock_is_held"
+    expect refuser("update thing set held_by = {list} where id = {tub}")
+      == "only_unordered_stock_is_held"
+    expect refuser("delete from picking_list") == "held_by_list"
+    expect refuser("update picking_list set finished_at = now()") == "finished_list_holds_nothing"
+
+    expect seller().post("/lists/{list}/finish", "").status() == 200
+    expect refuser("update thing set held_by = {list} where id = {mug}")
+      == "finished_list_holds_nothing"
   })
 }
 

@@ -1,5 +1,5 @@
-// Picking lists. A list only stores which items it has set aside. Its steps are worked out on each
-// read, so they stay right when the seller restacks the garage.
+// Picking lists. A list only stores which items it has set aside or holds. Its steps are worked out
+// on each read, so they stay right when the seller restacks the garage.
 import error
 import json { Json }
 import sql { Row }
@@ -8,13 +8,13 @@ import server/http { Created, SignedIn }
 import server/owned
 import server/row
 import server/verbs { Verbs }
-import ./access { OrderId, ThingId }
+import ./access { OrderId, ThingId, Turn }
 import ./directions { Direction }
 import ./garage { Garage, Position }
 import ./orders { Order }
 import ./plan { Shortage }
 import ./suggestions
-import ./things
+import ./things { Thing }
 
 pub fn add_routes(edit router: http.Router<Text>) {
   router.change_then("POST /lists", make_list, show_new_list)
@@ -35,6 +35,7 @@ data PickingList {
   finished_at: Moment?,
   orders: List<Order>,
   steps: List<Direction>,
+  put_back: List<Thing>,
 }
 
 PickingList is Json { writes_null = true }
@@ -87,7 +88,17 @@ fn in_full(edit tx: Tx, summary: Summary) -> PickingList {
     finished_at: summary.finished_at,
     steps: directions.to_fetch(loaded, set_aside_for(loaded, listed)),
     orders: listed,
+    put_back: held_by(edit tx, summary.id),
   }
+}
+
+// The items that a list was sent for, and whose orders have since been canceled.
+fn held_by(edit tx: Tx, id: Int) -> List<Thing> {
+  tx.all<Thing>("select * from {access.things()} where held_by = {id} order by id")
+}
+
+fn release_held(edit tx: Tx, turn: Turn, id: Int) {
+  tx.execute("update {turn.things()} set held_by = null where held_by = {id}")
 }
 
 fn set_aside_for(garage: Garage, listed: [Order]) -> List<Position> {
@@ -120,17 +131,23 @@ fn check_is_open(edit tx: Tx, id: Int) {
   }
 }
 
-// Its items have left the garage, and whatever was lifted has been put back.
-fn finish(caller: SignedIn<Text>, edit tx: Tx, id: Int) {
+data Finished is Json { put_back: List<Thing> }
+
+// Its orders' items have left the garage, and whatever was lifted has been put back. The reply
+// names the items that it held, which are spare again where they were.
+fn finish(caller: SignedIn<Text>, edit tx: Tx, id: Int) -> Finished {
   turn = access.take_turn(edit tx, caller)
   check_is_open(edit tx, id)
   loaded = garage.load(edit tx)
   fetched = set_aside_for(loaded, orders.on_list(edit tx, id))
+  put_back = held_by(edit tx, id)
 
+  release_held(edit tx, turn, id)
   suggestions.record_digging(edit tx, turn, loaded, id, fetched)
   things.remove(edit tx, turn, fetched.map(at => loaded.spots[at].thing.id))
   tx.execute("update {turn.orders()} set status = 'picked' where list_id = {id}")
   tx.execute("update {turn.lists()} set finished_at = now() where id = {id}")
+  Finished { put_back }
 }
 
 // Its items are spare again, and its orders go back to waiting.
@@ -138,7 +155,8 @@ fn abandon(caller: SignedIn<Text>, edit tx: Tx, id: Int) {
   turn = access.take_turn(edit tx, caller)
   check_is_open(edit tx, id)
   ids = orders.on_list(edit tx, id).map(order => order.id)
-  orders.release_items(edit tx, turn, ids)
+  release_held(edit tx, turn, id)
+  tx.execute("update {turn.things()} set order_id = null where order_id = any({ids})")
   tx.execute("update {turn.orders()} set status = 'waiting', list_id = null where list_id = {id}")
   tx.execute("delete from {turn.lists()} where id = {id}")
 }

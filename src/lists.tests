@@ -37,7 +37,7 @@ test "a list's steps follow the garage when it's restacked" {
   })
 }
 
-test "an item stays set aside until its order is canceled or its list is abandoned" {
+test "an item isn't spare again until its list is over, even if its order is canceled" {
   with_server(() => {
     (mug, first) = (add_item("MUG"), order("A1", [("MUG", 1)]))
     id = seller().post("/lists", "").int_at("id")
@@ -52,6 +52,8 @@ test "an item stays set aside until its order is canceled or its list is abandon
 
     expect seller().delete("/orders/{first}").status() == 204
     expect steps_in(seller().get("/lists/{again.int_at("id")}")) == ""
+    expect is_refused(seller().post("/lists", ""), "nothing_to_pick")
+    expect seller().post("/lists/{again.int_at("id")}/finish", "").status() == 200
     expect seller().post("/lists", "").int_at("steps.0.thing.order_id") == second
   })
 }
@@ -95,7 +97,7 @@ test "finishing a list removes its items for good, and closes up their stacks" {
     block(bottom, "under", mug)
     (hal, first) = (hire("hal"), order("A1", [("MUG", 1)]))
     id = hal.post("/lists", "").int_at("id")
-    expect hal.post("/lists/{id}/finish", "").status() == 204
+    expect hal.post("/lists/{id}/finish", "").status() == 200
 
     expect ids_in(hal.get("/things")) == [top, bottom]
       and blocks_of(top) == ["{bottom} under {top}"]
@@ -124,7 +126,7 @@ test "a list that's finished and abandoned at once is only one or the other" {
       seller().get("/things/{mug}").status(),
       seller().get("/orders/{first}").text_at("status"),
     )
-    expect outcome == ([204, 409], 404, "picked") or outcome == ([404, 204], 200, "waiting")
+    expect outcome == ([200, 409], 404, "picked") or outcome == ([404, 204], 200, "waiting")
   })
 }
 

@@ -34,7 +34,7 @@ type Action =
 
 type Actions = List<Action> where it.size <= 24
 
-data ModelThing { id: Int, sku: Text?, inside: Int?, order: Int? = none }
+data ModelThing { id: Int, sku: Text?, inside: Int?, order: Int? = none, held_by: Int? = none }
 data ModelBlock { blocked: Int, blocker: Int, how: How }
 data ModelMove is json.Json { things: List<Int>, into: Int?, lifted: List<Int> }
 data ModelLine { sku: Text, count: Int }
@@ -192,12 +192,28 @@ fn Model.put(edit self, moving: [Int], into: Int?) {
 }
 
 fn Model.spare(self, sku: Str) -> List<ModelThing> {
-  @things.filter(thing => thing.sku == sku and thing.order is none)
+  @things.filter(thing => thing.sku == sku and thing.order is none and thing.held_by is none)
 }
 
-fn Model.release(edit self, order: Int) {
+fn Model.release(edit self, order: Int, held_by: Int? = none) {
   for edit thing in @things {
-    if thing.order == order { thing.order = none }
+    if thing.order == order {
+      thing.order = none
+      thing.held_by = held_by
+    }
+  }
+}
+
+// The items that a list holds, each as a thing is shown.
+fn Model.put_back(self, list: Int) -> Text {
+  held = @things.filter(thing => thing.held_by == list)
+  "[" + held.map(thing => seller().get("/things/{thing.id}").body).join(",") + "]"
+}
+
+fn Model.close(edit self, list: Int) {
+  @open_lists.retain(each => each != list)
+  for edit thing in @things {
+    if thing.held_by == list { thing.held_by = none }
   }
 }
 
@@ -206,7 +222,7 @@ fn Model.cancel(edit self, order: ModelOrder) {
   expect outcome(reply) == if order.is_picked { "picked" } else { "204" }
   if order.is_picked { return }
 
-  @release(order.id)
+  @release(order.id, held_by: order.list)
   @orders.retain(each => each.id != order.id)
 }
 
@@ -284,6 +300,7 @@ fn Model.follow(self, list: Reply) -> List<(ModelThing, Int)> {
 
   items = fetched.map(((item, _)) => item.id)
   expect list.int_at("steps.size") == @steps_for(items)
+  expect list.json_at("put_back") == @put_back(list.int_at("id"))
   fetched
 }
 
@@ -295,12 +312,14 @@ fn Model.steps_for(self, items: [Int]) -> Int {
 
 fn Model.finish(edit self, id: Int) {
   items = @follow(seller().get("/lists/{id}")).map(((item, _)) => item)
-  expect seller().post("/lists/{id}/finish", "").status() == 204
+  put_back = @put_back(id)
+  reply = seller().post("/lists/{id}/finish", "")
+  expect reply.status() == 200 and reply.json_at("put_back") == put_back
   buried = items.filter(item => not @in_way(item.id).is_empty())
   for sku in Set.of(buried.filter_map(item => item.sku)) { @times_buried.increment(sku) }
 
   @remove(items.map(item => item.id))
-  @open_lists.retain(each => each != id)
+  @close(id)
   for edit order in @orders {
     if order.list == id { order.is_picked = true }
   }
@@ -309,7 +328,7 @@ fn Model.finish(edit self, id: Int) {
 fn Model.abandon(edit self, id: Int) {
   expect seller().delete("/lists/{id}").status() == 204
   for order in @orders.filter(each => each.list == id) { @release(order.id) }
-  @open_lists.retain(each => each != id)
+  @close(id)
   for edit order in @orders {
     if order.list == id { order.list = none }
   }
@@ -411,6 +430,7 @@ fn Model.compare(self) {
   for i, thing in @things {
     expect stored.json_at("items.{i}.inside") == json.encode(thing.inside)
     expect stored.json_at("items.{i}.order_id") == json.encode(thing.order)
+    expect stored.json_at("items.{i}.held_by") == json.encode(thing.held_by)
   }
 
   entered = seller().get("/orders")

@@ -8,7 +8,7 @@ import server/owned
 import server/row
 import server/row_ids
 import server/verbs { Verbs }
-import ./access { OrderId, Turn }
+import ./access { OrderId }
 import ./quota
 import ./things { Label, NewSku, Sku }
 
@@ -106,14 +106,14 @@ fn show_order(_: SignedIn<Text>, edit tx: Tx, id: OrderId) -> Order { find(edit 
 
 fn cancel(seller: Staff<Text>, edit tx: Tx, id: OrderId) {
   turn = access.take_sellers_turn(edit tx, seller)
-  if find(edit tx, id).status is :picked {
+  order = find(edit tx, id)
+  if order.status is :picked {
     fail error.conflict("That order has been picked.", code: "picked")
   }
 
-  release_items(edit tx, turn, [id])
+  // The helper may have fetched its items already, so they aren't spare until their list is over.
+  tx.execute(
+    "update {turn.things()} set order_id = null, held_by = {order.list_id} where order_id = {id}"
+  )
   tx.execute("delete from {turn.orders()} where id = {id}")
-}
-
-pub fn release_items(edit tx: Tx, turn: Turn, ids: [OrderId]) {
-  tx.execute("update {turn.things()} set order_id = null where order_id = any({ids})")
 }

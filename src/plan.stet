@@ -50,12 +50,15 @@ spec fn given(garage: Garage, picks: Map<Position, OrderId>, id: OrderId, sku: T
 }
 
 spec fn is_spare_item(garage: Garage, at: Int) -> Bool {
-  garage.spots.get(at) is some(spot) and spot.thing.sku is not none and spot.thing.order_id is none
+  garage.spots.get(at) is some(spot)
+    and spot.thing.sku is not none
+    and spot.thing.order_id is none
+    and spot.thing.held_by is none
 }
 
 // Says which item goes to which order.
 pub fn pick(garage: Garage, waiting: [Order]) -> Map<Position, OrderId> {
-  // No item is taken from an order that has it already.
+  // No item is taken from an order that has it already, or from a list that holds it.
   claim every at, _ in result { is_spare_item(garage, at) }
 
   // Each order that can be filled gets just what it asked for, and no other gets anything.

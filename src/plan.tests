@@ -37,6 +37,7 @@ test "each order gets exactly what it asked for from the spare items, or is shor
   var stored = drawn_things
   for i, edit thing in stored {
     if i % 4 == 3 and thing.kind is :stock { thing.order_id = OrderId(-1) }
+    if i % 8 == 1 and thing.kind is :stock { thing.held_by = 1 }
   }
 
   var waiting = List<Order>()
@@ -47,7 +48,7 @@ test "each order gets exactly what it asked for from the spare items, or is shor
 
   drawn = Garage.of(stored, links)
   made = for_orders(drawn, waiting)
-  var left = stored.filter(thing => thing.order_id is none)
+  var left = stored.filter(thing => thing.order_id is none and thing.held_by is none)
   for order in waiting {
     lines = order.lines.value
     got = items_for(drawn, waiting, order.id)

@@ -8,7 +8,7 @@ with Keys, keys.KeyChecks = scene.fake_keys()
 fn sell(reference: Str, wanted: [(Str, Int)]) {
   _ = order(reference, wanted)
   id = seller().post("/lists", "").int_at("id")
-  expect seller().post("/lists/{id}/finish", "").status() == 204
+  expect seller().post("/lists/{id}/finish", "").status() == 200
 }
 
 fn count_suggestions() -> Int { seller().get("/suggestions").int_at("items.size") }

@@ -45,6 +45,7 @@ pub data Thing {
   sku: Text?,
   inside: ThingId?,           // It's none for a thing on the floor.
   order_id: OrderId? = none,  // The order that an item has been set aside for.
+  held_by: Int? = none,       // The open list that was sent for an item whose order was canceled.
 }
 
 pub Thing is Json { writes_null = true }

@@ -53,7 +53,7 @@ with running() as server, ThreadPoolExecutor(2) as callers:
     for table, is_refused in [("garage", True), ("picking_list", False)]:
         for method, path, success in [
             ("POST", "/lists", 201),
-            ("POST", "/lists/{id}/finish", 204),
+            ("POST", "/lists/{id}/finish", 200),
             ("DELETE", "/lists/{id}", 204),
         ]:
             helper = server.call("POST", "/helpers", {"name": "Hal"})
