@@ -96,17 +96,19 @@ pub fn pull_out(edit tx: Tx, turn: Turn, leaving: [ThingId]) {
 
 // Takes things out of their stacks, before they're moved. They keep the blocks between them.
 pub fn pull_out_together(edit tx: Tx, turn: Turn, moving: [ThingId]) {
+  ids = Set.of(moving).keys()
   before = tx.all<Block>(
-    "select * from {access.blocks()} where blocked = any({moving}) or blocker = any({moving})"
+    "select * from {access.blocks()} where blocked = any({ids}) or blocker = any({ids})"
   )
 
-  // A subquery is hashed, where `any` can be planned to search the whole list for each block.
+  // `any` can be planned to search the whole list for each block. A subquery is hashed so long as
+  // it's small, which is why the ids have no repeats.
   tx.execute("""
     delete from {turn.blocks()}
-    where (blocked in (select unnest({moving}::bigint[])))
-      <> (blocker in (select unnest({moving}::bigint[])))
+    where (blocked in (select unnest({ids}::bigint[])))
+      <> (blocker in (select unnest({ids}::bigint[])))
     """)
-  close_gaps(edit tx, turn, before, moving)
+  close_gaps(edit tx, turn, before, ids)
 }
 
 // `before` has every block that named a thing that's leaving.
