@@ -28,6 +28,7 @@
 - Between items that add equal digging, the one whose outermost container could supply the most of the list is chosen, and so on inward: shelf, then tub, then bag.
 - Several lists can be open at once. A list keeps its items, but its steps are worked out on each read, so they follow any restacking. A finished list has no steps.
 - A list is finished whole. If an item is missing, cancel its order, delete the item, and enter the order again. Its other items are held until that list is over. A list stays open even if all of its orders are canceled.
+- A finish that's repeated under its `Idempotency-Key` gets the same `put_back`. If one of those items has since gone, or the reply was over 1 MiB, it gets 409 `already_done`.
 - A thing that's moved, even within its container, loses its blocks with the things that stay. Record its new blocks afterward. A recorded block between two things of one move stays, with its `how`, and the move makes no new one between them. That goes for a suggested move too.
 - When a thing is moved, fetched or deleted, what blocked it now blocks what it blocked: `under` if both links were, and otherwise `behind`. If there are several ways across the gap, `under` wins, but a block that's recorded already stays as it is. If that would pass the quota of blocks, the change is refused until some are removed.
 - A product counts as buried on a list if, when that was finished, any of its items there was blocked, or was inside something that was.

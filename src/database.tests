@@ -164,3 +164,21 @@ test "a garage that was saved before loops were checked is kept, and is checked 
     expect refuser("insert into block values (2, 'under', 1)") == "no_loops"
   })
 }
+
+test "a list that was open before items could be held holds those of an order that's canceled" {
+  rows: List<Sql> = [
+    """
+      with list as (insert into picking_list (created_at) values (now()) returning id),
+      listed as (
+        insert into orders (reference, status, list_id) select 'A1', 'listed', id from list
+        returning id),
+      line as (insert into order_line select id, 'MUG', 1 from listed)
+      insert into thing (kind, label, sku, order_id) select 'stock', 'mug', 'MUG', id from listed
+      """,
+  ]
+  test_db.run(main.main, Migrations.steps[..14], inserts: rows, () => {
+    expect seller().get("/lists/1").json_at("steps.0.thing.held_by") == "null"
+    expect seller().delete("/orders/1").status() == 204
+    expect seller().post("/lists/1/finish", "").text_at("put_back.0.label") == "mug"
+  })
+}

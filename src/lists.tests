@@ -232,3 +232,49 @@ test "a held item stays held when it's moved, and can be deleted" {
     expect seller().get("/orders/{trip.pen_order}").text_at("status") == "picked"
   })
 }
+
+test "an order that's canceled as its list is finished is either picked or put back" {
+  with_server(() => {
+    (mug, first) = (add_item("MUG"), order("A1", [("MUG", 1)]))
+    id = seller().post("/lists", "").int_at("id")
+    _ = order("A2", [("MUG", 1)])
+    calls = [("DELETE", "/orders/{first}"), ("POST", "/lists/{id}/finish")]
+    replies = simulate(only: [], () => {
+      tasks.map_index(2, i => seller().call(calls[i].0, calls[i].1, ""))
+    })
+
+    outcome = (
+      replies[0].status(),
+      replies[1].int_at("put_back.size"),
+      seller().get("/things/{mug}").status(),
+      seller().post("/lists", "").status(),
+    )
+    expect outcome == (204, 1, 200, 201) or outcome == (409, 0, 404, 409)
+  })
+}
+
+test "a list that's asked for as an order is canceled doesn't get that order's item" {
+  with_server(() => {
+    (_, first) = (add_item("MUG"), order("A1", [("MUG", 1)]))
+    expect seller().post("/lists", "").status() == 201
+    _ = order("A2", [("MUG", 1)])
+    calls = [("DELETE", "/orders/{first}"), ("POST", "/lists"), ("POST", "/lists")]
+    statuses = simulate(only: [], () => {
+      tasks.map_index(3, i => seller().call(calls[i].0, calls[i].1, "").status())
+    })
+
+    expect statuses == [204, 409, 409]
+  })
+}
+
+test "a helper whose finish lost its reply is told what to put back on a retry" {
+  with_server(() => {
+    (trip, hal) = (cancel_the_cup(), hire("hal").with_header("idempotency-key", "monday"))
+    _ = simulate(only: [:lost_reply], () => hal.post("/lists/{trip.list}/finish", ""))
+    expect hal.post("/lists/{trip.list}/finish", "").int_at("put_back.0.id") == trip.cup
+
+    // A repeat never shows a thing that has since gone.
+    expect seller().delete("/things/{trip.cup}").status() == 204
+    expect is_refused(hal.post("/lists/{trip.list}/finish", ""), "already_done")
+  })
+}

@@ -50,6 +50,31 @@ test "sales that needed no digging don't count" {
   })
 }
 
+// Returns a list that holds these items, since their order has been canceled.
+fn hold(wanted: [(Str, Int)]) -> Int {
+  canceled = order("canceled", wanted)
+  id = seller().post("/lists", "").int_at("id")
+  expect seller().delete("/orders/{canceled}").status() == 204
+  id
+}
+
+test "held items aren't suggested, and those that are put back weren't sold or buried" {
+  with_server(() => {
+    _ = stack_tubs()
+    for reference in ["A1", "A2"] { sell(reference, [("MUG", 1)]) }
+    expect seller().post("/lists/{hold([("MUG", 2)])}/finish", "").status() == 200
+    expect count_suggestions() == 0
+
+    sell("A3", [("MUG", 1)])
+    found = seller().get("/suggestions")
+    expect found.int_at("items.0.times_buried") == 3
+      and found.int_at("items.0.move.things.size") == 3
+
+    _ = hold([("MUG", 6)])
+    expect count_suggestions() == 0
+  })
+}
+
 test "digging is forgotten after 30 days" {
   with_server(() => {
     _ = stack_tubs()
