@@ -1,13 +1,7 @@
 # Notes
 
 ## Open questions about the spec
-- **Can something block a thing in another container?** Decided: no. A block joins two things in the same container, or two on the floor. What's in the way of a bag from outside is in the way of its tub, and is recorded there.
-- **Does "nothing is moved until it's cleared" cover the seller's own moves?** Decided: yes. A move has to name everything that was lifted to make it. Adding or deleting a thing only corrects the record, and needs no digging.
-- **Must a list be the shortest possible?** Decided: no, since that's as hard as set cover. Each item is chosen for adding the fewest steps, and no exchange of one item for an identical spare would shorten the list. It can still be much longer than the best: for ten mugs, it opens ten bags (20 steps) and not the one covered tub that has them all (12). The alternative is also to try exchanging several items at once.
-- **What if comparing the items would take minutes?** That can happen with thousands of identical items behind thousands of blocks. Decided: comparing stops after a few seconds' work, and the rest of the list, or of the suggestions, takes the first items that will do. The list can still be followed, but may be longer, and the reply doesn't say so. The alternative is lower quotas.
-- **Who gets the stock when there isn't enough?** Decided: the oldest order that can be filled whole. An order that can't be filled waits and holds nothing, so later, smaller orders can pass it, for as long as stock only trickles in. The alternative is to hold stock for the oldest order.
-- **May the quota of blocks stop a list from being finished?** Decided: yes. Fetching an item that's under 224 things and on 224 others would make over 50,000 blocks, so the finish is refused, though the item has gone, until the seller removes some. The alternative is to let a finish pass the quota.
-- **What is "popular and keeps getting buried"?** Decided: a product that was buried on at least 3 lists that were finished in the last 30 days, and whose spare items are all buried now.
+None.
 
 ## Rules that must always hold
 1. Nobody is told to move or open a thing before everything that blocks it has been cleared, and its container has been opened.
@@ -23,15 +17,21 @@
 ## Other rules
 - There's one garage. Every helper can see all of it, and can finish or abandon any list.
 - Once a helper's dismissal has been answered, they change nothing more. A change of theirs that's under way is finished first, and one that's waiting for its turn gets 401.
+- A block joins two things in the same container, or two on the floor. What's in the way of a bag from outside is in the way of its tub, and is recorded there.
 - Each lift, open and fetch counts as one step. Weights, sizes and capacities aren't known.
 - A box that's lifted is set down with its contents, and can be opened there. A wanted item that's in the way is fetched, and not lifted first.
+- The oldest order that can be filled whole gets the stock. An order that can't be filled waits and has nothing set aside, so later, smaller orders can pass it, for as long as stock only trickles in.
+- A list needn't be the shortest possible. Each item is chosen for adding the fewest steps, and no exchange of one item for an identical spare would shorten the list. It can still be much longer than the best: for ten mugs, it opens ten bags (20 steps) and not the one covered tub that has them all (12).
 - Between items that add equal digging, the one whose outermost container could supply the most of the list is chosen, and so on inward: shelf, then tub, then bag.
+- Comparing items stops after a few seconds' work, as it may with thousands of identical items behind thousands of blocks. The rest of the list, or of the suggestions, then takes the first items that will do. The list can still be followed, but may be longer, and the reply doesn't say so.
 - Several lists can be open at once. A list keeps its items, but its steps are worked out on each read, so they follow any restacking. A finished list has no steps.
 - A list is finished whole. If an item is missing, cancel its order, delete the item, and enter the order again. Its other items are held until that list is over. A list stays open even if all of its orders are canceled.
 - A finish that's repeated under its `Idempotency-Key` gets the same `put_back`. If one of those items has since gone, or the reply was over 1 MiB, it gets 409 `already_done`.
+- The seller's own move has to name everything that was lifted to make it. Adding or deleting a thing only corrects the record, and needs no digging.
 - A thing that's moved, even within its container, loses its blocks with the things that stay. Record its new blocks afterward. A recorded block between two things of one move stays, with its `how`, and the move makes no new one between them. That goes for a suggested move too.
-- When a thing is moved, fetched or deleted, what blocked it now blocks what it blocked: `under` if both links were, and otherwise `behind`. If there are several ways across the gap, `under` wins, but a block that's recorded already stays as it is. If that would pass the quota of blocks, the change is refused until some are removed.
+- When a thing is moved, fetched or deleted, what blocked it now blocks what it blocked: `under` if both links were, and otherwise `behind`. If there are several ways across the gap, `under` wins, but a block that's recorded already stays as it is. If that would pass the quota of blocks, the change is refused until some are removed. That goes for a finish too, though its items have left.
 - A product counts as buried on a list if, when that was finished, any of its items there was blocked, or was inside something that was.
+- A product is popular and keeps getting buried if it was buried on at least 3 lists that were finished in the last 30 days, and its spare items are all buried now.
 - A suggestion moves the product's easiest item and those in the same container, up to as many as were sold in the 30 days. Its home is the unblocked container on the floor that holds the fewest things, counting earlier suggestions, or the floor if there's none. It's only made if it saves a step. At most 20 are shown, by times buried × steps saved.
 - Skus and references are compared exactly, including case and characters that can't be seen. A reference can't be used again unless its order was canceled. An order has one line for each product.
 - A label, a reference or a name has up to 100 characters, and a sku up to 64. One with white space at either end is refused, and not trimmed. Any that were saved with a space earlier stay as they are, so stock with such a sku has to be entered again before a new order can have it.
