@@ -80,7 +80,7 @@ Which item goes to which order (src/plan.stet and src/choose.stet)
 - This would hold whichever of the identical items were chosen. That they add little digging is only tested.
 
 Moves (src/moves.stet)
-- The things that a move takes from their places are just those that it names and that aren't inside another of them. It's checked as if it named only those.
+- A move is checked, and its things are taken out of their stacks, as if it named just those that aren't inside another of them. That only those get a new container is only tested.
 - A move passes its check just when its things exist, it names all that's in the way at both ends, and it goes to the floor or into a container that isn't carried along with it.
 - Its route changes no thing or block until that check has passed.
 
