@@ -1,21 +1,24 @@
 # Notes
 
 ## Open questions about the spec
-None.
+1. Should a lift be struck when someone puts the thing back without moving it? The seller does that with a move's `lifted`, and so does the helper of another list who closes up. Today it stays in `done`, since only a move of the thing or a block that's recorded strikes one. If it's in the way again, record its block again.
+2. Should `close_up` dig its way to where a thing is returned? If the seller records a fetched item in a tub that the list never opened, or covers a box that it did open, `close_up` just says to return or close it. Today it has no lifts or opens.
 
 ## Rules that must always hold
-1. Nobody is told to move or open a thing before everything that blocks it has been cleared, and its container has been opened.
-2. A picking list opens each container at most once.
+1. Nobody is told to move or open a thing before everything that blocks it has been cleared, and its container has been opened, however a list changes along the way.
+2. A picking list opens each container at most once, counting what's been ticked.
 3. No item goes to two orders.
-4. An order on a list gets exactly what it asked for.
+4. An order on a list gets exactly what it asked for, even after one of its items is reported.
 5. Moving a box carries all of its contents with it, whatever else the move names.
 6. Everything can be dug out: nothing is inside itself or blocks itself, however indirectly.
 7. Taking something out of a stack doesn't make the service forget that the rest is still stacked.
 8. Things that move together keep the blocks between them.
-9. No list fetches an item that another open list was sent for, even if its order has been canceled.
+9. No list fetches an item that another open list was sent for, even if its order has been canceled or has gone back to waiting.
+10. No item that's marked missing or damaged goes to an order.
+11. Closing up leaves nothing out, and never covers what's still to be returned or closed.
 
 ## Other rules
-- There's one garage. Every helper can see all of it, and can finish or abandon any list.
+- There's one garage. Every helper can see all of it, and can tick, report on, finish or abandon any list.
 - Once a helper's dismissal has been answered, they change nothing more. A change of theirs that's under way is finished first, and one that's waiting for its turn gets 401.
 - A block joins two things in the same container, or two on the floor. What's in the way of a bag from outside is in the way of its tub, and is recorded there.
 - Each lift, open and fetch counts as one step. Weights, sizes and capacities aren't known.
@@ -24,12 +27,18 @@ None.
 - A list needn't be the shortest possible. Each item is chosen for adding the fewest steps, and no exchange of one item for an identical spare would shorten the list. It can still be much longer than the best: for ten mugs, it opens ten bags (20 steps) and not the one covered tub that has them all (12).
 - Between items that add equal digging, the one whose outermost container could supply the most of the list is chosen, and so on inward: shelf, then tub, then bag.
 - Comparing items stops after a few seconds' work, as it may with thousands of identical items behind thousands of blocks. The rest of the list, or of the suggestions, then takes the first items that will do. The list can still be followed, but may be longer, and the reply doesn't say so.
-- Several lists can be open at once. A list keeps its items, but its steps are worked out on each read, so they follow any restacking. A finished list has no steps.
-- A list is finished whole. If an item is missing, cancel its order, delete the item, and enter the order again. Its other items are held until that list is over. A list stays open even if all of its orders are canceled.
+- Several lists can be open at once. A list keeps its items and its ticks, but its `steps` and `close_up` are worked out on each read, so they follow any restacking. A finished list has none of them.
+- What's in the way is followed through steps that are done. If a box is recorded on top of one that's been lifted, it has to be lifted before anything that's recorded under either can be ticked.
+- An item that was lifted, and has since been set aside for the list, is out of the way already. Its fetch needn't be ticked before what was under it.
+- The first tick that's refused decides the code. A tick of a `close`, a `return` or a thing that doesn't exist gets `not_a_step`, and a report of such a thing gets `not_on_list`. Sending no ticks changes nothing.
+- A move or a block strikes a lift from every list's `done`. Recording a block counts even if it was recorded already. A block that's made by a gap closing strikes nothing.
+- The spare that replaces a reported item is chosen after a missing item's gap has closed. Every spare is compared, however large the garage, and the list's other items stay as they are.
+- Clearing a mark doesn't put a missing item back in its stack, or on its order.
+- A list is finished whole. It stays open even if all of its orders are canceled or have gone back to waiting.
 - A finish that's repeated under its `Idempotency-Key` gets the same `put_back`. If one of those items has since gone, or the reply was over 1 MiB, it gets 409 `already_done`.
 - The seller's own move has to name everything that was lifted to make it. Adding or deleting a thing only corrects the record, and needs no digging.
 - A thing that's moved, even within its container, loses its blocks with the things that stay. Record its new blocks afterward. A recorded block between two things of one move stays, with its `how`, and the move makes no new one between them. That goes for a suggested move too.
-- When a thing is moved, fetched or deleted, what blocked it now blocks what it blocked: `under` if both links were, and otherwise `behind`. If there are several ways across the gap, `under` wins, but a block that's recorded already stays as it is. If that would pass the quota of blocks, the change is refused until some are removed. That goes for a finish too, though its items have left.
+- When a thing is moved, sold, deleted or reported missing, what blocked it now blocks what it blocked: `under` if both links were, and otherwise `behind`. If there are several ways across the gap, `under` wins, but a block that's recorded already stays as it is. If that would pass the quota of blocks, the change is refused until some are removed. That goes for a finish and a report too, though their items have gone.
 - A product counts as buried on a list if, when that was finished, any of its items there was blocked, or was inside something that was.
 - A product is popular and keeps getting buried if it was buried on at least 3 lists that were finished in the last 30 days, and its spare items are all buried now.
 - A suggestion moves the product's easiest item and those in the same container, up to as many as were sold in the 30 days. Its home is the unblocked container on the floor that holds the fewest things, counting earlier suggestions, or the floor if there's none. It's only made if it saves a step. At most 20 are shown, by times buried × steps saved.
