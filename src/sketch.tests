@@ -1,6 +1,7 @@
 // Helpers for tests that need a Garage and no server.
 import ./access { ThingId }
 import ./blocks { Block }
+import ./dig { Action, Step }
 import ./garage { Garage, Position }
 import ./things { Thing }
 
@@ -38,6 +39,21 @@ fn name(edit found: Map<Text, Thing>, label: Str) -> ThingId {
 
 pub fn position_of(garage: Garage, label: Str) -> Position {
   garage.spots.find_where(spot => spot.thing.label == label) else panic("no such label")
+}
+
+// Reads words such as "lift lid, open tub".
+pub fn steps_of(garage: Garage, words: Str) -> List<Step> {
+  words.split(',').filter_map(phrase => {
+    [action, label] = phrase.words().list() else return none
+    Step {
+      action: Action.from_name(action) else panic("no such action"),
+      at: position_of(garage, label),
+    }
+  })
+}
+
+pub fn words_for(garage: Garage, steps: [Step]) -> Text {
+  steps.map(step => "{step.action.name} {garage.spots[step.at].thing.label}").join(", ")
 }
 
 pub type Few = Int where 0 <= it < 12
