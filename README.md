@@ -48,7 +48,8 @@ Every route but `GET /healthz` needs a bearer token. The seller can call them al
 | `DELETE /orders/:id` | | Cancels an order that hasn't been picked |
 | `GET /shortages` | H | Says which waiting orders can't be filled, and what they lack |
 | `POST /lists` | H | Makes one list for all the waiting orders that can be filled, and sets their items aside |
-| `GET /lists`, `GET /lists/:id` | H | Shows lists. Filter: `open`. A single list has its `orders`, its `steps`, each `{action, thing}`, and the things to `put_back` |
+| `GET /lists`, `GET /lists/:id` | H | Shows lists. Filter: `open`. A single list has its `orders`, the `steps` that are left and those that are `done`, each `{action, thing}`, and the things to `put_back` |
+| `POST /lists/:id/done` | H | Ticks off `{steps: [{action, thing}]}`, where each `thing` is an id, in the order they were done. Answers with the list |
 | `POST /lists/:id/finish` | H | Records that its orders' items have left, and that all else was put back. Answers with `{put_back}`, as it stood just before |
 | `DELETE /lists/:id` | H | Abandons an open list, so its orders wait again |
 | `GET /suggestions` | | Suggests new homes. Each has a `move`, to send to `POST /moves` once it's been done |
@@ -61,7 +62,7 @@ When an order on an open list is canceled, that list holds its items until it's 
 
 Lists of things, blocks, orders, lists and helpers come as `{items, next}`. Pass `next` as `after` for the following page, and `limit` for shorter ones. A write that's repeated with the same `Idempotency-Key` header is done once, apart from `POST /helpers`.
 
-An error is `{error, code}`. The codes for a 409 are `blocked`, `loop`, `not_neighbors`, `not_a_container`, `not_empty`, `set_aside`, `duplicate`, `picked`, `finished`, `nothing_to_pick` and `over_quota`. The quotas are 20,000 things, 50,000 blocks, and 5,000 items on orders that haven't been picked. At those sizes a list takes one to five seconds.
+An error is `{error, code}`. The codes for a 409 are `blocked`, `loop`, `not_neighbors`, `not_a_container`, `not_empty`, `set_aside`, `duplicate`, `picked`, `finished`, `not_a_step`, `nothing_to_pick` and `over_quota`. The quotas are 20,000 things, 50,000 blocks, and 5,000 items on orders that haven't been picked. At those sizes a list takes one to five seconds.
 
 ## What's proved, checked and tested
 **Proved,** of what's worked out from the rows that were read:

@@ -89,6 +89,11 @@ Lists is tables.Shared { name = "picking_list" }
 
 pub fn lists() -> sql.Rows<Lists> { Lists.rows().read_only() }
 
+pub type Ticks {}
+Ticks is tables.Shared { name = "tick" }
+
+pub fn ticks() -> sql.Rows<Ticks> { Ticks.rows().read_only() }
+
 type Garages {}
 Garages is tables.Shared { name = "garage" }
 
@@ -124,3 +129,4 @@ pub fn Turn.blocks(self) -> sql.Writable<Blocks, sql.Everyone> { Blocks.rows() }
 pub fn Turn.orders(self) -> sql.Writable<Orders, sql.Everyone> { Orders.rows() }
 pub fn Turn.order_lines(self) -> sql.Writable<OrderLines, sql.Everyone> { OrderLines.rows() }
 pub fn Turn.lists(self) -> sql.Writable<Lists, sql.Everyone> { Lists.rows() }
+pub fn Turn.ticks(self) -> sql.Writable<Ticks, sql.Everyone> { Ticks.rows() }

@@ -149,5 +149,19 @@ pub Migrations is db.Schema {
       "picking_list",
       "finished_at is null or not exists (select 1 from thing where thing.held_by = picking_list.id)",
     ),
+
+    // The ids give the order in which a list's steps were ticked.
+    db.step(
+      "create_tick",
+      """
+        create table tick (
+          id bigserial primary key,
+          list_id bigint not null references picking_list on delete cascade,
+          action text not null check (action in ('lift', 'open', 'fetch')),
+          thing bigint not null references thing on delete cascade,
+          constraint ticked_once unique (list_id, thing, action));
+        create index tick_by_thing on tick (thing)
+        """,
+    ),
   ]
 }

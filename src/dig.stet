@@ -1,10 +1,12 @@
 // Works out what to lift and open, and in which order, to reach some things.
 import json { Json }
+import sql { Row }
 import ./garage { Garage, Position, Spot }
 
 // A box that's lifted is set down with its contents, and can still be opened there.
 pub type Action = lift | open | fetch
 pub Action is Json
+pub Action is Row
 
 pub data Step { action: Action, at: Position }
 

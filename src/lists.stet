@@ -1,5 +1,5 @@
-// Picking lists. A list only stores which items it has set aside or holds. Its steps are worked out
-// on each read, so they stay right when the seller restacks the garage.
+// Picking lists. A list only stores which items it has set aside or holds, and what's been ticked.
+// Its steps are worked out on each read, so they stay right when the seller restacks the garage.
 import error
 import json { Json }
 import sql { Row }
@@ -13,8 +13,10 @@ import ./directions { Direction }
 import ./garage { Garage, Position }
 import ./orders { Order }
 import ./plan { Shortage }
+import ./progress { Progress }
 import ./suggestions
 import ./things { Thing }
+import ./ticks
 
 pub fn add_routes(edit router: http.Router<Text>) {
   router.change_then("POST /lists", make_list, show_new_list)
@@ -29,19 +31,23 @@ data Summary { id: Int, created_at: Moment, finished_at: Moment? }
 Summary is Json { writes_null = true }
 Summary is Row
 
-data PickingList {
+pub data PickingList {
   id: Int,
   created_at: Moment,
   finished_at: Moment?,
   orders: List<Order>,
+  done: List<Direction>,
   steps: List<Direction>,
   put_back: List<Thing>,
 }
 
-PickingList is Json { writes_null = true }
+pub PickingList is Json { writes_null = true }
 
-// Takes in every waiting order that can be filled, and returns the list's id.
-fn make_list(caller: SignedIn<Text>, edit tx: Tx) -> http.Noted<db.NoNote, Int> {
+// The id of a list that a request has made or changed. Its reply is worked out once that's saved.
+pub type Changed = http.Noted<db.NoNote, Int>
+
+// Takes in every waiting order that can be filled.
+fn make_list(caller: SignedIn<Text>, edit tx: Tx) -> Changed {
   // No other change can take the items or the orders once they've been read.
   claim before garage.load(_) { access.take_turn returned _ }
   claim before orders.waiting(_) { access.take_turn returned _ }
@@ -69,9 +75,13 @@ fn make_list(caller: SignedIn<Text>, edit tx: Tx) -> http.Noted<db.NoNote, Int> 
   http.Noted { note: (), reply: id }
 }
 
-fn show_new_list(_: SignedIn<Text>, edit tx: Tx, id: Int) -> Created<PickingList>? {
+fn show_new_list(caller: SignedIn<Text>, edit tx: Tx, id: Int) -> Created<PickingList>? {
+  Created(try show_changed(caller, edit tx, id))
+}
+
+pub fn show_changed(_: SignedIn<Text>, edit tx: Tx, id: Int) -> PickingList? {
   summary = try tx.find<Summary>(access.lists(), id)
-  Created(in_full(edit tx, summary))
+  in_full(edit tx, summary)
 }
 
 fn show_list(_: SignedIn<Text>, edit tx: Tx, id: Int) -> PickingList {
@@ -82,14 +92,20 @@ fn show_list(_: SignedIn<Text>, edit tx: Tx, id: Int) -> PickingList {
 fn in_full(edit tx: Tx, summary: Summary) -> PickingList {
   listed = orders.on_list(edit tx, summary.id)
   loaded = garage.load(edit tx)
+  so_far = progress_of(edit tx, loaded, summary.id, listed)
   PickingList {
     id: summary.id,
     created_at: summary.created_at,
     finished_at: summary.finished_at,
-    steps: directions.to_fetch(loaded, set_aside_for(loaded, listed)),
+    done: directions.for_steps(loaded, so_far.done),
+    steps: directions.for_steps(loaded, so_far.left(loaded)),
     orders: listed,
     put_back: held_by(edit tx, summary.id),
   }
+}
+
+pub fn progress_of(edit tx: Tx, garage: Garage, id: Int, listed: [Order]) -> Progress {
+  Progress { items: set_aside_for(garage, listed), done: ticks.done_on(edit tx, garage, id) }
 }
 
 // The items that a list was sent for, and whose orders have since been canceled.
@@ -125,7 +141,7 @@ fn list_lists(_: SignedIn<Text>, filter: Filter, paging: owned.Wanted<100>) -> P
   db.page<Summary>(rows, "id", paging.page())
 }
 
-fn check_is_open(edit tx: Tx, id: Int) {
+pub fn check_is_open(edit tx: Tx, id: Int) {
   if error.found(tx.find<Summary>(access.lists(), id)).finished_at is not none {
     fail error.conflict("That list has been finished.", code: "finished")
   }
@@ -143,6 +159,7 @@ fn finish(caller: SignedIn<Text>, edit tx: Tx, id: Int) -> Finished {
   put_back = held_by(edit tx, id)
 
   release_held(edit tx, turn, id)
+  ticks.forget_all(edit tx, turn, id)
   suggestions.record_digging(edit tx, turn, loaded, id, fetched)
   things.remove(edit tx, turn, fetched.map(at => loaded.spots[at].thing.id))
   tx.execute("update {turn.orders()} set status = 'picked' where list_id = {id}")

@@ -17,6 +17,7 @@ import ./moves
 import ./orders
 import ./suggestions
 import ./things
+import ./ticks
 
 fn add_routes(edit router: http.Router<Text>) {
   things.add_routes(edit router)
@@ -26,6 +27,7 @@ fn add_routes(edit router: http.Router<Text>) {
   moves.add_routes(edit router)
   orders.add_routes(edit router)
   lists.add_routes(edit router)
+  ticks.add_routes(edit router)
   suggestions.add_routes(edit router)
   router.health("/healthz", () => true)
 }

@@ -84,12 +84,35 @@ pub fn order(reference: Str, wanted: [(Str, Int)]) -> Int {
   try_order(reference, wanted).int_at("id")
 }
 
-pub fn steps_in(reply: Reply) -> Text {
-  steps = List.filled_by(reply.int_at("steps.size"), i => {
-    reply.text_at("steps.{i}.action") + " " + reply.text_at("steps.{i}.thing.label")
+pub fn steps_in(reply: Reply, field: Str = "steps") -> Text {
+  steps = List.filled_by(reply.int_at("{field}.size"), i => {
+    reply.text_at("{field}.{i}.action") + " " + reply.text_at("{field}.{i}.thing.label")
   })
 
   steps.join(", ")
+}
+
+pub fn show_list(id: Int) -> Reply { seller().get("/lists/{id}") }
+
+pub fn try_ticks(list: Int, ticks: [(Str, Int)], by: TestClient = seller()) -> Reply {
+  steps = ticks.map(((action, id)) => json.object().put("action", action).put("thing", id).finish())
+  by.post("/lists/{list}/done", `{"steps":[` + steps.join(",") + "]}")
+}
+
+pub fn add_mug(label: Str, inside: Int? = none) -> Int {
+  post_thing("stock", label, inside, "MUG").int_at("items.0.id")
+}
+
+pub data UsualList { id: Int, order: Int, red: Int, blue: Int, a: Int }
+
+// Blue is under red, and holds the only mug, A. One order is for a mug.
+pub fn usual_list() -> UsualList {
+  (red, blue) = (add_box("red"), add_box("blue"))
+  block(blue, "under", red)
+  (a, for_mug) = (add_mug("A", blue), order("usual", [("MUG", 1)]))
+  list = seller().post("/lists", "")
+  expect steps_in(list) == "lift red, open blue, fetch A"
+  UsualList { id: list.int_at("id"), order: for_mug, red, blue, a }
 }
 
 pub fn ids_in(page: Reply) -> List<Int> {
