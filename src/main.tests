@@ -5,7 +5,7 @@ import keys
 import random
 import server/scenarios { Reply, kill, start }
 import server/test_db
-import ./scene { add_box, add_item, ids_in, seller, try_block, try_move, with_server }
+import ./scene { add_box, add_item, ids_in, seller, show_list, try_block, try_move, with_server }
 
 with scenarios
 with Keys, keys.KeyChecks = scene.fake_keys()
@@ -27,6 +27,8 @@ type Action =
   | order(mugs: Count, hats: Count)
   | cancel(Pick)
   | make_list
+  | tick_first(Pick, Pick)  // A list, and how many of its steps.
+  | tick_any(Pick, Picks)   // These may be out of order, done already, or not steps at all.
   | finish(Pick)
   | abandon(Pick)
   | take_suggestion(Pick)
@@ -37,6 +39,7 @@ type Actions = List<Action> where it.size <= 24
 data ModelThing { id: Int, sku: Text?, inside: Int?, order: Int? = none, held_by: Int? = none }
 data ModelBlock { blocked: Int, blocker: Int, how: How }
 data ModelMove is json.Json { things: List<Int>, into: Int?, lifted: List<Int> }
+data ModelStep { action: Text, id: Int }
 data ModelLine { sku: Text, count: Int }
 data ModelOrder { id: Int, lines: List<ModelLine>, list: Int? = none, is_picked: Bool = false }
 
@@ -47,6 +50,7 @@ type Model {
   open_lists: List<Int> = [],
   sent_for: Map<Int, Int> = Map(),  // For each item, the last list that was told to fetch it.
   times_buried: Map<Text, Int> = Map(),
+  ticked: Map<Int, List<ModelStep>> = Map(),  // For each open list.
 }
 
 fn pick<T: Copy>(choices: [T], n: Pick) -> T? { copy choices.get(n % max(choices.size, 1)) }
@@ -109,6 +113,7 @@ fn Model.pull_out(edit self, leaving: [Int]) {
 fn Model.remove(edit self, ids: [Int]) {
   @pull_out(ids)
   @things.retain(thing => not ids.has(thing.id))
+  for _, edit steps in @ticked { steps.retain(step => not ids.has(step.id)) }
 }
 
 // The reply's status, or its code if it's a 409.
@@ -212,6 +217,7 @@ fn Model.put_back(self, list: Int) -> Text {
 
 fn Model.close(edit self, list: Int) {
   @open_lists.retain(each => each != list)
+  _ = @ticked.swap_remove(list)
   for edit thing in @things {
     if thing.held_by == list { thing.held_by = none }
   }
@@ -260,48 +266,113 @@ fn Model.make_list(edit self) {
     if filled.has(order.id) { order.list = list.int_at("id") }
   }
 
-  for (item, order) in @follow(list) {
-    edit thing = @things.first_where(each => each.id == item.id) else panic("it was just fetched")
-    expect thing.order is none
-    thing.order = order
-
-    // Whatever has become of its order, another helper may have the item in their hands.
-    if @sent_for.get(item.id) is some(other) { expect not @open_lists.has(other) }
-    @sent_for[item.id] = list.int_at("id")
+  for i, step in steps_at(list, "steps") {
+    if step.action != "fetch" { continue }
+    @set_aside(step.id, list.int_at("steps.{i}.thing.order_id"), list.int_at("id"))
   }
+
+  @follow(list)
 }
 
-// Checks each step as a helper would find it, and returns each item that was fetched, with its
-// order.
-fn Model.follow(self, list: Reply) -> List<(ModelThing, Int)> {
-  var cleared = Set<Int>(), opened = Set<Int>(), fetched = List<(ModelThing, Int)>()
-  for i in 0..list.int_at("steps.size") {
-    (action, id) = (list.text_at("steps.{i}.action"), list.int_at("steps.{i}.thing.id"))
-    thing =
-      @things.first_where(each => each.id == id) else panic("a step names a thing that's gone")
-    expect @chain(id).all(each => @blockers(each).all(blocker => cleared.has(blocker)))
-    expect @chain(thing.inside).all(container => opened.has(container))
+fn Model.set_aside(edit self, item: Int, order: Int, list: Int) {
+  edit thing = @things.first_where(each => each.id == item) else panic("there's no such item")
+  expect thing.order is none
+  thing.order = order
 
-    edit done = if action == "open" { opened } else { cleared }
-    expect not done.has(id)
-    done.add(id)
-    if action == "fetch" {
-      fetched.push((thing, list.int_at("steps.{i}.thing.order_id")))
+  // Whatever has become of its order, another helper may have the item in their hands.
+  if @sent_for.get(item) is some(other) { expect not @open_lists.has(other) }
+  @sent_for[item] = list
+}
+
+fn steps_at(list: Reply, field: Str) -> List<ModelStep> {
+  List.filled_by(list.int_at("{field}.size"), i => {
+    ModelStep {
+      action: list.text_at("{field}.{i}.action"),
+      id: list.int_at("{field}.{i}.thing.id"),
+    }
+  })
+}
+
+// The items that are set aside for a list's orders.
+fn Model.items_of(self, list: Int) -> List<ModelThing> {
+  @things.filter(thing => @orders.any(order => thing.order == order.id and order.list == list))
+}
+
+fn Model.done(self, list: Int) -> List<ModelStep> { copy @ticked.get(list) else [] }
+
+fn Model.has_done(self, list: Int, action: Str, id: Int) -> Bool {
+  @done(list).has(ModelStep { action, id })
+}
+
+// What a list's unfetched items need, less what's done. A fetched item is out of the way.
+fn Model.left(self, list: Int) -> Set<ModelStep> {
+  unfetched = @items_of(list).map(item => item.id).filter(id => not @has_done(list, "fetch", id))
+  var needed = Set<ModelStep>()
+  for item in unfetched {
+    needed.add(ModelStep { action: "fetch", id: item })
+    for id in @chain(item)[1..] { needed.add(ModelStep { action: "open", id }) }
+    for id in @in_way(item) {
+      if unfetched.has(id) or @has_done(list, "fetch", id) { continue }
+      needed.add(ModelStep { action: "lift", id })
     }
   }
 
-  listed = @orders.filter(order => order.list == list.int_at("id"))
-  expect fetched.size == listed.sum(order => order.lines.sum(line => line.count))
+  needed.difference(Set.of(@done(list)))
+}
+
+// Whether these steps have cleared all that's in a thing's way, and opened all that it's inside.
+fn Model.is_dug_out(self, id: Int, by: [ModelStep]) -> Bool {
+  @in_way(id).all(blocker => by.any(step => step.id == blocker and step.action != "open"))
+    and @chain(id)[1..].all(box => by.has(ModelStep { action: "open", id: box }))
+}
+
+fn Model.tick(edit self, list: Int, steps: [ModelStep]) {
+  var after = copy self, expected = "200"
+  for step in steps {
+    if after.done(list).has(step) { continue }
+    if not after.left(list).has(step) {
+      expected = "not_a_step"
+    } else if not after.is_dug_out(step.id, after.done(list)) {
+      expected = "blocked"
+    }
+
+    if expected != "200" { break }
+    after.ticked.get_or_insert(list, []).push(step)
+  }
+
+  reply = scene.try_ticks(list, steps.map(step => (step.action[..], step.id)))
+  expect outcome(reply) == expected
+  if expected != "200" { return }
+
+  @ticked = after.ticked
+  @follow(reply)
+}
+
+// Checks each step as a helper would find it, and that each order then has what it asked for.
+fn Model.follow(self, list: Reply) {
+  (id, steps) = (list.int_at("id"), steps_at(list, "steps"))
+  expect steps_at(list, "done") == @done(id) and Set.of(steps) == @left(id)
+
+  var taken = @done(id)
+  for step in steps {
+    expect @things.any(thing => thing.id == step.id) and @is_dug_out(step.id, taken)
+    expect not taken.has(step)
+    expect step.action == "open" or not taken.has(ModelStep { action: "fetch", id: step.id })
+    taken.push(step)
+  }
+
+  items = @items_of(id)
+  expect items.all(item => taken.has(ModelStep { action: "fetch", id: item.id }))
+  listed = @orders.filter(order => order.list == id)
+  expect items.size == listed.sum(order => order.lines.sum(line => line.count))
   for order in listed {
     for line in order.lines {
-      expect fetched.count(((item, id)) => id == order.id and item.sku == line.sku) == line.count
+      expect items.count(item => item.order == order.id and item.sku == line.sku) == line.count
     }
   }
 
-  items = fetched.map(((item, _)) => item.id)
-  expect list.int_at("steps.size") == @steps_for(items)
-  expect list.json_at("put_back") == @put_back(list.int_at("id"))
-  fetched
+  if @done(id).is_empty() { expect steps.size == @steps_for(items.map(item => item.id)) }
+  expect list.json_at("put_back") == @put_back(id)
 }
 
 // Each item is fetched, all that's in its way is cleared, and each container around it is opened.
@@ -311,8 +382,8 @@ fn Model.steps_for(self, items: [Int]) -> Int {
 }
 
 fn Model.finish(edit self, id: Int) {
-  items = @follow(seller().get("/lists/{id}")).map(((item, _)) => item)
-  put_back = @put_back(id)
+  @follow(show_list(id))
+  (items, put_back) = (@items_of(id), @put_back(id))
   reply = seller().post("/lists/{id}/finish", "")
   expect reply.status() == 200 and reply.json_at("put_back") == put_back
   buried = items.filter(item => not @in_way(item.id).is_empty())
@@ -414,6 +485,16 @@ fn Model.act(edit self, action: Action, turn: Int) {
     }
     :cancel(n) => @cancel(pick(@orders.reversed(), n) else return)
     :make_list => @make_list()
+    :tick_first(n, count) => {
+      list = pick(@open_lists, n) else return
+      @tick(list, steps_at(show_list(list), "steps").first_items(count))
+    }
+    :tick_any(n, picks) => {
+      list = pick(@open_lists, n) else return
+      stray = @things.map(thing => ModelStep { action: ["lift", "open"][n % 2], id: thing.id })
+      choices = steps_at(show_list(list), "steps") + @done(list) + stray.last_items(2)
+      @tick(list, picks.filter_map(each => pick(choices, each)))
+    }
     :finish(n) => @finish(pick(@open_lists, n) else return)
     :abandon(n) => @abandon(pick(@open_lists, n) else return)
     :take_suggestion(n) => @take_suggestion(n)
@@ -454,7 +535,7 @@ fn Model.compare(self) {
     == @blocks.map(block => "{block.blocked} {block.how.name} {block.blocker}").sorted()
 
   expect ids_in(seller().get("/lists?open=true")) == @open_lists
-  for id in @open_lists { _ = @follow(seller().get("/lists/{id}")) }
+  for id in @open_lists { @follow(show_list(id)) }
 }
 
 // A mug is put in the bottom tub, and dug out again.
@@ -598,6 +679,36 @@ test "the server agrees with the model when orders are canceled during their lis
   }
 
   play(actions)
+}
+
+// In a long day, a list is seldom open for long. Here the garage keeps changing under two of them.
+test "the server agrees with the model while lists are worked through" (seed: Seed) {
+  set_time_limit(5m)
+  var rng = random.new(seed), actions = List<Action>()
+  for round in 0..12 {
+    (a, b, c) = (draw_pick(edit rng), draw_pick(edit rng), draw_pick(edit rng))
+    if round % 6 == 0 {
+      actions.extend([:add(:mug, a), :order(b % 2, 1), :make_list])
+    }
+
+    actions.push(if rng.below(2) == 0 { :tick_first(a, c % 4) } else { :tick_any(a, [b, c]) })
+    actions.push(draw_upset(edit rng))
+  }
+
+  play(actions)
+}
+
+// Something that changes a list that's under way.
+fn draw_upset(edit rng: random.Rng) -> Action {
+  (a, b, c) = (draw_pick(edit rng), draw_pick(edit rng), draw_pick(edit rng))
+  match rng.below(10) {
+    0 => :add(none, a)
+    1 | 2 => :add(Product.all[b % 2], a)
+    3..=5 => :block_with_neighbor(a, How.all[c % 2], b)
+    6 | 7 => :move(a, [b], c, :all)
+    8 => :delete(a)
+    else => if c < 8 { :cancel(a) } else { :finish(a) }
+  }
 }
 
 fn draw_pick(edit rng: random.Rng) -> Pick { Pick(rng.below(12)) }
