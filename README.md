@@ -60,6 +60,8 @@ Things that go in the same move keep the blocks between them, and lose those wit
 
 When an order on an open list is canceled, that list holds its items until it's finished or abandoned, since the helper may have fetched them already. They have no `order_id`, and are in the list's `put_back`, in order of id. No list fetches them, and shortages and suggestions don't count them as spare. The seller can still move or delete one. Afterward they're spare where they're recorded, and don't count as sold or buried.
 
+Ticks are optional, even for finishing, and change no thing, block or other list. A list's `steps` are what its unfetched items need as the garage is now recorded, less what's `done`. A tick that's in `done` already is ignored. Any other has to be in `steps` (or it gets `not_a_step`), with nothing left that has to come before it (`blocked`). If one is refused, none is saved. A move strikes from `done` the lifts of all that it moves or carries, and recording a block strikes its blocker's lift. A thing that's deleted or sold drops out of `done`.
+
 Lists of things, blocks, orders, lists and helpers come as `{items, next}`. Pass `next` as `after` for the following page, and `limit` for shorter ones. A write that's repeated with the same `Idempotency-Key` header is done once, apart from `POST /helpers`.
 
 An error is `{error, code}`. The codes for a 409 are `blocked`, `loop`, `not_neighbors`, `not_a_container`, `not_empty`, `set_aside`, `duplicate`, `picked`, `finished`, `not_a_step`, `nothing_to_pick` and `over_quota`. The quotas are 20,000 things, 50,000 blocks, and 5,000 items on orders that haven't been picked. At those sizes a list takes one to five seconds.

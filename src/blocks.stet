@@ -12,6 +12,7 @@ import ./access { ThingId, Turn }
 import ./gaps
 import ./quota
 import ./things
+import ./ticks
 
 pub fn add_routes(edit router: http.Router<Text>) {
   router.change("PUT /things/:id/blockers/:blocker", put_block)
@@ -54,6 +55,7 @@ fn put_block(
     on conflict (blocked, blocker) do update set how = excluded.how
     """)
   quota.enforce(:blocks, count(edit tx))
+  ticks.strike_lifts(edit tx, turn, [blocker])
   Block { blocked: id, how: new.how, blocker }
 }
 

@@ -135,6 +135,13 @@ fn Model.block(edit self, blocked: ModelThing, how: How, blocker: ModelThing) {
 
   @blocks.retain(block => block.blocked != blocked.id or block.blocker != blocker.id)
   @blocks.push(ModelBlock { blocked: blocked.id, blocker: blocker.id, how })
+  @strike_lifts([blocker.id])
+}
+
+fn Model.strike_lifts(edit self, ids: [Int]) {
+  for _, edit steps in @ticked {
+    steps.retain(step => not (step.action == "lift" and ids.has(step.id)))
+  }
 }
 
 fn Model.unblock(edit self, n: Pick) {
@@ -191,6 +198,7 @@ fn Model.put(edit self, moving: [Int], into: Int?) {
   between = @blocks.filter(block => moving.has(block.blocked) and moving.has(block.blocker))
   @pull_out(moving)
   @blocks.extend(between)
+  @strike_lifts(@things.map(thing => thing.id).filter(id => @is_within(id, moving)))
   for edit thing in @things {
     if moving.has(thing.id) { thing.inside = into }
   }

@@ -11,6 +11,7 @@ import ./blocks
 import ./dig
 import ./garage { Garage, Position }
 import ./things
+import ./ticks
 
 pub fn add_routes(edit router: http.Router<Text>) { router.change("POST /moves", move) }
 
@@ -51,6 +52,18 @@ fn move(seller: Staff<Text>, edit tx: Tx, asked: Move) {
   check_move(loaded, made)
   blocks.pull_out_together(edit tx, turn, made.things)
   tx.execute("update {turn.things()} set inside = {made.into} where id = any({made.things})")
+  ticks.strike_lifts(edit tx, turn, with_contents(loaded, asked.things))
+}
+
+// The things, and all that's inside them at any depth.
+fn with_contents(garage: Garage, ids: [ThingId]) -> List<ThingId> {
+  is_going = within(garage, Set.of(ids))
+  var found = List<ThingId>()
+  for at, spot in garage.spots {
+    if is_going[at] { found.push(spot.thing.id) }
+  }
+
+  found
 }
 
 // A thing that's inside another of the move's is carried along, just as if it hadn't been named.

@@ -55,6 +55,11 @@ pub fn done_on(edit tx: Tx, garage: Garage, list_id: Int) -> List<Step> {
     .map(tick => tick.step(garage) else panic("a tick is deleted with its thing"))
 }
 
+// These things may be in the way again, so any list that needs to will lift them again.
+pub fn strike_lifts(edit tx: Tx, turn: Turn, ids: [ThingId]) {
+  tx.execute("delete from {turn.ticks()} where action = 'lift' and thing = any({ids})")
+}
+
 pub fn forget_all(edit tx: Tx, turn: Turn, list_id: Int) {
   tx.execute("delete from {turn.ticks()} where list_id = {list_id}")
 }

@@ -2,8 +2,8 @@ import keys
 import tasks
 import server/scenarios { kill, start }
 import ./scene {
-  add_box, add_item, block, hire, is_refused, order, seller, show_list, steps_in, try_ticks,
-  usual_list, with_server,
+  add_box, add_item, block, hire, is_refused, order, seller, show_list, steps_in, try_move,
+  try_ticks, usual_list, with_server,
 }
 
 with scenarios
@@ -74,6 +74,52 @@ test "a thing that's deleted, or sold by another list, drops out of what's done"
     expect steps_in(show_list(ids[0]), "done") == "lift lid"
     expect seller().delete("/things/{lid}").status() == 204
     expect steps_in(show_list(ids[0]), "done") == "" and steps_in(show_list(ids[0])) == "fetch MUG"
+  })
+}
+
+test "a lifted thing that's moved, and then put back in the way, has to be lifted again" {
+  with_server(() => {
+    usual = usual_list()
+    expect try_ticks(usual.id, [("lift", usual.red), ("open", usual.blue)]).status() == 200
+    expect try_move([usual.red], none).status() == 204
+    moved = show_list(usual.id)
+    expect steps_in(moved, "done") == "open blue" and steps_in(moved) == "fetch A"
+
+    block(usual.blue, "under", usual.red)
+    expect steps_in(show_list(usual.id)) == "lift red, fetch A"
+    expect is_refused(try_ticks(usual.id, [("fetch", usual.a)]), "blocked")
+    expect steps_in(try_ticks(usual.id, [("lift", usual.red)]), "done") == "open blue, lift red"
+  })
+}
+
+test "a move strikes the lifts of what it carries, and no opens or fetches" {
+  with_server(() => {
+    usual = usual_list()
+    towel = add_box("towel", usual.blue)
+    block(usual.a, "under", towel)
+    ticks = [("lift", usual.red), ("open", usual.blue), ("lift", towel), ("fetch", usual.a)]
+    expect try_ticks(usual.id, ticks).status() == 200
+
+    expect is_refused(try_move([usual.blue], none), "blocked")
+    expect show_list(usual.id).int_at("done.size") == 4
+    expect try_move([usual.blue], none, [usual.red]).status() == 204
+    expect steps_in(show_list(usual.id), "done") == "lift red, open blue, fetch A"
+  })
+}
+
+test "recording a block again strikes its blocker's lift from every list" {
+  with_server(() => {
+    usual = usual_list()
+    _ = (add_item("HAT", usual.blue), order("hat", [("HAT", 1)]))
+    ids = [usual.id, seller().post("/lists", "").int_at("id")]
+    for id in ids { expect try_ticks(id, [("lift", usual.red)]).status() == 200 }
+
+    expect is_refused(scene.try_block(usual.a, "under", usual.red), "not_neighbors")
+    block(usual.red, "behind", add_box("bike"))
+    for id in ids { expect steps_in(show_list(id), "done") == "lift red" }
+
+    block(usual.blue, "under", usual.red)
+    for id in ids { expect steps_in(show_list(id), "done") == "" }
   })
 }
 
