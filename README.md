@@ -48,7 +48,7 @@ Every route but `GET /healthz` needs a bearer token. The seller can call them al
 | `DELETE /orders/:id` | | Cancels an order that hasn't been picked |
 | `GET /shortages` | H | Says which waiting orders can't be filled, and what they lack |
 | `POST /lists` | H | Makes one list for all the waiting orders that can be filled, and sets their items aside |
-| `GET /lists`, `GET /lists/:id` | H | Shows lists. Filter: `open`. A single list has its `orders`, the `steps` that are left and those that are `done`, each `{action, thing}`, and the things to `put_back` |
+| `GET /lists`, `GET /lists/:id` | H | Shows lists. Filter: `open`. A single list has its `orders`, the steps that are `done`, the `steps` that are left and those that `close_up`, each `{action, thing}`, and the things to `put_back` |
 | `POST /lists/:id/done` | H | Ticks off `{steps: [{action, thing}]}`, where each `thing` is an id, in the order they were done. Answers with the list |
 | `POST /lists/:id/finish` | H | Records that its orders' items have left, and that all else was put back. Answers with `{put_back}`, as it stood just before |
 | `DELETE /lists/:id` | H | Abandons an open list, so its orders wait again |
@@ -61,6 +61,8 @@ Things that go in the same move keep the blocks between them, and lose those wit
 When an order on an open list is canceled, that list holds its items until it's finished or abandoned, since the helper may have fetched them already. They have no `order_id`, and are in the list's `put_back`, in order of id. No list fetches them, and shortages and suggestions don't count them as spare. The seller can still move or delete one. Afterward they're spare where they're recorded, and don't count as sold or buried.
 
 Ticks are optional, even for finishing, and change no thing, block or other list. A list's `steps` are what its unfetched items need as the garage is now recorded, less what's `done`. A tick that's in `done` already is ignored. Any other has to be in `steps` (or it gets `not_a_step`), with nothing left that has to come before it (`blocked`). If one is refused, none is saved. A move strikes from `done` the lifts of all that it moves or carries, and recording a block strikes its blocker's lift. A thing that's deleted or sold drops out of `done`.
+
+`close_up` says how to put the garage back after `done` and `steps`, and isn't ticked. It has a `close` for each container that's opened, and a `return` for each thing that's lifted or fetched and isn't set aside for the list's orders. Its order is digging in reverse, as the garage is now recorded. Read it before you finish, since a finished list has no `done` or `close_up`.
 
 Lists of things, blocks, orders, lists and helpers come as `{items, next}`. Pass `next` as `after` for the following page, and `limit` for shorter ones. A write that's repeated with the same `Idempotency-Key` header is done once, apart from `POST /helpers`.
 

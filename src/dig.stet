@@ -3,14 +3,15 @@ import json { Json }
 import sql { Row }
 import ./garage { Garage, Position, Spot }
 
-// A box that's lifted is set down with its contents, and can still be opened there.
-pub type Action = lift | open | fetch
+// A box that's lifted is set down with its contents, and can still be opened there. The last two
+// are only for closing up.
+pub type Action = lift | open | fetch | close | return
 pub Action is Json
 pub Action is Row
 
 pub data Step { action: Action, at: Position }
 
-spec fn clears(step: Step, at: Int) -> Bool { step.at == at and step.action is not :open }
+spec fn clears(step: Step, at: Int) -> Bool { step.at == at and step.action is :lift | :fetch }
 spec fn opens(step: Step, at: Int) -> Bool { step.at == at and step.action is :open }
 
 // Whether a later step is held up until this one is done.
@@ -74,6 +75,7 @@ spec fn Work.needs(self, step: Step) -> Bool {
     :fetch => @wanted.has(step.at)
     :lift => @in_way.has(step.at)
     :open => @opened.has(step.at)
+    :close | :return => false
   }
 }
 

@@ -9,6 +9,7 @@ import server/owned
 import server/row
 import server/verbs { Verbs }
 import ./access { OrderId, ThingId, Turn }
+import ./closing
 import ./directions { Direction }
 import ./garage { Garage, Position }
 import ./orders { Order }
@@ -38,6 +39,7 @@ pub data PickingList {
   orders: List<Order>,
   done: List<Direction>,
   steps: List<Direction>,
+  close_up: List<Direction>,
   put_back: List<Thing>,
 }
 
@@ -93,12 +95,14 @@ fn in_full(edit tx: Tx, summary: Summary) -> PickingList {
   listed = orders.on_list(edit tx, summary.id)
   loaded = garage.load(edit tx)
   so_far = progress_of(edit tx, loaded, summary.id, listed)
+  left = so_far.left(loaded)
   PickingList {
     id: summary.id,
     created_at: summary.created_at,
     finished_at: summary.finished_at,
     done: directions.for_steps(loaded, so_far.done),
-    steps: directions.for_steps(loaded, so_far.left(loaded)),
+    steps: directions.for_steps(loaded, left),
+    close_up: directions.for_steps(loaded, closing.steps(loaded, so_far.done + left, so_far.items)),
     orders: listed,
     put_back: held_by(edit tx, summary.id),
   }

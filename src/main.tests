@@ -381,6 +381,24 @@ fn Model.follow(self, list: Reply) {
 
   if @done(id).is_empty() { expect steps.size == @steps_for(items.map(item => item.id)) }
   expect list.json_at("put_back") == @put_back(id)
+  @close_up(steps_at(list, "close_up"), taken, items.map(item => item.id))
+}
+
+// Checks that closing up leaves nothing out, and covers nothing that's still to be dealt with.
+fn Model.close_up(self, closing: [ModelStep], taken: [ModelStep], items: [Int]) {
+  expected = Set.of(taken.filter(step => not items.has(step.id)).map(step => {
+    ModelStep { action: if step.action == "open" { "close" } else { "return" }, id: step.id }
+  }))
+
+  expect Set.of(closing) == expected and closing.size == expected.size
+  for i, step in closing {
+    for later in closing[i + 1..] {
+      expect not @chain(later.id)[1..].has(step.id)
+      if step.action == "return" {
+        expect later.id != step.id and not @in_way(later.id).has(step.id)
+      }
+    }
+  }
 }
 
 // Each item is fetched, all that's in its way is cleared, and each container around it is opened.

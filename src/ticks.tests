@@ -20,7 +20,7 @@ test "a helper ticks steps off, and finds their place again after a restart" {
     ticks = [("lift", usual.red), ("open", usual.blue)]
     list = try_ticks(usual.id, ticks, hal)
     expect list.status() == 200 and steps_in(list, "done") == "lift red, open blue"
-    expect steps_in(list) == "fetch A"
+    expect steps_in(list) == "fetch A" and steps_in(list, "close_up") == "close blue, return red"
     expect try_ticks(usual.id, ticks, hal).body == list.body
 
     kill()
@@ -84,9 +84,11 @@ test "a lifted thing that's moved, and then put back in the way, has to be lifte
     expect try_move([usual.red], none).status() == 204
     moved = show_list(usual.id)
     expect steps_in(moved, "done") == "open blue" and steps_in(moved) == "fetch A"
+    expect steps_in(moved, "close_up") == "close blue"
 
     block(usual.blue, "under", usual.red)
     expect steps_in(show_list(usual.id)) == "lift red, fetch A"
+    expect steps_in(show_list(usual.id), "close_up") == "close blue, return red"
     expect is_refused(try_ticks(usual.id, [("fetch", usual.a)]), "blocked")
     expect steps_in(try_ticks(usual.id, [("lift", usual.red)]), "done") == "open blue, lift red"
   })

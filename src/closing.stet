@@ -1,0 +1,18 @@
+// Works out how to put the garage back after a list.
+import ./dig { Step }
+import ./garage { Garage, Position }
+
+// Undoes the steps that are `taken`, but for the `items` that leave with their orders. It goes by
+// the garage as it's now recorded, and not by the order of the steps, which may be out of date.
+pub fn steps(garage: Garage, taken: [Step], items: [Position]) -> List<Step> {
+  (is_taken, leaving) = (Set.of(taken), Set.of(items))
+  var found = List<Step>()
+  for at in reverse 0..garage.spots.size {
+    if is_taken.has(Step { action: :open, at }) { found.push(Step { action: :close, at }) }
+
+    is_out = is_taken.has(Step { action: :lift, at }) or is_taken.has(Step { action: :fetch, at })
+    if is_out and not leaving.has(at) { found.push(Step { action: :return, at }) }
+  }
+
+  found
+}
