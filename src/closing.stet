@@ -9,9 +9,9 @@ pub fn steps(garage: Garage, taken: [Step], items: [Position]) -> List<Step> {
   var found = List<Step>()
   for at in reverse 0..garage.spots.size {
     if is_taken.has(Step { action: :open, at }) { found.push(Step { action: :close, at }) }
-
-    is_out = is_taken.has(Step { action: :lift, at }) or is_taken.has(Step { action: :fetch, at })
-    if is_out and not leaving.has(at) { found.push(Step { action: :return, at }) }
+    if dig.is_cleared(is_taken, at) and not leaving.has(at) {
+      found.push(Step { action: :return, at })
+    }
   }
 
   found

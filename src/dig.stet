@@ -11,6 +11,11 @@ pub Action is Row
 
 pub data Step { action: Action, at: Position }
 
+// Fetching a thing clears it out of the way, just as lifting it does.
+pub fn is_cleared(taken: Set<Step>, at: Position) -> Bool {
+  taken.has(Step { action: :lift, at }) or taken.has(Step { action: :fetch, at })
+}
+
 spec fn clears(step: Step, at: Int) -> Bool { step.at == at and step.action is :lift | :fetch }
 spec fn opens(step: Step, at: Int) -> Bool { step.at == at and step.action is :open }
 

@@ -16,7 +16,7 @@ pub fn Progress.left(self, garage: Garage) -> List<Step> {
 
 // A fetched item is out of the way, so it needn't be lifted. A lifted one still has to be fetched.
 fn is_needless(step: Step, done: Set<Step>) -> Bool {
-  done.has(step) or (step.action is :lift and done.has(Step { action: :fetch, at: step.at }))
+  if step.action is :lift { dig.is_cleared(done, step.at) } else { done.has(step) }
 }
 
 // Returns the ticks that aren't in `done` yet, or fails for the first that can't be accepted.
