@@ -7,7 +7,8 @@ import ./garage { Garage, Position }
 pub fn steps(garage: Garage, taken: [Step], items: [Position]) -> List<Step> {
   (is_taken, leaving) = (Set.of(taken), Set.of(items))
   var found = List<Step>()
-  for at in reverse 0..garage.spots.size {
+  for at, spot in reverse garage.spots {
+    if spot.thing.problem == :missing { continue }
     if is_taken.has(Step { action: :open, at }) { found.push(Step { action: :close, at }) }
     if dig.is_cleared(is_taken, at) and not leaving.has(at) {
       found.push(Step { action: :return, at })

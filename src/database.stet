@@ -163,5 +163,14 @@ pub Migrations is db.Schema {
         create index tick_by_thing on tick (thing)
         """,
     ),
+    db.step(
+      "mark_problems",
+      """
+        alter table thing
+          add problem text check (problem in ('missing', 'damaged')),
+          add constraint only_unordered_stock_is_marked
+            check (problem is null or (kind = 'stock' and order_id is null))
+        """,
+    ),
   ]
 }

@@ -121,7 +121,10 @@ pub fn Garage.buried(self) -> List<Bool> {
 }
 
 pub spec fn Spot.is_spare(self, sku: Text) -> Bool {
-  @thing.sku == some(sku) and @thing.order_id is none and @thing.held_by is none
+  @thing.sku == some(sku)
+    and @thing.order_id is none
+    and @thing.held_by is none
+    and @thing.problem is none
 }
 
 pub spec fn Garage.spare_count(self, sku: Text) -> Int { @spots.count(spot => spot.is_spare(sku)) }
@@ -132,14 +135,16 @@ pub spec fn Garage.are_spare(self, sku: Text, items: [Position]) -> Bool {
     and every at in items { at < @spots.size and @spots[at].is_spare(sku) }
 }
 
-// The items of each product that aren't set aside for an order, or held by a list.
+// The items of each product that aren't set aside for an order, held by a list, or marked.
 pub fn Garage.spare_items(self) -> Map<Text, List<Position>> {
   claim every sku, items in result { @are_spare(sku, items) }
   claim every sku: Text { (result.get(sku)?.size else 0) == @spare_count(sku) }
 
   var found = Map<Text, List<Position>>()
   for at, spot in @spots {
-    if spot.thing.sku is some(sku) and spot.thing.order_id is none and spot.thing.held_by is none {
+    thing = spot.thing
+    sku = thing.sku else continue
+    if thing.order_id is none and thing.held_by is none and thing.problem is none {
       found.get_or_insert(sku, []).push(at)
     }
   }

@@ -104,7 +104,7 @@ fn in_full(edit tx: Tx, summary: Summary) -> PickingList {
     steps: directions.for_steps(loaded, left),
     close_up: directions.for_steps(loaded, closing.steps(loaded, so_far.done + left, so_far.items)),
     orders: listed,
-    put_back: held_by(edit tx, summary.id),
+    put_back: to_put_back(edit tx, summary.id),
   }
 }
 
@@ -112,9 +112,12 @@ pub fn progress_of(edit tx: Tx, garage: Garage, id: Int, listed: [Order]) -> Pro
   Progress { items: set_aside_for(garage, listed), done: ticks.done_on(edit tx, garage, id) }
 }
 
-// The items that a list was sent for, and whose orders have since been canceled.
-fn held_by(edit tx: Tx, id: Int) -> List<Thing> {
-  tx.all<Thing>("select * from {access.things()} where held_by = {id} order by id")
+// The items that a list was sent for and that no longer have an order, unless they're missing.
+fn to_put_back(edit tx: Tx, id: Int) -> List<Thing> {
+  tx.all<Thing>("""
+    select * from {access.things()} where held_by = {id} and problem is distinct from 'missing'
+    order by id
+    """)
 }
 
 fn release_held(edit tx: Tx, turn: Turn, id: Int) {
@@ -154,13 +157,13 @@ pub fn check_is_open(edit tx: Tx, id: Int) {
 data Finished is Json { put_back: List<Thing> }
 
 // Its orders' items have left the garage, and whatever was lifted has been put back. The reply
-// names the items that it held, which are spare again where they were.
+// names the items that it held, which are spare again where they were, unless they're marked.
 fn finish(caller: SignedIn<Text>, edit tx: Tx, id: Int) -> Finished {
   turn = access.take_turn(edit tx, caller)
   check_is_open(edit tx, id)
   loaded = garage.load(edit tx)
   fetched = set_aside_for(loaded, orders.on_list(edit tx, id))
-  put_back = held_by(edit tx, id)
+  put_back = to_put_back(edit tx, id)
 
   release_held(edit tx, turn, id)
   ticks.forget_all(edit tx, turn, id)

@@ -15,6 +15,7 @@ import ./helpers
 import ./lists
 import ./moves
 import ./orders
+import ./problems
 import ./suggestions
 import ./things
 import ./ticks
@@ -28,6 +29,7 @@ fn add_routes(edit router: http.Router<Text>) {
   orders.add_routes(edit router)
   lists.add_routes(edit router)
   ticks.add_routes(edit router)
+  problems.add_routes(edit router)
   suggestions.add_routes(edit router)
   router.health("/healthz", () => true)
 }

@@ -8,7 +8,7 @@ import server/owned
 import server/row
 import server/row_ids
 import server/verbs { Verbs }
-import ./access { OrderId }
+import ./access { OrderId, Turn }
 import ./quota
 import ./things { Label, NewSku, Sku }
 
@@ -111,9 +111,20 @@ fn cancel(seller: Staff<Text>, edit tx: Tx, id: OrderId) {
     fail error.conflict("That order has been picked.", code: "picked")
   }
 
-  // The helper may have fetched its items already, so they aren't spare until their list is over.
-  tx.execute(
-    "update {turn.things()} set order_id = null, held_by = {order.list_id} where order_id = {id}"
-  )
+  hold_items(edit tx, turn, order)
   tx.execute("delete from {turn.orders()} where id = {id}")
+}
+
+// Takes an order off its list. It keeps its id, and so its turn.
+pub fn send_back(edit tx: Tx, turn: Turn, order: Order) {
+  hold_items(edit tx, turn, order)
+  tx.execute("update {turn.orders()} set status = 'waiting', list_id = null where id = {order.id}")
+}
+
+// The helper may have fetched its items already, so they aren't spare until their list is over.
+fn hold_items(edit tx: Tx, turn: Turn, order: Order) {
+  tx.execute("""
+    update {turn.things()} set order_id = null, held_by = {order.list_id}
+    where order_id = {order.id}
+    """)
 }

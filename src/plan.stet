@@ -54,11 +54,13 @@ spec fn is_spare_item(garage: Garage, at: Int) -> Bool {
     and spot.thing.sku is not none
     and spot.thing.order_id is none
     and spot.thing.held_by is none
+    and spot.thing.problem is none
 }
 
 // Says which item goes to which order.
 pub fn pick(garage: Garage, waiting: [Order]) -> Map<Position, OrderId> {
-  // No item is taken from an order that has it already, or from a list that holds it.
+  // No item is taken from an order that has it already, or from a list that holds it, and none
+  // is marked.
   claim every at, _ in result { is_spare_item(garage, at) }
 
   // Each order that can be filled gets just what it asked for, and no other gets anything.

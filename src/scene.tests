@@ -99,6 +99,11 @@ pub fn try_ticks(list: Int, ticks: [(Str, Int)], by: TestClient = seller()) -> R
   by.post("/lists/{list}/done", `{"steps":[` + steps.join(",") + "]}")
 }
 
+pub fn try_report(list: Int, item: Int, problem: Str, by: TestClient = seller()) -> Reply {
+  body = json.object().put("thing", item).put("problem", problem)
+  by.post("/lists/{list}/problems", body.finish())
+}
+
 pub fn add_mug(label: Str, inside: Int? = none) -> Int {
   post_thing("stock", label, inside, "MUG").int_at("items.0.id")
 }

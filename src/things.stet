@@ -25,6 +25,11 @@ pub type Kind = container | stock | clutter
 pub Kind is Json
 pub Kind is Row
 
+// What a helper found wrong with an item.
+pub type Problem = missing | damaged
+pub Problem is Json
+pub Problem is Row
+
 // What a person calls a thing, an order or a helper. A space at one end can't be seen, so it would
 // let "Q1 " pass for a new reference.
 pub type Label = Text
@@ -45,7 +50,8 @@ pub data Thing {
   sku: Text?,
   inside: ThingId?,           // It's none for a thing on the floor.
   order_id: OrderId? = none,  // The order that an item has been set aside for.
-  held_by: Int? = none,       // The open list that was sent for an item whose order was canceled.
+  held_by: Int? = none,       // The open list that was sent for an item that its order has lost.
+  problem: Problem? = none,
 }
 
 pub Thing is Json { writes_null = true }

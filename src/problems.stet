@@ -1,0 +1,48 @@
+// A helper reports an item that's missing or damaged, and its order gets another.
+import error
+import json { Json }
+import server/db { Tx }
+import server/http { SignedIn }
+import server/verbs { Verbs }
+import ./access { ThingId }
+import ./blocks
+import ./garage
+import ./lists
+import ./orders
+import ./replacement
+import ./things { Problem, Thing }
+
+pub fn add_routes(edit router: http.Router<Text>) {
+  router.change_then("POST /lists/:id/problems", report, lists.show_changed)
+}
+
+data Report is Json { thing: ThingId, problem: Problem }
+
+fn report(caller: SignedIn<Text>, edit tx: Tx, id: Int, sent: Report) -> lists.Changed {
+  turn = access.take_turn(edit tx, caller)
+  lists.check_is_open(edit tx, id)
+  listed = orders.on_list(edit tx, id)
+  item = tx.find<Thing>(access.things(), sent.thing) else fail not_on_list()
+  order = listed.first_where(each => item.order_id == each.id) else fail not_on_list()
+  sku = item.sku else panic("only stock is set aside")
+
+  tx.execute("""
+    update {turn.things()} set problem = {sent.problem}, order_id = null, held_by = {id}
+    where id = {item.id}
+    """)
+  if sent.problem is :missing { blocks.pull_out(edit tx, turn, [item.id]) }
+
+  loaded = garage.load(edit tx)
+  if replacement.choose(loaded, lists.progress_of(edit tx, loaded, id, listed), sku) is some(at) {
+    spare = loaded.spots[at].thing.id
+    tx.execute("update {turn.things()} set order_id = {order.id} where id = {spare}")
+  } else {
+    orders.send_back(edit tx, turn, order)
+  }
+
+  http.Noted { note: (), reply: id }
+}
+
+fn not_on_list() -> error.Error {
+  error.conflict("That isn't set aside for an order on this list.", code: "not_on_list")
+}

@@ -1,0 +1,173 @@
+import keys
+import tasks
+import server/scenarios { Reply }
+import ./scene {
+  UsualList, add_box, add_item, add_mug, block, blocks_of, hire, ids_in, is_refused, order, rows_in,
+  seller, show_list, steps_in, try_report, try_ticks, usual_list, with_server,
+}
+
+with scenarios
+with Keys, keys.KeyChecks = scene.fake_keys()
+
+fn shortages() -> List<Text> {
+  rows_in(seller().get("/shortages"), ["order_id", "sku", "wanted", "spare"])
+}
+
+fn put_back_in(reply: Reply) -> List<Int> {
+  List.filled_by(reply.int_at("put_back.size"), i => reply.int_at("put_back.{i}.id"))
+}
+
+// Mug B is in a tub that's alone on the floor. Mug C, which is returned, is beside A.
+fn add_spares(usual: UsualList) -> Int {
+  _ = add_mug("B", add_box("green"))
+  add_mug("C", usual.blue)
+}
+
+test "a damaged mug's order gets the spare that leaves the fewest steps" {
+  with_server(() => {
+    (usual, hal, has_ticked) = (usual_list(), hire("hal"), each(true, false))
+    _ = add_spares(usual)
+    if has_ticked {
+      expect try_ticks(usual.id, [("lift", usual.red), ("open", usual.blue)], hal).status() == 200
+    }
+
+    list = try_report(usual.id, usual.a, "damaged", hal)
+    expect list.status() == 200 and list.body == show_list(usual.id).body
+    expect steps_in(list) == if has_ticked { "fetch C" } else { "open green, fetch B" }
+    expect put_back_in(list) == [usual.a] and list.text_at("put_back.0.problem") == "damaged"
+    expect list.json_at("put_back.0.order_id") == "null"
+      and list.int_at("put_back.0.held_by") == usual.id
+    expect is_refused(try_report(usual.id, usual.a, "damaged", hal), "not_on_list")
+  })
+}
+
+test "a marked mug isn't spare, even after its list is over" {
+  with_server(() => {
+    (usual, hal) = (usual_list(), hire("hal"))
+    c = add_spares(usual)
+    expect try_ticks(usual.id, [("lift", usual.red), ("open", usual.blue)], hal).status() == 200
+    expect try_report(usual.id, usual.a, "damaged", hal).status() == 200
+
+    finished = hal.post("/lists/{usual.id}/finish", "")
+    expect finished.status() == 200 and put_back_in(finished) == [usual.a]
+    expect hal.get("/things/{c}").status() == 404
+    for field in ["done", "steps", "close_up"] { expect steps_in(show_list(usual.id), field) == "" }
+    expect is_refused(try_ticks(usual.id, [("lift", usual.red)], hal), "finished")
+    expect is_refused(try_report(usual.id, usual.a, "damaged", hal), "finished")
+
+    a = hal.get("/things/{usual.a}")
+    expect a.int_at("inside") == usual.blue and a.json_at("held_by") == "null"
+    two = order("two", [("MUG", 2)])
+    expect shortages() == ["{two} MUG 2 1"]
+  })
+}
+
+test "an order with no spare goes back to waiting, and keeps its turn" {
+  with_server(() => {
+    tub = add_box("tub")
+    (cup, pen) = (add_item("CUP", tub), add_item("PEN", tub))
+    x = order("X", [("CUP", 1), ("PEN", 1)])
+    id = seller().post("/lists", "").int_at("id")
+    expect try_ticks(id, [("open", tub), ("fetch", cup)]).status() == 200
+
+    list = try_report(id, pen, "missing")
+    expect ids_in(seller().get("/orders?status=waiting")) == [x]
+    expect list.json_at("orders") == "[]" and steps_in(list) == ""
+    expect put_back_in(list) == [cup] and steps_in(list, "close_up") == "return CUP, close tub"
+    expect shortages() == ["{x} CUP 1 0", "{x} PEN 1 0"]
+
+    expect put_back_in(seller().post("/lists/{id}/finish", "")) == [cup]
+    _ = order("Y", [("CUP", 1), ("PEN", 1)])
+    new_pen = add_item("PEN")
+    next = seller().post("/lists", "")
+    expect next.int_at("orders.size") == 1 and next.int_at("orders.0.id") == x
+    expect seller().get("/things/{new_pen}").int_at("order_id") == x
+  })
+}
+
+test "a missing item leaves its stack, and a damaged one stays in the way" {
+  with_server(() => {
+    tub = add_box("tub")
+    (pen, cup) = (add_item("PEN", tub), add_item("CUP", tub))
+    towel = scene.post_thing("clutter", "towel", tub).int_at("items.0.id")
+    block(pen, "under", cup)
+    block(cup, "under", towel)
+    _ = (order("cup", [("CUP", 1)]), order("pen", [("PEN", 1)]))
+    made = seller().post("/lists", "")
+    expect steps_in(made) == "open tub, lift towel, fetch CUP, fetch PEN"
+
+    problem = each("missing", "damaged")
+    list = try_report(made.int_at("id"), cup, problem)
+    expect seller().get("/things/{cup}").int_at("inside") == tub
+    if problem == "missing" {
+      expect blocks_of(cup) == [] and blocks_of(pen) == ["{pen} under {towel}"]
+      expect steps_in(list) == "open tub, lift towel, fetch PEN"
+      expect steps_in(list, "close_up") == "return towel, close tub"
+    } else {
+      expect steps_in(list) == "open tub, lift towel, lift CUP, fetch PEN"
+      expect steps_in(list, "close_up") == "return CUP, return towel, close tub"
+    }
+  })
+}
+
+test "a mug that was lifted takes the place of one that was fetched" {
+  with_server(() => {
+    usual = usual_list()
+    b = add_mug("B", usual.blue)
+    block(usual.a, "under", b)
+    ticks = [("lift", usual.red), ("open", usual.blue), ("lift", b), ("fetch", usual.a)]
+    expect steps_in(try_ticks(usual.id, ticks), "close_up") == "return B, close blue, return red"
+
+    list = try_report(usual.id, usual.a, "damaged")
+    expect steps_in(list) == "fetch B"
+    expect steps_in(list, "close_up") == "return A, close blue, return red"
+
+    expect try_ticks(usual.id, [("fetch", b)]).status() == 200
+    expect seller().delete("/orders/{usual.order}").status() == 204
+    expect steps_in(show_list(usual.id), "close_up") == "return A, return B, close blue, return red"
+  })
+}
+
+test "a spare goes to the order that was reported, ahead of an older one that's waiting" {
+  with_server(() => {
+    (older, a) = (order("older", [("MUG", 1), ("HAT", 1)]), add_mug("A"))
+    newer = order("newer", [("MUG", 1)])
+    id = seller().post("/lists", "").int_at("id")
+    _ = (add_mug("B"), add_item("HAT"))
+    expect try_report(id, a, "missing").int_at("steps.0.thing.order_id") == newer
+    expect shortages() == ["{older} MUG 1 0"]
+  })
+}
+
+test "when two lists report at once, only one gets the last spare" {
+  with_server(() => {
+    mugs = ["A", "B", "C"].map(label => add_mug(label))
+    ids = ["first", "second"].map(reference => {
+      _ = order(reference, [("MUG", 1)])
+      seller().post("/lists", "").int_at("id")
+    })
+
+    expect try_report(ids[0], mugs[0], "lost").status() == 400
+    expect try_report(99, mugs[0], "damaged").status() == 404
+    for other in [mugs[1], mugs[2], 99] {
+      expect is_refused(try_report(ids[0], other, "damaged"), "not_on_list")
+    }
+
+    statuses = simulate(only: [], () => {
+      tasks.map_index(2, i => try_report(ids[i], mugs[i], "damaged").status())
+    })
+
+    expect statuses == [200, 200] and ids_in(seller().get("/orders?status=waiting")).size == 1
+    expect ids_in(seller().get("/orders?status=listed"))
+      == [seller().get("/things/{mugs[2]}").int_at("order_id")]
+  })
+}
+
+test "a helper whose report lost its reply gets the list on a retry" {
+  with_server(() => {
+    (usual, hal) = (usual_list(), hire("hal").with_header("idempotency-key", "monday"))
+    _ = add_spares(usual)
+    _ = simulate(only: [:lost_reply], () => try_report(usual.id, usual.a, "damaged", hal))
+    expect steps_in(try_report(usual.id, usual.a, "damaged", hal)) == "open green, fetch B"
+  })
+}
