@@ -34,10 +34,11 @@ Every route but `GET /healthz` needs a bearer token. The seller can call them al
 | Route | | What it does |
 |-|-|-|
 | `POST /things` | | Adds `count` (or one) of `{kind, label, sku, inside}`. The kind is `container`, `stock` (which has a `sku`) or `clutter`. With no `inside`, it's on the floor |
-| `GET /things` | H | Lists things. Filters: `inside`, `on_floor`, `sku` |
+| `GET /things` | H | Lists things. Filters: `inside`, `on_floor`, `sku`, `problem` (true or false) |
 | `GET /things/:id` | H | Shows a thing. Its `order_id` is the order that it's set aside for, `held_by` is the list that holds it, and `problem` is its mark |
 | `PATCH /things/:id` | | Changes its `{label}` |
 | `DELETE /things/:id` | | Forgets a thing that's empty and isn't set aside |
+| `DELETE /things/:id/problem` | | Clears its mark, if it has one. A list that holds it goes on holding it |
 | `PUT /things/:id/blockers/:blocker` | | Records that it's `{"how":"under"}` or `{"how":"behind"}` a thing in the same place |
 | `DELETE /things/:id/blockers/:blocker` | | Removes that block |
 | `GET /things/:id/blocks` | H | Lists what blocks it, and what it blocks |

@@ -2,7 +2,9 @@ import keys
 import server/access_test { Customer }
 import server/request_search
 import server/scenarios
-import ./scene { add_box, add_item, block, hire, order, seller, try_move, with_server }
+import ./scene {
+  add_box, add_item, block, hire, order, seller, try_move, try_report, try_ticks, with_server,
+}
 
 with scenarios
 with Keys, keys.KeyChecks = scene.fake_keys()
@@ -16,7 +18,14 @@ fn set_up(name: Str) -> Customer {
   expect try_move([mugs[0]], top, [top]).status() == 204
   for day in 0..2 {
     _ = order("{name} {day}", [("MUG", 1)])
-    id = helper.post("/lists", "").int_at("id")
+    list = helper.post("/lists", "")
+    (id, last) = (list.int_at("id"), list.int_at("steps.size") - 1)
+    first = (list.text_at("steps.0.action"), list.int_at("steps.0.thing.id"))
+    expect try_ticks(id, [(first.0[..], first.1)], helper).status() == 200
+    if day == 1 {
+      expect try_report(id, list.int_at("steps.{last}.thing.id"), "damaged", helper).status() == 200
+    }
+
     if day == 0 { expect helper.post("/lists/{id}/finish", "").status() == 200 }
   }
 

@@ -12,7 +12,7 @@ with Keys, keys.KeyChecks = scene.fake_keys()
 // Returns the rule's name, so that a slip in a statement can't pass for a refusal.
 fn refuser(statement: Sql) -> Text {
   write_sql(statement) catch e {
-    if e.cause is :foreign_key(name) | :constraint(name) { return name }
+    if e.cause is :foreign_key(name) | :constraint(name) | :duplicate(name) { return name }
     if e.code == "P0001" and e.status == 500 { return "no_loops" }  // Nothing else uses `raise`.
     return "{e}".trim_prefix("it broke the rule ")
   }
@@ -93,6 +93,25 @@ test "only an open list holds an item, and no order can have it meanwhile" {
   })
 }
 
+test "no order has a marked item, and no step is ticked twice" {
+  with_server(() => {
+    usual = scene.usual_list()
+    for id in [usual.a, usual.red] {
+      expect refuser("update thing set problem = 'damaged' where id = {id}")
+        == "only_unordered_stock_is_marked"
+    }
+
+    expect scene.try_ticks(usual.id, [("lift", usual.red)]).status() == 200
+    expect refuser("insert into tick select id + 1, list_id, action, thing from tick")
+      == "ticked_once"
+
+    expect scene.try_report(usual.id, usual.a, "damaged").status() == 200
+    expect seller().delete("/lists/{usual.id}").status() == 204
+    expect refuser("update thing set order_id = {usual.order} where id = {usual.a}")
+      == "only_unordered_stock_is_marked"
+  })
+}
+
 test "nothing can be put inside itself, however indirectly" {
   with_server(() => {
     tub = add_box("tub")
@@ -165,20 +184,29 @@ test "a garage that was saved before loops were checked is kept, and is checked 
   })
 }
 
+const open_list: List<Sql> = [
+  """
+    with list as (insert into picking_list (created_at) values (now()) returning id),
+    listed as (
+      insert into orders (reference, status, list_id) select 'A1', 'listed', id from list
+      returning id),
+    line as (insert into order_line select id, 'MUG', 1 from listed)
+    insert into thing (kind, label, sku, order_id) select 'stock', 'mug', 'MUG', id from listed
+    """,
+]
+
 test "a list that was open before items could be held holds those of an order that's canceled" {
-  rows: List<Sql> = [
-    """
-      with list as (insert into picking_list (created_at) values (now()) returning id),
-      listed as (
-        insert into orders (reference, status, list_id) select 'A1', 'listed', id from list
-        returning id),
-      line as (insert into order_line select id, 'MUG', 1 from listed)
-      insert into thing (kind, label, sku, order_id) select 'stock', 'mug', 'MUG', id from listed
-      """,
-  ]
-  test_db.run(main.main, Migrations.steps[..14], inserts: rows, () => {
+  test_db.run(main.main, Migrations.steps[..14], inserts: open_list, () => {
     expect seller().get("/lists/1").json_at("steps.0.thing.held_by") == "null"
     expect seller().delete("/orders/1").status() == 204
     expect seller().post("/lists/1/finish", "").text_at("put_back.0.label") == "mug"
+  })
+}
+
+test "a list that was open before there were ticks or marks can be worked through" {
+  test_db.run(main.main, Migrations.steps[..16], inserts: open_list, () => {
+    expect seller().get("/lists/1").json_at("steps.0.thing.problem") == "null"
+    expect scene.steps_in(scene.try_ticks(1, [("fetch", 1)]), "done") == "fetch mug"
+    expect scene.steps_in(scene.try_report(1, 1, "damaged"), "close_up") == "return mug"
   })
 }

@@ -2,7 +2,7 @@
 import error
 import json { Json }
 import server/db { Tx }
-import server/http { SignedIn }
+import server/http { SignedIn, Staff }
 import server/verbs { Verbs }
 import ./access { ThingId }
 import ./blocks
@@ -14,6 +14,7 @@ import ./things { Problem, Thing }
 
 pub fn add_routes(edit router: http.Router<Text>) {
   router.change_then("POST /lists/:id/problems", report, lists.show_changed)
+  router.change("DELETE /things/:id/problem", clear_mark)
 }
 
 data Report is Json { thing: ThingId, problem: Problem }
@@ -45,4 +46,10 @@ fn report(caller: SignedIn<Text>, edit tx: Tx, id: Int, sent: Report) -> lists.C
 
 fn not_on_list() -> error.Error {
   error.conflict("That isn't set aside for an order on this list.", code: "not_on_list")
+}
+
+// A list that holds the item goes on holding it.
+fn clear_mark(seller: Staff<Text>, edit tx: Tx, id: ThingId) {
+  turn = access.take_sellers_turn(edit tx, seller)
+  tx.must_change("update {turn.things()} set problem = null where id = {id}")
 }

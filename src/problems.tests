@@ -41,7 +41,7 @@ test "a damaged mug's order gets the spare that leaves the fewest steps" {
   })
 }
 
-test "a marked mug isn't spare, even after its list is over" {
+test "a marked mug isn't spare, even after its list is over, until the seller clears it" {
   with_server(() => {
     (usual, hal) = (usual_list(), hire("hal"))
     c = add_spares(usual)
@@ -57,8 +57,35 @@ test "a marked mug isn't spare, even after its list is over" {
 
     a = hal.get("/things/{usual.a}")
     expect a.int_at("inside") == usual.blue and a.json_at("held_by") == "null"
+    expect ids_in(hal.get("/things?problem=true")) == [usual.a]
+    expect ids_in(hal.get("/things?problem=false&sku=MUG")).size == 1
     two = order("two", [("MUG", 2)])
     expect shortages() == ["{two} MUG 2 1"]
+
+    expect hal.delete("/things/{usual.a}/problem").status() == 403
+    expect hal.delete("/things/{usual.a}").status() == 403
+    expect seller().delete("/things/{usual.a}/problem").status() == 204
+    expect shortages() == []
+  })
+}
+
+test "a missing mug that turns up is still held, and has to be put back" {
+  with_server(() => {
+    usual = usual_list()
+    ticks = [("lift", usual.red), ("open", usual.blue), ("fetch", usual.a)]
+    expect try_ticks(usual.id, ticks).status() == 200
+    list = try_report(usual.id, usual.a, "missing")
+    expect put_back_in(list) == [] and steps_in(list, "close_up") == "close blue, return red"
+
+    for _ in 0..2 {
+      expect seller().delete("/things/{usual.a}/problem").status() == 204
+    }
+
+    expect seller().delete("/things/99/problem").status() == 404
+    found = show_list(usual.id)
+    expect put_back_in(found) == [usual.a] and found.json_at("put_back.0.problem") == "null"
+    expect steps_in(found, "close_up") == "return A, close blue, return red"
+    expect shortages() == ["{usual.order} MUG 1 0"]
   })
 }
 

@@ -75,6 +75,21 @@ test "held items aren't suggested, and those that are put back weren't sold or b
   })
 }
 
+test "marked items aren't suggested" {
+  with_server(() => {
+    _ = stack_tubs()
+    for reference in ["A1", "A2", "A3"] { sell(reference, [("MUG", 1)]) }
+    _ = order("A4", [("MUG", 1)])
+    var list = seller().post("/lists", "")
+    for _ in 0..3 {
+      list = scene.try_report(list.int_at("id"), list.int_at("steps.2.thing.id"), "damaged")
+    }
+
+    expect seller().post("/lists/{list.int_at("id")}/finish", "").status() == 200
+    expect seller().get("/suggestions").int_at("items.0.move.things.size") == 2
+  })
+}
+
 test "digging is forgotten after 30 days" {
   with_server(() => {
     _ = stack_tubs()

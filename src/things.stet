@@ -95,13 +95,14 @@ pub fn not_a_container() -> error.Error {
   error.conflict("Only a container can hold things.", code: "not_a_container")
 }
 
-data Filter is http.Query { inside: ThingId?, on_floor: Bool?, sku: Text? }
+data Filter is http.Query { inside: ThingId?, on_floor: Bool?, sku: Text?, problem: Bool? }
 
 fn list_things(_: SignedIn<Text>, filter: Filter, paging: owned.Wanted<1_000>) -> Page<Thing> {
   var rows = access.things()
   if filter.inside is some(id) { rows = rows.where("inside = {id}") }
   if filter.on_floor is some(on_floor) { rows = rows.where("(inside is null) = {on_floor}") }
   if filter.sku is some(sku) { rows = rows.where("sku = {sku}") }
+  if filter.problem is some(is_marked) { rows = rows.where("(problem is not null) = {is_marked}") }
   db.page<Thing>(rows, "id", paging.page())
 }
 
