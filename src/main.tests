@@ -14,6 +14,7 @@ type Pick = Int where 0 <= it < 12
 type Picks = List<Pick> where it.size <= 12
 type Product = mug | hat
 type How = under | behind
+type Problem = missing | damaged
 type Lifting = all | all_but(Pick) | nothing
 type Count = Int where 0 <= it <= 2
 
@@ -29,6 +30,8 @@ type Action =
   | make_list
   | tick_first(Pick, Pick)  // A list, and how many of its steps.
   | tick_any(Pick, Picks)   // These may be out of order, done already, or not steps at all.
+  | report(Pick, Pick, Problem)
+  | clear_mark(Pick)
   | finish(Pick)
   | abandon(Pick)
   | take_suggestion(Pick)
@@ -36,7 +39,15 @@ type Action =
 
 type Actions = List<Action> where it.size <= 24
 
-data ModelThing { id: Int, sku: Text?, inside: Int?, order: Int? = none, held_by: Int? = none }
+data ModelThing {
+  id: Int,
+  sku: Text?,
+  inside: Int?,
+  order: Int? = none,
+  held_by: Int? = none,
+  problem: Problem? = none,
+}
+
 data ModelBlock { blocked: Int, blocker: Int, how: How }
 data ModelMove is json.Json { things: List<Int>, into: Int?, lifted: List<Int> }
 data ModelStep { action: Text, id: Int }
@@ -205,7 +216,12 @@ fn Model.put(edit self, moving: [Int], into: Int?) {
 }
 
 fn Model.spare(self, sku: Str) -> List<ModelThing> {
-  @things.filter(thing => thing.sku == sku and thing.order is none and thing.held_by is none)
+  @things.filter(
+    thing => thing.sku == sku
+      and thing.order is none
+      and thing.held_by is none
+      and thing.problem is none
+  )
 }
 
 fn Model.release(edit self, order: Int, held_by: Int? = none) {
@@ -219,7 +235,7 @@ fn Model.release(edit self, order: Int, held_by: Int? = none) {
 
 // The items that a list holds, each as a thing is shown.
 fn Model.put_back(self, list: Int) -> Text {
-  held = @things.filter(thing => thing.held_by == list)
+  held = @things.filter(thing => thing.held_by == list and thing.problem != :missing)
   "[" + held.map(thing => seller().get("/things/{thing.id}").body).join(",") + "]"
 }
 
@@ -284,7 +300,7 @@ fn Model.make_list(edit self) {
 
 fn Model.set_aside(edit self, item: Int, order: Int, list: Int) {
   edit thing = @things.first_where(each => each.id == item) else panic("there's no such item")
-  expect thing.order is none
+  expect thing.order is none and thing.problem is none
   thing.order = order
 
   // Whatever has become of its order, another helper may have the item in their hands.
@@ -356,6 +372,40 @@ fn Model.tick(edit self, list: Int, steps: [ModelStep]) {
   @follow(reply)
 }
 
+fn Model.change(edit self, id: Int, how: fn(edit ModelThing)) {
+  for edit thing in @things {
+    if thing.id == id { how(edit thing) }
+  }
+}
+
+fn Model.report(edit self, list: Int, item: ModelThing, problem: Problem) {
+  reply = scene.try_report(list, item.id, problem.name)
+  is_on_list = @items_of(list).has(item)
+  expect outcome(reply) == if is_on_list { "200" } else { "not_on_list" }
+  if not is_on_list { return }
+
+  (some(order), some(sku)) = (item.order, item.sku) else panic("it's set aside")
+  @change(item.id, thing => thing = ModelThing { ..item, order: none, held_by: list, problem })
+  if problem is :missing { @pull_out([item.id]) }
+
+  best = @spare(sku).map(spare => spare.id).min_by(id => {
+    var trial = copy self
+    trial.change(id, thing => thing.order = order)
+    (trial.left(list).size, id)
+  })
+
+  if best is some(id) {
+    @set_aside(id, order, list)
+  } else {
+    @release(order, held_by: list)
+    for edit each in @orders {
+      if each.id == order { each.list = none }
+    }
+  }
+
+  @follow(reply)
+}
+
 // Checks each step as a helper would find it, and that each order then has what it asked for.
 fn Model.follow(self, list: Reply) {
   (id, steps) = (list.int_at("id"), steps_at(list, "steps"))
@@ -386,7 +436,9 @@ fn Model.follow(self, list: Reply) {
 
 // Checks that closing up leaves nothing out, and covers nothing that's still to be dealt with.
 fn Model.close_up(self, closing: [ModelStep], taken: [ModelStep], items: [Int]) {
-  expected = Set.of(taken.filter(step => not items.has(step.id)).map(step => {
+  missing = @things.filter(thing => thing.problem == :missing).map(thing => thing.id)
+  to_undo = taken.filter(step => not items.has(step.id) and not missing.has(step.id))
+  expected = Set.of(to_undo.map(step => {
     ModelStep { action: if step.action == "open" { "close" } else { "return" }, id: step.id }
   }))
 
@@ -521,6 +573,16 @@ fn Model.act(edit self, action: Action, turn: Int) {
       choices = steps_at(show_list(list), "steps") + @done(list) + stray.last_items(2)
       @tick(list, picks.filter_map(each => pick(choices, each)))
     }
+    :report(n, which, problem) => {
+      list = pick(@open_lists, n) else return
+      @report(list, pick(@items_of(list) + @things.last_items(1), which) else return, problem)
+    }
+    :clear_mark(n) => {
+      marked = @things.filter(thing => thing.problem is not none)
+      id = pick(marked + @things.last_items(1), n)?.id else return
+      expect seller().delete("/things/{id}/problem").status() == 204
+      @change(id, thing => thing.problem = none)
+    }
     :finish(n) => @finish(pick(@open_lists, n) else return)
     :abandon(n) => @abandon(pick(@open_lists, n) else return)
     :take_suggestion(n) => @take_suggestion(n)
@@ -538,6 +600,8 @@ fn Model.compare(self) {
     expect stored.json_at("items.{i}.inside") == json.encode(thing.inside)
     expect stored.json_at("items.{i}.order_id") == json.encode(thing.order)
     expect stored.json_at("items.{i}.held_by") == json.encode(thing.held_by)
+    expect stored.json_at("items.{i}.problem")
+      == json.encode(thing.problem.map(problem => Text(problem.name)))
   }
 
   entered = seller().get("/orders")
@@ -718,7 +782,7 @@ test "the server agrees with the model while lists are worked through" (seed: Se
     }
 
     actions.push(if rng.below(2) == 0 { :tick_first(a, c % 4) } else { :tick_any(a, [b, c]) })
-    actions.push(draw_upset(edit rng))
+    actions.extend([draw_upset(edit rng), draw_upset(edit rng)])
   }
 
   play(actions)
@@ -727,12 +791,14 @@ test "the server agrees with the model while lists are worked through" (seed: Se
 // Something that changes a list that's under way.
 fn draw_upset(edit rng: random.Rng) -> Action {
   (a, b, c) = (draw_pick(edit rng), draw_pick(edit rng), draw_pick(edit rng))
-  match rng.below(10) {
+  match rng.below(15) {
     0 => :add(none, a)
     1 | 2 => :add(Product.all[b % 2], a)
     3..=5 => :block_with_neighbor(a, How.all[c % 2], b)
     6 | 7 => :move(a, [b], c, :all)
     8 => :delete(a)
+    9..=12 => :report(a, b, Problem.all[c % 2])
+    13 => :clear_mark(a)
     else => if c < 8 { :cancel(a) } else { :finish(a) }
   }
 }
