@@ -5,6 +5,7 @@ import subprocess
 import time
 from concurrent.futures import ThreadPoolExecutor
 
+from lib.garages import ticks_of
 from lib.service import running
 
 PSQL = ["psql", "-qXtA", "-v", "ON_ERROR_STOP=1", os.environ["DATABASE_URL"]]
@@ -42,10 +43,14 @@ def order_a_mug():
     server.call("POST", "/orders", order)
 
 
+def lists():
+    return [server.call("GET", f"/lists/{each['id']}") for each in server.call("GET", "/lists")["items"]]
+
+
 def dismiss(helper):
     """Returns the lists as the seller sees them afterward."""
     server.call("DELETE", f"/helpers/{helper['id']}")
-    return server.call("GET", "/lists")
+    return lists()
 
 
 with running() as server, ThreadPoolExecutor(2) as callers:
@@ -53,6 +58,8 @@ with running() as server, ThreadPoolExecutor(2) as callers:
     for table, is_refused in [("garage", True), ("picking_list", False)]:
         for method, path, success in [
             ("POST", "/lists", 201),
+            ("POST", "/lists/{id}/done", 200),
+            ("POST", "/lists/{id}/problems", 200),
             ("POST", "/lists/{id}/finish", 200),
             ("DELETE", "/lists/{id}", 204),
         ]:
@@ -60,14 +67,18 @@ with running() as server, ThreadPoolExecutor(2) as callers:
             order_a_mug()
             picking = server.call("POST", "/lists")
             order_a_mug()
+            body = {
+                "/lists/{id}/done": ticks_of(picking["steps"]),
+                "/lists/{id}/problems": {"thing": picking["steps"][0]["thing"]["id"], "problem": "missing"},
+            }.get(path)
 
             session = hold(table)
-            request = callers.submit(server.send, method, path.format(**picking), token=helper["token"])
+            request = callers.submit(server.send, method, path.format(**picking), body, helper["token"])
             wait_until(lambda: waiting() == 1)
             dismissal = callers.submit(dismiss, helper)
             wait_until(lambda: dismissal.done() or waiting() == 2)
             session.communicate("commit;", timeout=60)
 
             status, _ = request.result()
-            assert dismissal.result() == server.call("GET", "/lists"), (table, method, path, status)
+            assert dismissal.result() == lists(), (table, method, path, status)
             assert status == (401 if is_refused else success), (table, method, path, status)

@@ -2,7 +2,7 @@
 """No request takes long because the database's statistics are missing or old, as after a restore."""
 import time
 
-from lib.garages import Garage, run_sql
+from lib.garages import Garage, run_sql, ticks_of
 from lib.service import running
 
 # Each of these takes a few seconds at most, and half a minute if it's planned badly.
@@ -34,9 +34,12 @@ def work_a_day(garage, analyze):
     call("DELETE", f"/things/{added}/blockers/{lowest}")
     call("DELETE", f"/lists/{call('POST', '/lists')['id']}")
     picking = call("POST", "/lists")
+    call("POST", f"/lists/{picking['id']}/done", ticks_of(picking["steps"]))
+    call("POST", f"/lists/{picking['id']}/problems", {"thing": 7, "problem": "missing"})
+    call("DELETE", "/things/7/problem")
     for path in [
         "/things", f"/things/{lowest}/blocks", f"/things/{lowest}/steps", "/orders?status=listed",
-        "/lists", f"/lists/{picking['id']}", "/shortages",
+        "/things?problem=true", "/lists", f"/lists/{picking['id']}", "/shortages",
     ]:
         call("GET", path)
     call("POST", "/orders", {"reference": "late", "lines": [{"sku": "P1", "quantity": 1}]})
@@ -49,7 +52,7 @@ def work_a_day(garage, analyze):
 
 
 with running() as server:
-    for table in ["thing", "block", "orders", "order_line", "picking_list"]:
+    for table in ["thing", "block", "orders", "order_line", "picking_list", "tick"]:
         run_sql(f"alter table {table} set (autovacuum_enabled = false)")
 
     # First there are no statistics, and then those of a garage that's nearly empty.

@@ -44,7 +44,7 @@ class Garage:
             + table("orders (reference)", ((i,) for i in range(len(self.orders))))
             + table("order_line (order_id, sku, quantity)", lines)
             + "select setval('thing_id_seq', max(id)) from thing;\n"
-            + ("analyze thing, block, orders, order_line;\n" if analyze else "")
+            + ("analyze thing, block, orders, order_line, tick;\n" if analyze else "")
         )
         run_sql(script)
 
@@ -56,6 +56,10 @@ def run_sql(script, refused_by=None):
         assert done.returncode != 0 and refused_by in done.stderr, done.stderr
     else:
         assert done.returncode == 0, done.stderr
+
+
+def ticks_of(steps):
+    return {"steps": [{"action": step["action"], "thing": step["thing"]["id"]} for step in steps]}
 
 
 def follow(garage, steps):
