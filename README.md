@@ -1,6 +1,6 @@
 # Dig Out the Order
 
-An HTTP service on Postgres that knows which boxes are inside, under and behind others in a seller's garage. It turns the waiting orders into one list of things to lift, open and fetch, choosing among identical items by the digging that they add. It also suggests new homes for popular products that keep getting buried.
+An HTTP service on Postgres that knows which boxes are inside, under and behind others in a seller's garage. It turns the waiting orders into one list of things to lift, open and fetch, choosing among identical items by the digging that they add. A helper can tick the steps off, report an item that's missing or damaged, and see how to put the garage back. It also suggests new homes for popular products that keep getting buried.
 
 ## Running it
 `stet build` writes the program to tmp/main. It needs Postgres 14 or later, and creates its own tables.
@@ -64,7 +64,7 @@ When an order on an open list is canceled, that list holds its items until it's 
 
 Ticks are optional, even for finishing, and change no thing, block or other list. A list's `steps` are what its unfetched items need as the garage is now recorded, less what's `done`. A tick that's in `done` already is ignored. Any other has to be in `steps` (or it gets `not_a_step`), with nothing left that has to come before it (`blocked`). If one is refused, none is saved. A move strikes from `done` the lifts of all that it moves or carries, and recording a block strikes its blocker's lift. A thing that's deleted or sold drops out of `done`.
 
-**Helpers: tick what you've done before you report a problem.** The replacement is chosen by the steps that are left, so unticked digging may send you to another tub, and be left out of `close_up`.
+**Helpers: tick what you've done before you report a problem.** The service only knows what's been ticked. Otherwise it may send you to another tub when a spare is in the one you've opened, and what you've lifted or opened may drop out of `close_up`.
 
 A reported item is marked with its `problem`, and the list holds it as it would a canceled order's. It's never spare while it's marked, even after the list is over. A damaged item keeps its place and its blocks. A missing one stays recorded in its container, but leaves its stack, and is left out of `put_back` and `close_up`. Its order at once gets the identical spare that leaves the list the fewest `steps`, or the lowest id in a tie, ahead of any waiting order. If there's none, the order goes back to waiting, with its id and its turn, and the list holds its other items.
 
@@ -72,7 +72,7 @@ A reported item is marked with its `problem`, and the list holds it as it would 
 
 Lists of things, blocks, orders, lists and helpers come as `{items, next}`. Pass `next` as `after` for the following page, and `limit` for shorter ones. A write that's repeated with the same `Idempotency-Key` header is done once, apart from `POST /helpers`.
 
-An error is `{error, code}`. The codes for a 409 are `blocked`, `loop`, `not_neighbors`, `not_a_container`, `not_empty`, `set_aside`, `duplicate`, `picked`, `finished`, `not_a_step`, `not_on_list`, `nothing_to_pick` and `over_quota`. The quotas are 20,000 things, 50,000 blocks, and 5,000 items on orders that haven't been picked. At those sizes a list takes one to five seconds.
+An error is `{error, code}`. The codes for a 409 are `blocked`, `loop`, `not_neighbors`, `not_a_container`, `not_empty`, `set_aside`, `duplicate`, `picked`, `finished`, `not_a_step`, `not_on_list`, `nothing_to_pick` and `over_quota`. The quotas are 20,000 things, 50,000 blocks, and 5,000 items on orders that haven't been picked. At those sizes a list takes one to five seconds, and ticking all of it or reporting an item takes about one.
 
 ## What's proved, checked and tested
 **Proved,** of what's worked out from the rows that were read:
@@ -80,15 +80,24 @@ An error is `{error, code}`. The codes for a 409 are `blocked`, `loop`, `not_nei
 The steps (src/dig.stet and src/garage.stet)
 - Nothing is lifted, opened or fetched before everything that blocks it has been cleared, and its container has been opened.
 - No container is opened twice, and nothing is lifted or fetched twice.
-- Every item that they're asked for is fetched, and no other. A list asks for just the items that are set aside for its orders.
+- Every item that they're asked for is fetched, and no other. A list asks for just the items that are set aside for its orders, and haven't been ticked as fetched.
 - Nothing is lifted or opened unless another step needs it, or it's the container that a move fills.
 - No recorded block is overlooked, and none is made up.
 
-Which item goes to which order (src/plan.stet and src/choose.stet)
+A list that's under way (src/progress.stet and src/closing.stet), whatever has been ticked
+- No step that's left touches a thing until the ticks and the steps before it have cleared all that's in its way, however indirectly, and opened all that it's inside.
+- No step repeats one that's done, so no container is opened again. A fetched item isn't lifted.
+- Every unfetched item is still fetched, and each step that's left is one that those items need.
+- Ticks are accepted just if each is a repeat, or is one of the list's steps and has been dug out by those before it. The route saves nothing until then, and changes no thing or block. Which code a refusal gets, and the order of `done`, are only tested.
+- Closing up closes each container that's opened, and returns each thing that's lifted or fetched and isn't the list's to take, once each, apart from those marked missing. It does nothing else. That it's given both `done` and `steps` is only tested.
+- Nothing is closed or returned before what it holds or blocks, however indirectly, and a box is closed before it's returned.
+
+Which item goes to which order (src/plan.stet, src/choose.stet and src/replacement.stet)
 - Orders are served in the order in which they were read. Each is filled just if the spare items that earlier ones left are enough for all of it.
 - An order that's filled gets exactly the products and quantities that it asked for, and any other gets nothing.
-- Only spare items are picked, which are neither set aside nor held, and each goes to one order.
+- Only spare items are picked, which are not set aside, held or marked, and each goes to one order.
 - This would hold whichever of the identical items were chosen. That they add little digging is only tested.
+- A reported item's replacement is a spare of the same product, and one is found whenever there is one. That it leaves the fewest steps, with the lowest id in a tie, is only tested.
 
 Moves (src/moves.stet)
 - A move is checked, and its things are taken out of their stacks, as if it named just those that aren't inside another of them. That only those get a new container is only tested.
@@ -100,7 +109,7 @@ Stacks (src/gaps.stet)
 - A new block says `under` just if some way across the gap was under at every link. One that's recorded already stays as it is, which is only tested.
 - This says nothing of a gap that's refused for the quota of blocks. When that happens is only tested.
 
-The proofs stop at the SQL and at the replies. That a statement reads the right rows, with the oldest order first, and saves what was worked out is only tested, and so is turning the steps into a reply. A move and a new list are proved to ask for the garage's lock before they read it. Other changes take the lock too, and what it does is only tested. No proof rules out a panic, which fails the request and saves nothing.
+The proofs stop at the SQL and at the replies. That a statement reads the right rows, with the oldest order first, and saves what was worked out is only tested, and so is turning the steps into a reply. A move, a new list, ticks and a report are proved to ask for the garage's lock before they load it. Other changes take the lock too, and what it does is only tested. No proof rules out a panic, which fails the request and saves nothing.
 
 **Checked on every call** that loads the garage: each thing is placed once, after its container and its blockers. If the rows had a loop, the request would fail instead of giving steps.
 
@@ -108,6 +117,8 @@ The proofs stop at the SQL and at the replies. That a statement reads the right 
 - An item is set aside for at most one order, and can't be switched to another without being released.
 - A listed order has exactly the products and quantities that it asked for, and any other has no items.
 - A list can only hold an item while it's open, and a held item has no order.
+- A marked item has no order.
+- A list's `done` has each step at most once, and only names things that exist.
 - Only containers hold things, and a block joins two things in the same place.
 - Nothing is inside itself or in its own way, however indirectly, even if two writers each add half of a loop (src/no_loops.sql).
 
@@ -117,6 +128,8 @@ The proofs stop at the SQL and at the replies. That a statement reads the right 
 - No exchange of one item for an identical spare would shorten a new list, and ties go to the containers that could supply the most. A list isn't always the shortest possible, and in an extreme garage comparing is cut short (NOTES.md).
 - Large garages get a list in a few seconds, whatever their shape or the database's statistics.
 - Finishing and abandoning lists, canceling orders, and the shortages that are shown. That includes a canceled order's items becoming held, and what's in `put_back`.
+- Which lifts a move or a block strikes from `done`.
+- What a report saves: the mark, the hold, a missing item leaving its stack, and an order going back to waiting. Finding and clearing marks.
 - The suggestions, the quotas, the limits on labels and skus, who may call what, and that a dismissed helper changes nothing more.
 
 NOTES.md has the decisions that the brief left open.

@@ -2,12 +2,57 @@
 import ./dig { Step }
 import ./garage { Garage, Position }
 
+// Each box that's opened is closed, and each thing that's taken out is returned unless it's
+// leaving. Nothing is done to a thing that's missing.
+spec fn undoes(garage: Garage, taken: [Step], items: [Position], step: Step) -> Bool {
+  spot = garage.spots.get(step.at) else return false
+  spot.thing.problem is not some(:missing) and match step.action {
+    :close => any earlier in taken { dig.opens(earlier, step.at) }
+    :return => not items.has(step.at) and any earlier in taken { dig.clears(earlier, step.at) }
+    :lift | :open | :fetch => false
+  }
+}
+
+// Whether `cover` holds or blocks a thing, by way of any chain of containers and blocks.
+spec fn covers(garage: Garage, cover: Int, at: Int) -> Bool {
+  claim if result { cover < at }
+  decreases at
+
+  spot = garage.spots.get(at) else return false
+  (spot.container is some(box) and (box == cover or covers(garage, cover, box)))
+    or any blocker in spot.blockers { blocker == cover or covers(garage, cover, blocker) }
+}
+
 // Undoes the steps that are `taken`, but for the `items` that leave with their orders. It goes by
 // the garage as it's now recorded, and not by the order of the steps, which may be out of date.
 pub fn steps(garage: Garage, taken: [Step], items: [Position]) -> List<Step> {
+  // Nothing is left out, and nothing else is done.
+  claim every step: Step { result.has(step) == undoes(garage, taken, items, step) }
+
+  // Nothing is covered before it's been dealt with. A thing only comes twice if it's a box that's
+  // closed and then returned.
+  claim every i, later in result {
+    every j in 0..i {
+      not covers(garage, result[j].at, later.at)
+        and if result[j].at == later.at { result[j].action is :close and later.action is :return }
+    }
+  }
+
   (is_taken, leaving) = (Set.of(taken), Set.of(items))
   var found = List<Step>()
   for at, spot in reverse garage.spots {
+    invariant every step in found { at <= step.at and undoes(garage, taken, items, step) }
+    invariant every step: Step {
+      if at <= step.at and undoes(garage, taken, items, step) { found.has(step) }
+    }
+
+    invariant every i, later in found {
+      every j in 0..i {
+        found[j].at > later.at
+          or (found[j].at == later.at and found[j].action is :close and later.action is :return)
+      }
+    }
+
     if spot.thing.problem == :missing { continue }
     if is_taken.has(Step { action: :open, at }) { found.push(Step { action: :close, at }) }
     if dig.is_cleared(is_taken, at) and not leaving.has(at) {

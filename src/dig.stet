@@ -16,8 +16,8 @@ pub fn is_cleared(taken: Set<Step>, at: Position) -> Bool {
   taken.has(Step { action: :lift, at }) or taken.has(Step { action: :fetch, at })
 }
 
-spec fn clears(step: Step, at: Int) -> Bool { step.at == at and step.action is :lift | :fetch }
-spec fn opens(step: Step, at: Int) -> Bool { step.at == at and step.action is :open }
+pub spec fn clears(step: Step, at: Int) -> Bool { step.at == at and step.action is :lift | :fetch }
+pub spec fn opens(step: Step, at: Int) -> Bool { step.at == at and step.action is :open }
 
 // Whether a later step is held up until this one is done.
 pub spec fn makes_way(garage: Garage, step: Step, later: Step) -> Bool {
@@ -29,6 +29,11 @@ pub spec fn makes_way(garage: Garage, step: Step, later: Step) -> Bool {
 pub fn steps(garage: Garage, to_fetch: [Position], to_open: [Position] = []) -> List<Step> {
   require to_fetch.all(at => at < garage.spots.size), to_open.all(at => at < garage.spots.size)
   claim every step in result { step.at < garage.spots.size }
+
+  // The steps go through the garage in its order, and only dig.
+  claim every i, step in result {
+    step.action is :lift | :open | :fetch and every j in 0..i { result[j].at <= step.at }
+  }
 
   // Nothing is touched until its blockers have been cleared, and its container has been opened.
   claim every i, step in result {

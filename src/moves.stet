@@ -57,6 +57,10 @@ fn move(seller: Staff<Text>, edit tx: Tx, asked: Move) {
 
 // The things, and all that's inside them at any depth.
 fn with_contents(garage: Garage, ids: [ThingId]) -> List<ThingId> {
+  claim every at, spot in garage.spots {
+    result.has(spot.thing.id) == goes_along(garage, at, Set.of(ids))
+  }
+
   is_going = within(garage, Set.of(ids))
   var found = List<ThingId>()
   for at, spot in garage.spots {

@@ -20,6 +20,9 @@ pub fn add_routes(edit router: http.Router<Text>) {
 data Report is Json { thing: ThingId, problem: Problem }
 
 fn report(caller: SignedIn<Text>, edit tx: Tx, id: Int, sent: Report) -> lists.Changed {
+  // No other change can take the spare once it's been read.
+  claim before garage.load(_) { access.take_turn returned _ }
+
   turn = access.take_turn(edit tx, caller)
   lists.check_is_open(edit tx, id)
   listed = orders.on_list(edit tx, id)

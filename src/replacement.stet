@@ -7,6 +7,12 @@ import ./progress { Progress }
 // Returns the spare that leaves the list the fewest steps, or the one with the lowest id in a tie.
 // `so_far` is the list without the item that was reported.
 pub fn choose(garage: Garage, so_far: Progress, sku: Text) -> Position? {
+  // The order gets a spare item of the same product, whenever there is one.
+  claim (result is none) == (garage.spare_count(sku) == 0)
+  claim if result is some(at) {
+    garage.spots.get(at) is some(spot) and spot.is_spare(sku) and spot.thing.problem is none
+  }
+
   spare = garage.spare_items()
   items = try spare.get(sku)
   added = steps_added(garage, so_far)

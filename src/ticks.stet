@@ -27,6 +27,11 @@ data Ticks is Json { steps: List<Tick> }
 data StoredTick is Row { list_id: Int, tick: Tick }
 
 fn tick_off(caller: SignedIn<Text>, edit tx: Tx, id: Int, sent: Ticks) -> lists.Changed {
+  // Nothing is saved until the ticks have been accepted, and no thing or block is changed.
+  claim before garage.load(_) { access.take_turn returned _ }
+  claim before access.Turn.ticks(_) { progress.Progress.accept returned _ }
+  claim access.Turn.things never called and access.Turn.blocks never called
+
   turn = access.take_turn(edit tx, caller)
   lists.check_is_open(edit tx, id)
   loaded = garage.load(edit tx)
