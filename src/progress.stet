@@ -169,7 +169,6 @@ fn first_times(size: Size, history: [Step]) -> (List<Int>, List<Int>) {
 
   var cleared = List.filled(size, history.size + 1), opened = copy cleared
   for i, step in reverse history {
-    invariant cleared.size == size and opened.size == size
     invariant every at in 0..size {
       every count in 0..=history.size {
         (cleared[at] <= count) == (any j in i..count { clears(history[j], at) })
