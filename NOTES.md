@@ -33,6 +33,7 @@
 - The first tick that's refused decides the code. A tick of a `close`, a `return` or a thing that doesn't exist gets `not_a_step`, and a report of such a thing gets `not_on_list`. Sending no ticks changes nothing.
 - A move or a block strikes a lift from every list's `done`. Recording a block counts even if it was recorded already. A block that's made by a gap closing strikes nothing.
 - The spare that replaces a reported item is chosen after a missing item's gap has closed. Every spare is compared, however large the garage, and the list's other items stay as they are.
+- Ticks and reports answer with the list as it stands just afterward, which may include someone else's change. A repeat under its `Idempotency-Key` gets the list as it is then, or 409 `already_done` if it's been abandoned.
 - Clearing a mark doesn't put a missing item back in its stack, or on its order.
 - A list is finished whole. It stays open even if all of its orders are canceled or have gone back to waiting.
 - A finish that's repeated under its `Idempotency-Key` gets the same `put_back`. If one of those items has since gone, or the reply was over 1 MiB, it gets 409 `already_done`.
