@@ -1,14 +1,13 @@
 # Notes
 
 ## Open questions about the spec
-1. Should a lift be struck when someone puts the thing back without moving it? The seller does that with a move's `lifted`, and so does the helper of another list who closes up. Today it stays in `done`, since only a move of the thing or a block that's recorded strikes one. If it's in the way again, record its block again.
-2. Should `close_up` dig its way to where a thing is returned? If the seller records a fetched item in a tub that the list never opened, or covers a box that it did open, `close_up` just says to return or close it. Today it has no lifts or opens.
+1. Should an item's sku be correctable while it's set aside for an order? The ticket doesn't say, and the order would get the wrong product (rule 4). Today that gets 409 `set_aside`, as deleting the item does. The other way is to treat it as a report does: the list holds the item, and its order gets a spare or goes back to waiting. That would change a list under its helper, who isn't told.
 
 ## Rules that must always hold
 1. Nobody is told to move or open a thing before everything that blocks it has been cleared, and its container has been opened, however a list changes along the way.
 2. A picking list opens each container at most once, counting what's been ticked.
 3. No item goes to two orders.
-4. An order on a list gets exactly what it asked for, even after one of its items is reported.
+4. An order on a list gets exactly what it asked for, even after one of its items is reported, or a sku is corrected.
 5. Moving a box carries all of its contents with it, whatever else the move names.
 6. Everything can be dug out: nothing is inside itself or blocks itself, however indirectly.
 7. Taking something out of a stack doesn't make the service forget that the rest is still stacked.
@@ -16,6 +15,8 @@
 9. No list fetches an item that another open list was sent for, even if its order has been canceled or has gone back to waiting.
 10. No item that's marked missing or damaged goes to an order.
 11. Closing up leaves nothing out, and never covers what's still to be returned or closed.
+12. Correcting a sku never moves anything, or changes a block.
+13. A correction that's refused changes nothing, not even the label.
 
 ## Other rules
 - There's one garage. Every helper can see all of it, and can tick, report on, finish or abandon any list.
@@ -31,10 +32,13 @@
 - What's in the way is followed through steps that are done. If a box is recorded on top of one that's been lifted, it has to be lifted before anything that's recorded under either can be ticked.
 - An item that was lifted, and has since been set aside for the list, is out of the way already. Its fetch needn't be ticked before what was under it.
 - The first tick that's refused decides the code. A tick of a `close`, a `return` or a thing that doesn't exist gets `not_a_step`, and a report of such a thing gets `not_on_list`. Sending no ticks changes nothing.
-- A move or a block strikes a lift from every list's `done`. Recording a block counts even if it was recorded already. A block that's made by a gap closing strikes nothing.
+- A move or a block strikes a lift from every list's `done`. Recording a block counts even if it was recorded already. A block that's made by a gap closing strikes nothing, and nor does putting a thing back, as after a move's `lifted` or in another list's closing up.
+- `close_up` has no lifts or opens, even if what it returns or closes has been moved or covered since.
 - The spare that replaces a reported item is chosen after a missing item's gap has closed. Every spare is compared, however large the garage, and the list's other items stay as they are.
 - Ticks and reports answer with the list as it stands just afterward, which may include someone else's change. A repeat under its `Idempotency-Key` gets the list as it is then, or 409 `already_done` if it's been abandoned.
 - Clearing a mark doesn't put a missing item back in its stack, or on its order.
+- An item that a list holds can have its sku corrected. It stays held, and is a spare of the new product once that list is over.
+- A correction changes no open list's items or ticks. An order that went back to waiting for want of a spare gets the corrected item on a later list.
 - A list is finished whole. It stays open even if all of its orders are canceled or have gone back to waiting.
 - A finish that's repeated under its `Idempotency-Key` gets the same `put_back`. If one of those items has since gone, or the reply was over 1 MiB, it gets 409 `already_done`.
 - The seller's own move has to name everything that was lifted to make it. Adding or deleting a thing only corrects the record, and needs no digging.
@@ -44,6 +48,6 @@
 - A product is popular and keeps getting buried if it was buried on at least 3 lists that were finished in the last 30 days, and its spare items are all buried now.
 - A suggestion moves the product's easiest item and those in the same container, up to as many as were sold in the 30 days. Its home is the unblocked container on the floor that holds the fewest things, counting earlier suggestions, or the floor if there's none. It's only made if it saves a step. At most 20 are shown, by times buried × steps saved.
 - Skus and references are compared exactly, including case and characters that can't be seen. A reference can't be used again unless its order was canceled. An order has one line for each product.
-- A label, a reference or a name has up to 100 characters, and a sku up to 64. One with white space at either end is refused, and not trimmed. Any that were saved with a space earlier stay as they are, so stock with such a sku has to be entered again before a new order can have it.
+- A label, a reference or a name has up to 100 characters, and a sku up to 64. One with white space at either end is refused, and not trimmed. Any that were saved with a space earlier stay as they are, so stock with such a sku has to be corrected before a new order can have it. Sending that sku back unchanged is refused too.
 - One request adds up to 1,000 things.
 - Finished lists and picked orders are kept for good.
