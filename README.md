@@ -68,7 +68,9 @@ Ticks are optional, even for finishing, and change no thing, block or other list
 
 A reported item is marked with its `problem`, and the list holds it as it would a canceled order's. It's never spare while it's marked, even after the list is over. A damaged item keeps its place and its blocks. A missing one stays recorded in its container, but leaves its stack, and is left out of `put_back` and `close_up`. Its order at once gets the identical spare that leaves the list the fewest `steps`, or the lowest id in a tie, ahead of any waiting order. If there's none, the order goes back to waiting, with its id and its turn, and the list holds its other items.
 
-`close_up` says how to put the garage back after `done` and `steps`, and isn't ticked. It has a `close` for each container that's opened, and a `return` for each thing that's lifted or fetched and isn't set aside for the list's orders. Its order is digging in reverse, as the garage is now recorded. Read it before you finish, since a finished list has no `done` or `close_up`.
+`close_up` says how to put the garage back after `done` and `steps`, and isn't ticked. It has a `close` for each container that's opened, and a `return` for each thing that's lifted or fetched and isn't set aside for the list's orders. Its order is digging in reverse, as the garage is now recorded. Read it before you finish, since a finished list has no `done` or `close_up`. It has no lifts or opens, so it doesn't dig to anything that the seller has moved or covered since.
+
+A lift is only struck by a move of the thing, or by recording it as a blocker. The service can't know that someone else has put it back, so it stays in `done`. **Helpers who share a stack: close up once both of you have finished fetching.**
 
 Lists of things, blocks, orders, lists and helpers come as `{items, next}`. Pass `next` as `after` for the following page, and `limit` for shorter ones. A write that's repeated with the same `Idempotency-Key` header is done once, apart from `POST /helpers`.
 
