@@ -36,7 +36,7 @@ Every route but `GET /healthz` needs a bearer token. The seller can call them al
 | `POST /things` | | Adds `count` (or one) of `{kind, label, sku, inside}`. The kind is `container`, `stock` (which has a `sku`) or `clutter`. With no `inside`, it's on the floor |
 | `GET /things` | H | Lists things. Filters: `inside`, `on_floor`, `sku`, `problem` (true or false) |
 | `GET /things/:id` | H | Shows a thing. Its `order_id` is the order that it's set aside for, `held_by` is the list that holds it, and `problem` is its mark |
-| `PATCH /things/:id` | | Changes its `{label}` |
+| `PATCH /things/:id` | | Corrects its `{sku, label}`. Send either or both, and no null. Only stock has a `sku` |
 | `DELETE /things/:id` | | Forgets a thing that's empty and isn't set aside |
 | `DELETE /things/:id/problem` | | Clears its mark, if it has one. A list that holds it goes on holding it |
 | `PUT /things/:id/blockers/:blocker` | | Records that it's `{"how":"under"}` or `{"how":"behind"}` a thing in the same place |
@@ -59,6 +59,10 @@ Every route but `GET /healthz` needs a bearer token. The seller can call them al
 | `GET /helpers`, `DELETE /helpers/:id` | | Lists helpers, or withdraws one's token |
 
 Things that go in the same move keep the blocks between them, and lose those with things that stay. To set things down apart, move them one at a time, or remove the block afterward. A thing that's inside another of the move's `things`, at any depth, is carried along as if it hadn't been named: it keeps its container and its blocks, and nothing has to be lifted for it. To unpack a box, make two moves.
+
+Correcting a sku changes just that item, which keeps its id, its container, its blocks and any mark. From then on it's the new product. Orders' lines, past sales and the times that a product was buried stay as they were. A correction that's refused changes nothing, not even the label.
+
+An item that's set aside for an order can't be given another sku (`set_aside`), since the order would get the wrong product. Abandon the list first. Or, to keep the list going, report the item as `damaged` so that its order gets a spare, and then correct it and clear its mark.
 
 When an order on an open list is canceled, that list holds its items until it's finished or abandoned, since the helper may have fetched them already. They have no `order_id`, and are in the list's `put_back`, in order of id. No list fetches them, and shortages and suggestions don't count them as spare. The seller can still move or delete one. Afterward they're spare where they're recorded, and don't count as sold or buried.
 

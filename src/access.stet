@@ -49,7 +49,7 @@ pub type ThingId = Id<Things>
 
 Things is tables.Shared {
   name = "thing"
-  fixed = ["kind", "sku"]
+  fixed = ["kind"]
 }
 
 pub Things is row_ids.Table {

@@ -2,16 +2,12 @@ import keys
 import tasks
 import server/scenarios { Reply }
 import ./scene {
-  UsualList, add_box, add_item, add_mug, block, blocks_of, hire, ids_in, is_refused, order, rows_in,
-  seller, show_list, steps_in, try_report, try_ticks, usual_list, with_server,
+  UsualList, add_box, add_item, add_mug, block, blocks_of, hire, ids_in, is_refused, order, seller,
+  shortages, show_list, steps_in, try_report, try_ticks, usual_list, with_server,
 }
 
 with scenarios
 with Keys, keys.KeyChecks = scene.fake_keys()
-
-fn shortages() -> List<Text> {
-  rows_in(seller().get("/shortages"), ["order_id", "sku", "wanted", "spare"])
-}
 
 fn put_back_in(reply: Reply) -> List<Int> {
   List.filled_by(reply.int_at("put_back.size"), i => reply.int_at("put_back.{i}.id"))
@@ -66,6 +62,33 @@ test "a marked mug isn't spare, even after its list is over, until the seller cl
     expect hal.delete("/things/{usual.a}").status() == 403
     expect seller().delete("/things/{usual.a}/problem").status() == 204
     expect shortages() == []
+  })
+}
+
+test "a damaged mug keeps its mark when it's given another sku" {
+  with_server(() => {
+    usual = usual_list()
+    expect try_report(usual.id, usual.a, "damaged").status() == 200
+    expect seller().post("/lists/{usual.id}/finish", "").status() == 200
+    expect seller().delete("/orders/{usual.order}").status() == 204
+
+    corrected = scene.try_correction(usual.a, `{"sku":"MUG-CHIPPED"}`)
+    expect corrected.status() == 200 and corrected.text_at("problem") == "damaged"
+    chipped = order("chipped", [("MUG-CHIPPED", 1)])
+    expect shortages() == ["{chipped} MUG-CHIPPED 1 0"]
+
+    expect seller().delete("/things/{usual.a}/problem").status() == 204
+    expect shortages() == []
+  })
+}
+
+test "a replacement goes by the skus as they've been corrected" {
+  with_server(() => {
+    usual = usual_list()
+    (cup, mug) = (add_mug("B"), add_item("MGU", usual.blue))
+    expect scene.try_correction(cup, `{"sku":"CUP"}`).status() == 200
+    expect scene.try_correction(mug, `{"sku":"MUG","label":"C"}`).status() == 200
+    expect steps_in(try_report(usual.id, usual.a, "missing")) == "lift red, open blue, fetch C"
   })
 }
 

@@ -45,6 +45,8 @@ pub fn add_item(sku: Str, inside: Int? = none) -> Int {
   post_thing("stock", sku, inside, sku).int_at("items.0.id")
 }
 
+pub fn try_correction(id: Int, body: Str) -> Reply { seller().patch("/things/{id}", body) }
+
 pub fn try_block(blocked: Int, how: Str, blocker: Int) -> Reply {
   seller().put("/things/{blocked}/blockers/{blocker}", json.object().put("how", how).finish())
 }
@@ -82,6 +84,10 @@ pub fn try_order(reference: Str, wanted: [(Str, Int)]) -> Reply {
 
 pub fn order(reference: Str, wanted: [(Str, Int)]) -> Int {
   try_order(reference, wanted).int_at("id")
+}
+
+pub fn shortages() -> List<Text> {
+  rows_in(seller().get("/shortages"), ["order_id", "sku", "wanted", "spare"])
 }
 
 pub fn steps_in(reply: Reply, field: Str = "steps") -> Text {

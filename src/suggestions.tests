@@ -90,6 +90,26 @@ test "marked items aren't suggested" {
   })
 }
 
+test "sales and digging stay with the sku that was sold, when an item is corrected" {
+  with_server(() => {
+    (red, blue) = (add_box("red"), add_box("blue"))
+    block(blue, "under", red)
+    for _ in 0..4 { _ = add_item("MUG", blue) }
+    for reference in ["A1", "A2", "A3"] { sell(reference, [("MUG", 1)]) }
+    (found, last) =
+      (seller().get("/suggestions"), seller().get("/things?sku=MUG").int_at("items.0.id"))
+    expect scene.rows_in(found, ["sku", "times_buried"]) == ["MUG 3"]
+
+    expect scene.try_correction(last, `{"sku":"CUP"}`).status() == 200
+    expect count_suggestions() == 0
+    expect scene.rows_in(seller().get("/orders?status=picked"), ["lines.0.sku"])
+      == ["MUG", "MUG", "MUG"]
+
+    expect scene.try_correction(last, `{"sku":"MUG"}`).status() == 200
+    expect seller().get("/suggestions").body == found.body
+  })
+}
+
 test "digging is forgotten after 30 days" {
   with_server(() => {
     _ = stack_tubs()

@@ -16,7 +16,7 @@ pub fn add_routes(edit router: http.Router<Text>) {
   router.change("POST /things", add_things)
   router.read("GET /things", list_things)
   router.query("GET /things/:id", show_thing)
-  router.change("PATCH /things/:id", relabel)
+  router.change("PATCH /things/:id", correct)
   router.change("DELETE /things/:id", forget)
 }
 
@@ -108,19 +108,45 @@ fn list_things(_: SignedIn<Text>, filter: Filter, paging: owned.Wanted<1_000>) -
 
 fn show_thing(_: SignedIn<Text>, edit tx: Tx, id: ThingId) -> Thing { find(edit tx, id) }
 
-data NewLabel is Json { label: Label }
+// A field that's left out stays as it was.
+data Correction { sku: NewSku?, label: Label? }
+Correction is Json { null_is_none = false }
 
-fn relabel(seller: Staff<Text>, edit tx: Tx, id: ThingId, new: NewLabel) -> Thing {
+fn correct(seller: Staff<Text>, edit tx: Tx, id: ThingId, sent: Correction) -> Thing {
+  if sent.sku is none and sent.label is none {
+    fail error.bad_request("Send a sku, a label or both.")
+  }
+
   turn = access.take_sellers_turn(edit tx, seller)
-  tx.must_change("update {turn.things()} set label = {new.label} where id = {id}")
-  find(edit tx, id)
+  thing = find(edit tx, id)
+  corrected = thing.corrected(sent)
+  tx.save(turn.things(), thing, corrected)
+  corrected
+}
+
+fn Thing.corrected(self, sent: Correction) -> Thing {
+  var thing = copy self
+  if sent.label is some(label) { thing.label = label }
+  if sent.sku is some(sku) {
+    if @kind is not :stock {
+      fail error.with_field(error.bad_request("Only stock has a sku."), "sku")
+    }
+
+    // Its order would get a product that it didn't ask for.
+    if @order_id is some(order_id) and @sku != sku { fail set_aside(order_id) }
+    thing.sku = sku
+  }
+
+  thing
+}
+
+fn set_aside(order_id: OrderId) -> error.Error {
+  error.conflict("It's set aside for order {order_id}.", code: "set_aside")
 }
 
 fn forget(seller: Staff<Text>, edit tx: Tx, id: ThingId) {
   turn = access.take_sellers_turn(edit tx, seller)
-  if find(edit tx, id).order_id is some(order_id) {
-    fail error.conflict("It's set aside for order {order_id}.", code: "set_aside")
-  }
+  if find(edit tx, id).order_id is some(order_id) { fail set_aside(order_id) }
 
   if tx.one<Int>("select 1 from {access.things()} where inside = {id} limit 1") is not none {
     fail error.conflict("Empty it first.", code: "not_empty")

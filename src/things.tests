@@ -1,8 +1,9 @@
 import keys
 import tasks
-import server/scenarios { anonymous }
+import server/scenarios { anonymous, kill, start }
 import ./scene {
-  add_box, add_item, block, blocks_of, ids_in, is_refused, post_thing, seller, with_server,
+  add_box, add_item, block, blocks_of, hire, ids_in, is_refused, order, post_thing, rows_in, seller,
+  shortages, show_list, steps_in, try_correction, usual_list, with_server,
 }
 
 with scenarios
@@ -76,6 +77,130 @@ test "a thing can be relabeled" {
     expect seller().patch("/things/{tub}", `{"label":"red tub"}`).status() == 200
     expect seller().get("/things/{tub}").text_at("label") == "red tub"
     expect seller().patch("/things/99", `{"label":"red tub"}`).status() == 404
+  })
+}
+
+test "a mistyped sku is corrected where the item lies, and its order can then be filled" {
+  with_server(() => {
+    (red, blue) = (add_box("red"), add_box("blue"))
+    a = post_thing("stock", "A", blue, "MGU").int_at("items.0.id")
+    towel = post_thing("clutter", "towel", blue).int_at("items.0.id")
+    block(blue, "under", red)
+    block(a, "under", towel)
+    for_mug = order("A1", [("MUG", 1)])
+    expect shortages() == ["{for_mug} MUG 1 0"]
+
+    before = seller().get("/things/{a}").body
+    corrected = try_correction(a, `{"sku":"MUG"}`)
+    expect corrected.status() == 200 and corrected.body == before.replace("MGU", "MUG")
+    expect blocks_of(a) == ["{a} under {towel}"]
+    expect shortages() == [] and ids_in(seller().get("/things?sku=MGU")) == []
+    expect steps_in(seller().post("/lists", "")) == "lift red, open blue, lift towel, fetch A"
+  })
+}
+
+test "one of three mugs that were added together turns out to be a cup" {
+  with_server(() => {
+    body = `{"kind":"stock","label":"mug","sku":"MUG","count":3}`
+    ids = ids_in(seller().post("/things", body))
+    for _ in 0..2 {
+      expect try_correction(ids[1], `{"sku":"CUP","label":"cup"}`).status() == 200
+    }
+
+    expect rows_in(seller().get("/things?sku=CUP"), ["id", "label"]) == ["{ids[1]} cup"]
+    three = order("A1", [("MUG", 3)])
+    expect try_correction(ids[1], `{"label":"tea cup"}`).text_at("sku") == "CUP"
+
+    for has_restarted in [false, true] {
+      if has_restarted {
+        kill()
+        start([])
+      }
+
+      expect rows_in(seller().get("/things?sku=MUG"), ["id", "label"])
+        == ["{ids[0]} mug", "{ids[2]} mug"]
+      expect rows_in(seller().get("/things?sku=CUP"), ["id", "label"]) == ["{ids[1]} tea cup"]
+      expect shortages() == ["{three} MUG 3 2"]
+    }
+  })
+}
+
+test "a correction that's refused changes nothing, not even the label" {
+  with_server(() => {
+    tub = add_box("tub")
+    (mug, towel) = (scene.add_mug("mug", tub), post_thing("clutter", "towel").int_at("items.0.id"))
+    before = seller().get("/things").body
+    for id in [tub, towel] {
+      expect try_correction(id, `{"label":"box","sku":"BOX"}`).status() == 400
+    }
+
+    bodies: List<Text> = [
+      `{}`,
+      `{"sku":""}`,
+      `{"sku":"CUP","label":null}`,
+      `{"sku":null,"label":"cup"}`,
+      `{"sku":"CUP ","label":"cup"}`,
+      `{"sku":"CUP\u00a0","label":"cup"}`,
+      `{"sku":"C\u0000P","label":"cup"}`,
+      `{"sku":"CUP","label":"cup "}`,
+      `{"sku":"CUP","inside":null}`,
+      json.object().put("sku", "é".repeat(65)).finish(),
+    ]
+    for body in bodies { expect try_correction(mug, body).status() == 400 }
+    expect hire("hal").patch("/things/{mug}", `{"sku":"CUP"}`).status() == 403
+    expect try_correction(99, `{"sku":"CUP"}`).status() == 404
+    expect seller().get("/things").body == before
+
+    longest = "é".repeat(64)
+    expect try_correction(mug, json.object().put("sku", longest).finish()).text_at("sku") == longest
+  })
+}
+
+test "an item keeps its sku while it's set aside, even if its order wants the other product too" {
+  with_server(() => {
+    (mug, _, _) = (add_item("MUG"), add_item("MUG"), add_item("CUP"))
+    _ = order("A1", [("MUG", 1), ("CUP", 1)])
+    list = seller().post("/lists", "")
+    for body in [`{"sku":"CUP","label":"cup"}`, `{"sku":"HAT","label":"hat"}`] {
+      expect is_refused(try_correction(mug, body), "set_aside")
+    }
+
+    expect show_list(list.int_at("id")).body == list.body
+    for body in [`{"sku":"MUG"}`, `{"label":"jug"}`, `{"sku":"MUG","label":"big mug"}`] {
+      expect try_correction(mug, body).status() == 200
+    }
+
+    expect seller().delete("/lists/{list.int_at("id")}").status() == 204
+    expect try_correction(mug, `{"sku":"CUP"}`).text_at("label") == "big mug"
+  })
+}
+
+test "an item that a list holds can be corrected, and isn't spare until that list is over" {
+  with_server(() => {
+    usual = usual_list()
+    ticks = [("lift", usual.red), ("open", usual.blue), ("fetch", usual.a)]
+    expect scene.try_ticks(usual.id, ticks).status() == 200
+    expect seller().delete("/orders/{usual.order}").status() == 204
+
+    before = show_list(usual.id).body
+    expect try_correction(usual.a, `{"sku":"CUP"}`).int_at("held_by") == usual.id
+    expect show_list(usual.id).body == before.replace("MUG", "CUP")
+    for_cup = order("A1", [("CUP", 1)])
+    expect shortages() == ["{for_cup} CUP 1 0"]
+
+    expect seller().post("/lists/{usual.id}/finish", "").text_at("put_back.0.sku") == "CUP"
+    expect shortages() == []
+  })
+}
+
+test "a sku that was saved with a space can be corrected, though the label has one too" {
+  with_server(() => {
+    scene.write_sql(
+      "insert into thing (kind, label, sku) values ('stock', ' mug', 'MUG' || chr(160))"
+    )
+    expect try_correction(1, `{"sku":"MUG\u00a0"}`).status() == 400
+    expect try_correction(1, `{"sku":"MUG"}`).text_at("label") == " mug"
+    expect ids_in(seller().get("/things?sku=MUG")) == [1]
   })
 }
 
