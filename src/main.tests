@@ -25,6 +25,7 @@ type Action =
   | unblock(Pick)
   | move(Pick, Picks, Pick, Lifting)  // A thing, any others that go with it, and where to.
   | delete(Pick)
+  | correct(Pick, Product?, is_relabeled: Bool)
   | order(mugs: Count, hats: Count)
   | cancel(Pick)
   | make_list
@@ -42,6 +43,7 @@ type Actions = List<Action> where it.size <= 24
 data ModelThing {
   id: Int,
   sku: Text?,
+  label: Text,
   inside: Int?,
   order: Int? = none,
   held_by: Int? = none,
@@ -50,6 +52,7 @@ data ModelThing {
 
 data ModelBlock { blocked: Int, blocker: Int, how: How }
 data ModelMove is json.Json { things: List<Int>, into: Int?, lifted: List<Int> }
+data ModelCorrection is json.Json { sku: Text?, label: Text? }
 data ModelStep { action: Text, id: Int }
 data ModelLine { sku: Text, count: Int }
 data ModelOrder { id: Int, lines: List<ModelLine>, list: Int? = none, is_picked: Bool = false }
@@ -378,6 +381,27 @@ fn Model.change(edit self, id: Int, how: fn(edit ModelThing)) {
   }
 }
 
+fn Model.correct(edit self, thing: ModelThing, sku: Text?, label: Text?) {
+  expected = if sku is none {
+    if label is none { "400" } else { "200" }
+  } else if thing.sku is none {
+    "400"
+  } else if thing.order is not none and sku != thing.sku {
+    "set_aside"
+  } else {
+    "200"
+  }
+
+  reply = scene.try_correction(thing.id, json.encode(ModelCorrection { sku, label }))
+  expect outcome(reply) == expected
+  if expected != "200" { return }
+
+  expect reply.body == seller().get("/things/{thing.id}").body
+  @change(thing.id, each => {
+    each = ModelThing { ..thing, sku: sku else thing.sku, label: label else thing.label }
+  })
+}
+
 fn Model.report(edit self, list: Int, item: ModelThing, problem: Problem) {
   reply = scene.try_report(list, item.id, problem.name)
   is_on_list = @items_of(list).has(item)
@@ -528,7 +552,7 @@ fn Model.act(edit self, action: Action, turn: Int) {
     :add(product, place) => {
       (sku, inside) = (product.map(each => Text(each.name)), @pick_place(place))
       id = if sku is some(name) { add_item(name, inside) } else { add_box("box", inside) }
-      @things.push(ModelThing { id, sku, inside })
+      @things.push(ModelThing { id, sku, label: sku else "box", inside })
     }
     :block(a, how, b) => @block(@pick(a) else return, how, @pick(b) else return)
     :block_with_neighbor(a, how, b) => {
@@ -553,6 +577,10 @@ fn Model.act(edit self, action: Action, turn: Int) {
 
       expect outcome(seller().delete("/things/{thing.id}")) == expected
       if expected == "204" { @remove([thing.id]) }
+    }
+    :correct(n, product, is_relabeled) => {
+      label: Text? = if is_relabeled { "label {turn}" } else { none }
+      @correct(@pick(n) else return, product.map(each => Text(each.name)), label)
     }
     :order(mugs, hats) => {
       both = [ModelLine { sku: "mug", count: mugs }, ModelLine { sku: "hat", count: hats }]
@@ -597,6 +625,8 @@ fn Model.compare(self) {
   stored = seller().get("/things")
   expect ids_in(stored) == @things.map(thing => thing.id)
   for i, thing in @things {
+    expect stored.json_at("items.{i}.sku") == json.encode(thing.sku)
+    expect stored.text_at("items.{i}.label") == thing.label
     expect stored.json_at("items.{i}.inside") == json.encode(thing.inside)
     expect stored.json_at("items.{i}.order_id") == json.encode(thing.order)
     expect stored.json_at("items.{i}.held_by") == json.encode(thing.held_by)
@@ -783,6 +813,31 @@ test "the server agrees with the model while lists are worked through" (seed: Se
 
     actions.push(if rng.below(2) == 0 { :tick_first(a, c % 4) } else { :tick_any(a, [b, c]) })
     actions.extend([draw_upset(edit rng), draw_upset(edit rng)])
+  }
+
+  play(actions)
+}
+
+// Items keep changing product, whether they're spare, set aside, held, marked or lifted.
+test "the server agrees with the model while skus are corrected" (seed: Seed) {
+  set_time_limit(5m)
+  var rng = random.new(seed), actions = List<Action>()
+  for round in 0..8 {
+    (a, b) = (draw_pick(edit rng), draw_pick(edit rng))
+    if round % 4 == 0 {
+      actions.extend([:order(b % 2, 1), :make_list, :tick_first(a, b)])
+    }
+
+    actions.push(
+      if round % 4 == 1 { :report(a, b, Problem.all[a % 2]) } else { draw_upset(edit rng) }
+    )
+    for _ in 0..2 {
+      actions.push(
+        :correct(draw_pick(edit rng), copy Product.all.get(rng.below(3)), rng.below(2) == 0)
+      )
+    }
+
+    if round % 4 == 3 { actions.extend([:finish(a), :take_suggestion(b)]) }
   }
 
   play(actions)
