@@ -73,6 +73,16 @@ test "an order has items just while it's listed, and only of its own products" {
   })
 }
 
+test "an item can't become another product while it's set aside" {
+  with_server(() => {
+    (mug, _, _) = (add_item("MUG"), add_item("HAT"), order("A1", [("MUG", 1), ("HAT", 1)]))
+    expect seller().post("/lists", "").status() == 201
+    expect refuser("update thing set sku = 'PEN' where id = {mug}") == "was_ordered"
+    expect refuser("update thing set sku = 'HAT' where id = {mug}")
+      == "order_gets_what_it_asked_for"
+  })
+}
+
 test "only an open list holds an item, and no order can have it meanwhile" {
   with_server(() => {
     (tub, mug, _) = (add_box("tub"), add_item("MUG"), order("A1", [("MUG", 1)]))

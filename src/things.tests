@@ -193,6 +193,39 @@ test "an item that a list holds can be corrected, and isn't spare until that lis
   })
 }
 
+test "an item that's corrected as a list is made is either corrected or listed, and never both" {
+  with_server(() => {
+    (hal, mug, _) = (hire("hal"), add_item("MUG"), order("A1", [("MUG", 1)]))
+    replies = simulate(only: [], () => {
+      tasks.map_index(2, i => {
+        if i == 0 {
+          try_correction(mug, `{"sku":"CUP","label":"cup"}`)
+        } else {
+          hal.post("/lists", "")
+        }
+      })
+    })
+
+    stored = rows_in(seller().get("/things"), ["sku", "label"])
+    if replies[0].status() == 200 {
+      expect is_refused(replies[1], "nothing_to_pick") and stored == ["CUP cup"]
+    } else {
+      expect is_refused(replies[0], "set_aside") and stored == ["MUG MUG"]
+      expect steps_in(replies[1]) == "fetch MUG"
+    }
+  })
+}
+
+test "a sku and a label that are corrected at once are both kept" {
+  with_server(() => {
+    (mug, bodies) = (add_item("MUG"), [`{"sku":"CUP"}`, `{"label":"cup"}`])
+    statuses =
+      simulate(only: [], () => tasks.map_index(2, i => try_correction(mug, bodies[i]).status()))
+    expect statuses == [200, 200]
+      and rows_in(seller().get("/things"), ["sku", "label"]) == ["CUP cup"]
+  })
+}
+
 test "a sku that was saved with a space can be corrected, though the label has one too" {
   with_server(() => {
     scene.write_sql(

@@ -103,6 +103,10 @@ with running() as server:
         picking = server.call("POST", "/lists")
         follow(garage, picking["steps"])
         assert sum(step["action"] == "fetch" for step in picking["steps"]) == ON_ORDER
+        item = picking["steps"][-1]["thing"]
+        longest = {"sku": "é" * 64, "label": "é" * 100}
+        assert server.call("PATCH", f"/things/{item['id']}", longest, status=409)["code"] == "set_aside"
+        server.call("PATCH", f"/things/{item['id']}", longest | {"sku": item["sku"]})
         server.call("POST", f"/lists/{picking['id']}/finish")
 
         # Three such lists make every product that was buried a candidate for a new home.
@@ -117,6 +121,7 @@ with running() as server:
         added = server.call("POST", "/things", new)["items"][0]["id"]
         first = server.call("GET", "/things?on_floor=true&limit=1")["items"][0]["id"]
         server.call("PUT", f"/things/{added}/blockers/{first}", {"how": "behind"})
+        server.call("PATCH", f"/things/{added}", longest)
         server.call("GET", f"/things/{added}/steps")
         server.call("POST", "/orders", {
             "reference": "big",

@@ -36,6 +36,7 @@ def work_a_day(garage, analyze):
     picking = call("POST", "/lists")
     call("POST", f"/lists/{picking['id']}/done", ticks_of(picking["steps"]))
     call("POST", f"/lists/{picking['id']}/problems", {"thing": 7, "problem": "missing"})
+    call("PATCH", "/things/7", {"sku": "OTHER"})
     call("DELETE", "/things/7/problem")
     for path in [
         "/things", f"/things/{lowest}/blocks", f"/things/{lowest}/steps", "/orders?status=listed",
