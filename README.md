@@ -62,7 +62,7 @@ Things that go in the same move keep the blocks between them, and lose those wit
 
 Correcting a sku changes just that item, which keeps its id, its container, its blocks and any mark. From then on it's the new product. Orders' lines, past sales and the times that a product was buried stay as they were. A correction that's refused changes nothing, not even the label.
 
-An item that's set aside for an order can't be given another sku (`set_aside`), since the order would get the wrong product. Abandon the list first. Or, to keep the list going, report the item as `damaged` so that its order gets a spare, and then correct it and clear its mark.
+An item that's set aside for an order can't be given another sku (`set_aside`), since the order would get the wrong product. Abandon the list first. Or, to keep the list going, report the item as `damaged` so that its order gets a spare if there is one, and then correct it and clear its mark.
 
 When an order on an open list is canceled, that list holds its items until it's finished or abandoned, since the helper may have fetched them already. They have no `order_id`, and are in the list's `put_back`, in order of id. No list fetches them, and shortages and suggestions don't count them as spare. The seller can still move or delete one. Afterward they're spare where they're recorded, and don't count as sold or buried.
 
@@ -115,7 +115,12 @@ Stacks (src/gaps.stet)
 - A new block says `under` just if some way across the gap was under at every link. One that's recorded already stays as it is, which is only tested.
 - This says nothing of a gap that's refused for the quota of blocks. When that happens is only tested.
 
-The proofs stop at the SQL and at the replies. That a statement reads the right rows, with the oldest order first, and saves what was worked out is only tested, and so is turning the steps into a reply. A move, a new list, ticks and a report are proved to ask for the garage's lock before they load it. Other changes take the lock too, and what it does is only tested. No proof rules out a panic, which fails the request and saves nothing.
+Correcting a sku or a label (src/things.stet)
+- The corrected thing differs only in the fields that were sent, so it keeps its id, its container, its order, its hold and its mark.
+- An item that's set aside keeps its sku. Once its thing has been found, a correction is refused just if it would change such a sku, or gives one to something that isn't stock. The limits on what's sent, and which code a refusal gets, are only tested.
+- The route saves nothing until the correction has been accepted, and changes no block, tick, order or list.
+
+The proofs stop at the SQL and at the replies. That a statement reads the right rows, with the oldest order first, and saves what was worked out is only tested, and so is turning the steps into a reply. A move, a new list, ticks and a report are proved to ask for the garage's lock before they load it, and a correction before it reads its thing. Other changes take the lock too, and what it does is only tested. No proof rules out a panic, which fails the request and saves nothing.
 
 **Checked on every call** that loads the garage: each thing is placed once, after its container and its blockers. If the rows had a loop, the request would fail instead of giving steps.
 
@@ -136,6 +141,7 @@ The proofs stop at the SQL and at the replies. That a statement reads the right 
 - Finishing and abandoning lists, canceling orders, and the shortages that are shown. That includes a canceled order's items becoming held, and what's in `put_back`.
 - Which lifts a move or a block strikes from `done`.
 - What a report saves: the mark, the hold, a missing item leaving its stack, and an order going back to waiting. Finding and clearing marks.
+- That a corrected item counts as its new product everywhere, and that past sales and digging stay with the old one.
 - The suggestions, the quotas, the limits on labels and skus, who may call what, and that a dismissed helper changes nothing more.
 
 NOTES.md has the decisions that the brief left open.

@@ -113,6 +113,13 @@ data Correction { sku: NewSku?, label: Label? }
 Correction is Json { null_is_none = false }
 
 fn correct(seller: Staff<Text>, edit tx: Tx, id: ThingId, sent: Correction) -> Thing {
+  // No list can take the item once it's been read, and a correction that's refused saves nothing.
+  claim before find(_, _) { access.take_sellers_turn returned _ }
+  claim before access.Turn.things(_) { Thing.corrected returned _ }
+  claim access.Turn.blocks never called and access.Turn.ticks never called
+  claim access.Turn.orders never called and access.Turn.order_lines never called
+  claim access.Turn.lists never called
+
   if sent.sku is none and sent.label is none {
     fail error.bad_request("Send a sku, a label or both.")
   }
@@ -125,6 +132,18 @@ fn correct(seller: Staff<Text>, edit tx: Tx, id: ThingId, sent: Correction) -> T
 }
 
 fn Thing.corrected(self, sent: Correction) -> Thing {
+  // It changes the fields that were sent, and nothing else.
+  claim if succeeds {
+    result == Thing { ..self, sku: sent.sku else @sku, label: sent.label else @label }
+  }
+
+  claim fails
+    == (sent.sku is not none
+      and (@kind is not :stock or (@order_id is not none and sent.sku != @sku)))
+
+  // No order ends up with another product.
+  claim if succeeds and result.order_id is not none { result.sku == @sku }
+
   var thing = copy self
   if sent.label is some(label) { thing.label = label }
   if sent.sku is some(sku) {
