@@ -38,7 +38,7 @@
 - Ticks and reports answer with the list as it stands just afterward, which may include someone else's change. A repeat under its `Idempotency-Key` gets the list as it is then, or 409 `already_done` if it's been abandoned.
 - Clearing a mark doesn't put a missing item back in its stack, or on its order.
 - An item that a list holds can have its sku corrected. It stays held, and is a spare of the new product once that list is over.
-- A correction changes no open list's items or ticks. An order that went back to waiting for want of a spare gets the corrected item on a later list.
+- A correction changes no open list's items or ticks. An order that went back to waiting for want of a spare can only get the corrected item on a later list.
 - A list is finished whole. It stays open even if all of its orders are canceled or have gone back to waiting.
 - A finish that's repeated under its `Idempotency-Key` gets the same `put_back`. If one of those items has since gone, or the reply was over 1 MiB, it gets 409 `already_done`.
 - The seller's own move has to name everything that was lifted to make it. Adding or deleting a thing only corrects the record, and needs no digging.
