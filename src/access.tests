@@ -3,7 +3,8 @@ import server/access_test { Customer }
 import server/request_search
 import server/scenarios
 import ./scene {
-  add_box, add_item, block, hire, order, seller, try_move, try_report, try_ticks, with_server,
+  add_box, add_item, block, hire, order, seller, try_correction, try_move, try_report, try_ticks,
+  with_server,
 }
 
 with scenarios
@@ -15,6 +16,7 @@ fn set_up(name: Str) -> Customer {
   block(bottom, "under", top)
   mugs = List.filled_by(4, _ => add_item("MUG", bottom))
   expect seller().post("/things", `{"kind":"clutter","label":"chair","count":2}`).status() == 201
+  expect try_correction(add_item("CPU", top), `{"sku":"CUP","label":"cup"}`).status() == 200
   expect try_move([mugs[0]], top, [top]).status() == 204
   for day in 0..2 {
     _ = order("{name} {day}", [("MUG", 1)])
