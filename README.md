@@ -81,46 +81,48 @@ Lists of things, blocks, orders, lists and helpers come as `{items, next}`. Pass
 An error is `{error, code}`. The codes for a 409 are `blocked`, `loop`, `not_neighbors`, `not_a_container`, `not_empty`, `set_aside`, `duplicate`, `picked`, `finished`, `not_a_step`, `not_on_list`, `nothing_to_pick` and `over_quota`. The quotas are 20,000 things, 50,000 blocks, and 5,000 items on orders that haven't been picked. At those sizes a list takes one to five seconds, and ticking all of it or reporting an item takes about one.
 
 ## What's proved, checked and tested
-**Proved,** of what's worked out from the rows that were read:
+**Proved.** The rules below are proved of the code that works out each answer. They share three limits:
+- They go by the record, and take ticks at their word. A thing that's ticked as lifted or fetched counts as out of the way, even if someone has put it back. Work that isn't in `done` or `steps` isn't closed up.
+- The code around them is only tested. That's reading the right rows, with the oldest order first, handing them to the proved code, saving its answer, and writing the reply.
+- No proof rules out a panic, which fails the request and saves nothing.
 
 The steps (src/dig.stet and src/garage.stet)
 - Nothing is lifted, opened or fetched before everything that blocks it has been cleared, and its container has been opened.
 - No container is opened twice, and nothing is lifted or fetched twice.
-- Every item that they're asked for is fetched, and no other. A list asks for just the items that are set aside for its orders, and haven't been ticked as fetched.
+- A list fetches every item that's set aside for its orders and hasn't been ticked as fetched, and no other.
 - Nothing is lifted or opened unless another step needs it, or it's the container that a move fills.
 - No recorded block is overlooked, and none is made up.
 
 A list that's under way (src/progress.stet and src/closing.stet), whatever has been ticked
-- No step that's left touches a thing until the ticks and the steps before it have cleared all that's in its way, however indirectly, and opened all that it's inside.
+- No step touches a thing until the ticks and the earlier steps have dug it out. A thing is dug out once everything in its way, however indirectly, has been cleared, and every container around it has been opened.
 - No step repeats one that's done, so no container is opened again. A fetched item isn't lifted.
 - Every unfetched item is still fetched, and each step that's left is one that those items need.
-- Ticks are accepted just if each is a repeat, or is one of the list's steps and has been dug out by those before it. The route saves nothing until then, and changes no thing or block. Which code a refusal gets, and the order of `done`, are only tested.
-- Closing up closes each container that's opened, and returns each thing that's lifted or fetched and isn't the list's to take, once each, apart from those marked missing. It does nothing else. That it's given both `done` and `steps` is only tested.
+- A tick is accepted if it's a repeat, or if it's one of the list's steps and earlier ticks have dug its thing out. Any other is refused, and then none is saved. Ticks change no thing or block. Refusing a tick of a thing that doesn't exist is only tested, as are the codes and the order of `done`.
+- Closing up closes each opened container once, and returns each lifted or fetched thing once. It leaves out items that are set aside for the list's orders or marked missing, and does nothing else. That it covers both `done` and `steps` is only tested.
 - Nothing is closed or returned before what it holds or blocks, however indirectly, and a box is closed before it's returned.
 
 Which item goes to which order (src/plan.stet, src/choose.stet and src/replacement.stet)
-- Orders are served in the order in which they were read. Each is filled just if the spare items that earlier ones left are enough for all of it.
+- Orders are served in turn. Each is filled if the spare items that earlier ones left are enough for all of it, and otherwise it waits.
 - An order that's filled gets exactly the products and quantities that it asked for, and any other gets nothing.
-- Only spare items are picked, which are not set aside, held or marked, and each goes to one order.
-- This would hold whichever of the identical items were chosen. That they add little digging is only tested.
+- Only spare items are picked, and each goes to one order. An item is spare if it isn't set aside, held or marked. That the chosen items add little digging is only tested.
 - A reported item's replacement is a spare of the same product, and one is found whenever there is one. That it leaves the fewest steps, with the lowest id in a tie, is only tested.
 
 Moves (src/moves.stet)
-- A move is checked, and its things are taken out of their stacks, as if it named just those that aren't inside another of them. That only those get a new container is only tested.
-- A move passes its check just when its things exist, it names all that's in the way at both ends, and it goes to the floor or into a container that isn't carried along with it.
-- Its route changes no thing or block until that check has passed.
+- If a move names both a box and something in it, only the box has to be dug out, and the thing inside isn't taken from its stack. That it stays in the box is only tested.
+- A move passes its check if its things exist, it names all that's in the way at both ends, and it goes to the floor or into a container that isn't moving with it. Any other is refused, and changes no thing or block.
 
 Stacks (src/gaps.stet)
-- When things leave, whatever blocked a thing that stays by way of them is given a block on it, however wide the gap. No other block is made.
-- A new block says `under` just if some way across the gap was under at every link. One that's recorded already stays as it is, which is only tested.
-- This says nothing of a gap that's refused for the quota of blocks. When that happens is only tested.
+- When things leave the middle of a stack, what blocked them now blocks what they blocked, however many leave. No other block is made. That each move, sale, deletion and missing item closes its gap this way is only tested.
+- A new block says `under` if some way across the gap was `under` at every link, and otherwise `behind`. Keeping a block that's recorded already is only tested.
+- The change is refused instead if it would pass the quota of blocks. When that happens is only tested.
 
 Correcting a sku or a label (src/things.stet)
-- The corrected thing differs only in the fields that were sent, so it keeps its id, its container, its order, its hold and its mark.
-- An item that's set aside keeps its sku. Once its thing has been found, a correction is refused just if it would change such a sku, or gives one to something that isn't stock. The limits on what's sent, and which code a refusal gets, are only tested.
-- The route saves nothing until the correction has been accepted, and changes no block, tick, order or list.
+- The corrected thing differs only in the fields that were sent, so it keeps its id, its container, its order, its hold and its mark. That no other thing changes is only tested.
+- An item that's set aside keeps its sku, and only stock can be given one. No other correction is refused, so long as the thing exists and what's sent is within the limits. Those limits and the codes are only tested.
+- A correction that's refused saves nothing, and no correction changes a block, a tick, an order or a list.
 
-The proofs stop at the SQL and at the replies. That a statement reads the right rows, with the oldest order first, and saves what was worked out is only tested, and so is turning the steps into a reply. A move, a new list, ticks and a report are proved to ask for the garage's lock before they load it, and a correction before it reads its thing. Other changes take the lock too, and what it does is only tested. No proof rules out a panic, which fails the request and saves nothing.
+Taking turns
+- A move, a new list, ticks and a report ask for the garage's lock before they load the garage, and a correction does before it reads its thing. The lock itself, and its use by other changes, are only tested.
 
 **Checked on every call** that loads the garage: each thing is placed once, after its container and its blockers. If the rows had a loop, the request would fail instead of giving steps.
 
