@@ -33,3 +33,32 @@ These were seen too, and the owner has settled them already:
 ### Small things
 - README.md says that an error is `{error, code}`, but a 401, a 403, a 404 and most 400s have no `code`.
 - `GET /things?sku=`, with an empty sku, lists everything, including containers. So does a misspelled filter, such as `?skus=cup`.
+
+## 2027-01-08, at 77874a9
+**No bug was found.** This review looked where the one above didn't. The code hasn't changed since, so those gaps still stand.
+
+### What was tried
+All of it was on the running program, with Postgres 15.
+- Upgrades from the first release (c8d96c4) and from b060e3d, with a list open, a helper's token, saved keys and skus with spaces. Then `pg_dump` and a restore, in a schema other than public. Nothing was lost.
+- A copy that froze while it had the garage's lock. Reads went on, the next write waited 20 seconds, and only one list was made. A restart of Postgres under an open list kept its ticks.
+- Four readers against six writers for a minute, which was 111,000 requests. None got a 5xx, and each of 14,000 lists that were shown agreed with its orders.
+- 425 suggestions in 150 random garages, all carried out in a random order. Each move was accepted, and `steps_now` and `steps_after` were right.
+- Five lopsided garages of 19,000 things, such as half of one sku or all behind one thing, and a small garage that grew to that size under a running server. The longest list with the longest labels and skus, which is a 36 MB reply. No request took over 3 seconds.
+- Every paged route at five page sizes, odd filters and bodies, and README.md's "A day's work". Its `with-database` line wasn't run.
+
+### Gaps for the owner to decide
+Each was seen. The worst is first.
+
+1. **An item in one helper's hands can be marked missing by another.** A pen is under a spare cup, and list 1 has ticked "lift cup". The cup is ordered, and list 2 says to fetch it from the tub. Its helper doesn't find it, and reports it missing. "Return cup" drops out of list 1's `close_up`, though the lift is still in `done`, and the cup's order is short. Should a list say that another has lifted its item, or should `close_up` return a missing item whose lift is ticked?
+2. **A finish ignores its body.** A list has orders 1 and 2, and a helper who has packed only the first sends `{"orders": [1]}` with the finish. That gets 200, both are picked, and both items are deleted for good. `POST /lists` ignores such a body too. Lists are finished whole, but on a route that takes a body an unknown field gets 400. Should it here?
+3. **A move with no `into` goes to the floor.** For a mug in a tub, `{"things": [mug]}` gets 204, and its tub is forgotten. README.md gives only null for the floor. Should leaving it out get 400?
+4. **An `Idempotency-Key` lasts a day,** and README.md gives no limit. Three cups were added under a key, whose record was then made 25 hours old. The repeat got 201, and there were six cups.
+5. **An older order can lose its turn to a newer one.** Orders 1 and 2 are listed for the only two mugs, and nothing is ticked. Order 1's mug is reported damaged. Order 1 goes back to waiting, and order 2 keeps the sound mug.
+6. **A missing item that's recorded in the way is lifted, and never returned.** The seller finds a missing cup, and records a pen under it, but doesn't clear its mark. The pen's list has "lift cup", and its `close_up` is just "close tub".
+7. **An older build still runs on a newer database.** b060e3d finished a list that had ticks, and the current build then showed that finished list with a `done` and a `close_up`. With an item marked and held, the first release got 400 for a new list and 500 for a finish. README.md doesn't say to stop older copies on an upgrade.
+8. **A product on the floor behind just one thing gets no suggestion,** if there's an unblocked tub, since going into that saves no step. With the tub deleted, a move to open floor is suggested, which saves one.
+
+### Small things
+- `GET /healthz` answers 200 while the database is down and a write gets 503.
+- README.md's codes for a 409 leave out `already_done` and `key_reused`.
+- The last page of a list has no `next` at all, where README.md says `{items, next}`.
