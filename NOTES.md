@@ -1,7 +1,7 @@
 # Notes
 
 ## Open questions about the spec
-1. Should an item's sku be correctable while it's set aside for an order? The ticket doesn't say, and the order would get the wrong product (rule 4). Today that gets 409 `set_aside`, as deleting the item does. The other way is to treat it as a report does: the list holds the item, and its order gets a spare or goes back to waiting. That would change a list under its helper, who isn't told.
+None.
 
 ## Rules that must always hold
 1. Nobody is told to move or open a thing before everything that blocks it has been cleared, and its container has been opened, however a list changes along the way.
