@@ -1,6 +1,6 @@
 import keys
 import tasks
-import server/scenarios { Reply }
+import server/scenarios { Reply, kill, start }
 import ./scene {
   UsualList, add_box, add_item, add_mug, block, blocks_of, hire, ids_in, is_refused, order, seller,
   shortages, show_list, steps_in, try_report, try_ticks, usual_list, with_server,
@@ -219,5 +219,49 @@ test "a helper whose report lost its reply gets the list on a retry" {
     _ = add_spares(usual)
     _ = simulate(only: [:lost_reply], () => try_report(usual.id, usual.a, "damaged", hal))
     expect steps_in(try_report(usual.id, usual.a, "damaged", hal)) == "open green, fetch B"
+  })
+}
+
+// ## Finishing a list that has a replacement
+
+test "a replacement isn't sold until its fetch is ticked, even after a restart" {
+  with_server(() => {
+    (usual, hal, green) = (usual_list(), hire("hal"), add_box("green"))
+    (b, finish) = (add_mug("B", green), "/lists/{usual.id}/finish")
+    ticks = [("lift", usual.red), ("open", usual.blue), ("fetch", usual.a)]
+    expect try_ticks(usual.id, ticks, hal).status() == 200
+    list = try_report(usual.id, usual.a, "damaged")
+    expect is_refused(hal.post(finish, ""), "not_fetched")
+
+    kill()
+    start([])
+    expect is_refused(hal.post(finish, ""), "not_fetched")
+    expect show_list(usual.id).body == list.body and list.json_at("finished_at") == "null"
+    expect hal.get("/orders/{usual.order}").text_at("status") == "listed"
+    expect hal.get("/things/{b}").int_at("inside") == green
+
+    expect try_ticks(usual.id, [("open", green)], hal).status() == 200
+    expect is_refused(hal.post(finish, ""), "not_fetched")
+    expect try_ticks(usual.id, [("fetch", b)], hal).status() == 200
+    finished = hal.post(finish, "")
+    expect finished.status() == 200 and put_back_in(finished) == [usual.a]
+    expect hal.get("/things/{b}").status() == 404
+    expect hal.get("/orders/{usual.order}").text_at("status") == "picked"
+  })
+}
+
+test "a replacement holds up a list with no ticks, until its order is canceled" {
+  with_server(() => {
+    (a, hat, hal) = (add_mug("A"), add_item("HAT"), hire("hal"))
+    (for_mug, _) = (order("1", [("MUG", 1)]), order("2", [("HAT", 1)]))
+    id = hal.post("/lists", "").int_at("id")
+    b = add_mug("B")
+    expect try_report(id, a, "damaged", hal).status() == 200
+    expect is_refused(hal.post("/lists/{id}/finish", ""), "not_fetched")
+
+    expect seller().delete("/orders/{for_mug}").status() == 204
+    finished = hal.post("/lists/{id}/finish", "")
+    expect finished.status() == 200 and put_back_in(finished) == [a, b]
+    expect hal.get("/things/{hat}").status() == 404
   })
 }
