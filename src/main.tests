@@ -65,6 +65,7 @@ type Model {
   sent_for: Map<Int, Int> = Map(),  // For each item, the last list that was told to fetch it.
   times_buried: Map<Text, Int> = Map(),
   ticked: Map<Int, List<ModelStep>> = Map(),  // For each open list.
+  made_with: Set<(Int, Int)> = Set(),         // Each list, with each item that it had at first.
 }
 
 fn pick<T: Copy>(choices: [T], n: Pick) -> T? { copy choices.get(n % max(choices.size, 1)) }
@@ -296,6 +297,7 @@ fn Model.make_list(edit self) {
   for i, step in steps_at(list, "steps") {
     if step.action != "fetch" { continue }
     @set_aside(step.id, list.int_at("steps.{i}.thing.order_id"), list.int_at("id"))
+    @made_with.add((list.int_at("id"), step.id))
   }
 
   @follow(list)
@@ -487,7 +489,13 @@ fn Model.finish(edit self, id: Int) {
   @follow(show_list(id))
   (items, put_back) = (@items_of(id), @put_back(id))
   reply = seller().post("/lists/{id}/finish", "")
-  expect reply.status() == 200 and reply.json_at("put_back") == put_back
+
+  // However an item came to be on the list later, only a tick shows that the helper knew of it.
+  is_known = items.all(item => @made_with.has((id, item.id)) or @has_done(id, "fetch", item.id))
+  expect outcome(reply) == if is_known { "200" } else { "not_fetched" }
+  if not is_known { return }
+
+  expect reply.json_at("put_back") == put_back
   buried = items.filter(item => not @in_way(item.id).is_empty())
   for sku in Set.of(buried.filter_map(item => item.sku)) { @times_buried.increment(sku) }
 
@@ -838,6 +846,29 @@ test "the server agrees with the model while skus are corrected" (seed: Seed) {
     }
 
     if round % 4 == 3 { actions.extend([:finish(a), :take_suggestion(b)]) }
+  }
+
+  play(actions)
+}
+
+// Elsewhere there's seldom a spare for a report, or a finish soon after it. Here replacements are
+// ticked or not, reported again and let go, and then come up on later lists.
+test "the server agrees with the model when lists with replacements are ended" (seed: Seed) {
+  set_time_limit(5m)
+  var rng = random.new(seed), actions = List<Action>()
+  for _ in 0..4 {
+    (a, b, c) = (draw_pick(edit rng), draw_pick(edit rng), draw_pick(edit rng))
+    actions.extend([:add(:mug, a), :add(:mug, b), :order(1, 0), :make_list, :tick_first(0, c % 6)])
+    actions.push(:report(0, 0, Problem.all[a % 2]))
+    actions.push(match rng.below(6) {
+      0 | 1 => :tick_first(0, b)
+      2 => :cancel(0)
+      3 => :abandon(0)
+      4 => :report(0, 0, Problem.all[b % 2])
+      else => draw_upset(edit rng)
+    })
+
+    actions.extend([:finish(0), :tick_first(0, 11), :finish(0)])
   }
 
   play(actions)
