@@ -17,6 +17,7 @@ None.
 11. Closing up leaves nothing out, and never covers what's still to be returned or closed.
 12. Correcting a sku never moves anything, or changes a block.
 13. A correction that's refused changes nothing, not even the label.
+14. No replacement is sold unless its fetch is ticked.
 
 ## Other rules
 - There's one garage. Every helper can see all of it, and can tick, report on, finish or abandon any list.
@@ -39,6 +40,7 @@ None.
 - Clearing a mark doesn't put a missing item back in its stack, or on its order.
 - An item that a list holds can have its sku corrected. It stays held, and is a spare of the new product once that list is over.
 - A correction changes no open list's items or ticks. An order that went back to waiting for want of a spare can only get the corrected item on a later list.
+- An item only counts as a replacement on the list where it became one. If that's abandoned, the next list can sell it without a tick. One that was chosen before the service recorded replacements doesn't count.
 - A list is finished whole. It stays open even if all of its orders are canceled or have gone back to waiting.
 - A finish that's repeated under its `Idempotency-Key` gets the same `put_back`. If one of those items has since gone, or the reply was over 1 MiB, it gets 409 `already_done`.
 - The seller's own move has to name everything that was lifted to make it. Adding or deleting a thing only corrects the record, and needs no digging.

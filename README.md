@@ -52,7 +52,7 @@ Every route but `GET /healthz` needs a bearer token. The seller can call them al
 | `GET /lists`, `GET /lists/:id` | H | Shows lists. Filter: `open`. A single list has its `orders`, the steps that are `done`, the `steps` that are left and those that `close_up`, each `{action, thing}`, and the things to `put_back` |
 | `POST /lists/:id/done` | H | Ticks off `{steps: [{action, thing}]}`, where each `thing` is an id, in the order they were done. Answers with the list |
 | `POST /lists/:id/problems` | H | Reports that a `{thing}` that's set aside for one of its orders has a `{problem}`, which is `missing` or `damaged`. Answers with the list |
-| `POST /lists/:id/finish` | H | Records that its orders' items have left, and that all else was put back. Answers with `{put_back}`, as it stood just before |
+| `POST /lists/:id/finish` | H | Records that its orders' items have left, and that all else was put back. A replacement's fetch has to have been ticked. Answers with `{put_back}`, as it stood just before |
 | `DELETE /lists/:id` | H | Abandons an open list, so its orders wait again |
 | `GET /suggestions` | | Suggests new homes. Each has a `move`, to send to `POST /moves` once it's been done |
 | `POST /helpers` | | Adds `{name}`, and shows their `token` once |
@@ -66,11 +66,13 @@ An item that's set aside for an order can't be given another sku (`set_aside`), 
 
 When an order on an open list is canceled, that list holds its items until it's finished or abandoned, since the helper may have fetched them already. They have no `order_id`, and are in the list's `put_back`, in order of id. No list fetches them, and shortages and suggestions don't count them as spare. The seller can still move or delete one. Afterward they're spare where they're recorded, and don't count as sold or buried.
 
-Ticks are optional, even for finishing, and change no thing, block or other list. A list's `steps` are what its unfetched items need as the garage is now recorded, less what's `done`. A tick that's in `done` already is ignored. Any other has to be in `steps` (or it gets `not_a_step`), with nothing left that has to come before it (`blocked`). If one is refused, none is saved. A move strikes from `done` the lifts of all that it moves or carries, and recording a block strikes its blocker's lift. A thing that's deleted or sold drops out of `done`.
+Ticks are optional, apart from a replacement's fetch, and change no thing, block or other list. A list's `steps` are what its unfetched items need as the garage is now recorded, less what's `done`. A tick that's in `done` already is ignored. Any other has to be in `steps` (or it gets `not_a_step`), with nothing left that has to come before it (`blocked`). If one is refused, none is saved. A move strikes from `done` the lifts of all that it moves or carries, and recording a block strikes its blocker's lift. A thing that's deleted or sold drops out of `done`.
 
 **Helpers: tick what you've done before you report a problem.** The service only knows what's been ticked. Otherwise it may send you to another tub when a spare is in the one you've opened, and what you've lifted or opened may drop out of `close_up`.
 
 A reported item is marked with its `problem`, and the list holds it as it would a canceled order's. It's never spare while it's marked, even after the list is over. A damaged item keeps its place and its blocks. A missing one stays recorded in its container, but leaves its stack, and is left out of `put_back` and `close_up`. Its order at once gets the identical spare that leaves the list the fewest `steps`, or the lowest id in a tie, ahead of any waiting order. If there's none, the order goes back to waiting, with its id and its turn, and the list holds its other items.
+
+While a replacement is set aside for one of a list's orders and its fetch isn't in `done`, a finish gets `not_fetched` and changes nothing. That's whoever reported, and even on a list with no ticks. Read the list again, and tick your way to the replacement.
 
 `close_up` says how to put the garage back after `done` and `steps`, and isn't ticked. It has a `close` for each container that's opened, and a `return` for each thing that's lifted or fetched and isn't set aside for the list's orders. Its order is digging in reverse, as the garage is now recorded. Read it before you finish, since a finished list has no `done` or `close_up`. It has no lifts or opens, so it doesn't dig to anything that the seller has moved or covered since.
 
@@ -78,7 +80,7 @@ A lift is only struck by a move of the thing, or by recording it as a blocker. T
 
 Lists of things, blocks, orders, lists and helpers come as `{items, next}`. Pass `next` as `after` for the following page, and `limit` for shorter ones. A write that's repeated with the same `Idempotency-Key` header is done once, apart from `POST /helpers`.
 
-An error is `{error, code}`. The codes for a 409 are `blocked`, `loop`, `not_neighbors`, `not_a_container`, `not_empty`, `set_aside`, `duplicate`, `picked`, `finished`, `not_a_step`, `not_on_list`, `nothing_to_pick` and `over_quota`. The quotas are 20,000 things, 50,000 blocks, and 5,000 items on orders that haven't been picked. At those sizes a list takes one to five seconds, and ticking all of it or reporting an item takes about one.
+An error is `{error, code}`. The codes for a 409 are `blocked`, `loop`, `not_neighbors`, `not_a_container`, `not_empty`, `set_aside`, `duplicate`, `picked`, `finished`, `not_a_step`, `not_on_list`, `not_fetched`, `nothing_to_pick` and `over_quota`. The quotas are 20,000 things, 50,000 blocks, and 5,000 items on orders that haven't been picked. At those sizes a list takes one to five seconds, and ticking all of it or reporting an item takes about one.
 
 ## What's proved, checked and tested
 **Proved.** The rules below are proved of the code that works out each answer. They share three limits:

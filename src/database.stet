@@ -172,5 +172,14 @@ pub Migrations is db.Schema {
             check (problem is null or (kind = 'stock' and order_id is null))
         """,
     ),
+
+    // This names a list, and isn't a flag, so that it needn't be cleared when the item is released.
+    db.step(
+      "remember_replacements",
+      """
+        alter table thing add replacement_on bigint references picking_list on delete set null;
+        create index thing_by_replacement on thing (replacement_on) where replacement_on is not null
+        """,
+    ),
   ]
 }

@@ -220,3 +220,13 @@ test "a list that was open before there were ticks or marks can be worked throug
     expect scene.steps_in(scene.try_report(1, 1, "damaged"), "close_up") == "return mug"
   })
 }
+
+test "a replacement that was made before they were recorded needs no tick" {
+  reported: List<Sql> = [
+    "insert into thing (kind, label, sku, held_by, problem) values ('stock', 'A', 'MUG', 1, 'damaged')",
+  ]
+  test_db.run(main.main, Migrations.steps[..18], inserts: open_list + reported, () => {
+    expect seller().post("/lists/1/finish", "").text_at("put_back.0.label") == "A"
+    expect seller().get("/things/1").status() == 404
+  })
+}

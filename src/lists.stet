@@ -1,5 +1,6 @@
-// Picking lists. A list only stores which items it has set aside or holds, and what's been ticked.
-// Its steps are worked out on each read, so they stay right when the seller restacks the garage.
+// Picking lists. A list only stores which items it has set aside or holds, which were replacements,
+// and what's been ticked. Its steps are worked out on each read, so they stay right when the seller
+// restacks the garage.
 import error
 import json { Json }
 import sql { Row }
@@ -120,6 +121,12 @@ fn to_put_back(edit tx: Tx, id: Int) -> List<Thing> {
     """)
 }
 
+// The items that have taken the place of a reported one on this list.
+fn replacements_on(edit tx: Tx, garage: Garage, id: Int) -> List<Position> {
+  tx.all<ThingId>("select id from {access.things()} where replacement_on = {id} order by id")
+    .map(item => garage.position(item) else panic("the garage has every thing"))
+}
+
 fn release_held(edit tx: Tx, turn: Turn, id: Int) {
   tx.execute("update {turn.things()} set held_by = null where held_by = {id}")
 }
@@ -159,16 +166,23 @@ data Finished is Json { put_back: List<Thing> }
 // Its orders' items have left the garage, and whatever was lifted has been put back. The reply
 // names the items that it held, which are spare again where they were, unless they're marked.
 fn finish(caller: SignedIn<Text>, edit tx: Tx, id: Int) -> Finished {
+  // Nothing is sold or picked until the replacements are known to have been fetched, and no other
+  // change can add one meanwhile.
+  claim before garage.load(_) { access.take_turn returned _ }
+  claim before access.Turn.things(_) { Progress.check_fetched returned _ }
+  claim before access.Turn.orders(_) { Progress.check_fetched returned _ }
+
   turn = access.take_turn(edit tx, caller)
   check_is_open(edit tx, id)
   loaded = garage.load(edit tx)
-  fetched = set_aside_for(loaded, orders.on_list(edit tx, id))
+  so_far = progress_of(edit tx, loaded, id, orders.on_list(edit tx, id))
+  so_far.check_fetched(loaded, replacements_on(edit tx, loaded, id))
   put_back = to_put_back(edit tx, id)
 
   release_held(edit tx, turn, id)
   ticks.forget_all(edit tx, turn, id)
-  suggestions.record_digging(edit tx, turn, loaded, id, fetched)
-  things.remove(edit tx, turn, fetched.map(at => loaded.spots[at].thing.id))
+  suggestions.record_digging(edit tx, turn, loaded, id, so_far.items)
+  things.remove(edit tx, turn, so_far.items.map(at => loaded.spots[at].thing.id))
   tx.execute("update {turn.orders()} set status = 'picked' where list_id = {id}")
   tx.execute("update {turn.lists()} set finished_at = now() where id = {id}")
   Finished { put_back }

@@ -39,7 +39,9 @@ fn report(caller: SignedIn<Text>, edit tx: Tx, id: Int, sent: Report) -> lists.C
   loaded = garage.load(edit tx)
   if replacement.choose(loaded, lists.progress_of(edit tx, loaded, id, listed), sku) is some(at) {
     spare = loaded.spots[at].thing.id
-    tx.execute("update {turn.things()} set order_id = {order.id} where id = {spare}")
+    tx.execute(
+      "update {turn.things()} set order_id = {order.id}, replacement_on = {id} where id = {spare}"
+    )
   } else {
     orders.send_back(edit tx, turn, order)
   }

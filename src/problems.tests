@@ -43,6 +43,7 @@ test "a marked mug isn't spare, even after its list is over, until the seller cl
     c = add_spares(usual)
     expect try_ticks(usual.id, [("lift", usual.red), ("open", usual.blue)], hal).status() == 200
     expect try_report(usual.id, usual.a, "damaged", hal).status() == 200
+    expect try_ticks(usual.id, [("fetch", c)], hal).status() == 200
 
     finished = hal.post("/lists/{usual.id}/finish", "")
     expect finished.status() == 200 and put_back_in(finished) == [usual.a]
@@ -263,5 +264,39 @@ test "a replacement holds up a list with no ticks, until its order is canceled" 
     finished = hal.post("/lists/{id}/finish", "")
     expect finished.status() == 200 and put_back_in(finished) == [a, b]
     expect hal.get("/things/{hat}").status() == 404
+  })
+}
+
+test "a replacement that was let go needs no tick on a later list" {
+  with_server(() => {
+    (usual, b) = (usual_list(), add_mug("B"))
+    expect steps_in(try_report(usual.id, usual.a, "missing")) == "fetch B"
+    if each(false, true) {
+      _ = seller().delete("/lists/{usual.id}")
+    } else {
+      expect seller().delete("/orders/{usual.order}").status() == 204
+      expect seller().post("/lists/{usual.id}/finish", "").status() == 200
+      _ = order("again", [("MUG", 1)])
+    }
+
+    id = seller().post("/lists", "").int_at("id")
+    expect seller().post("/lists/{id}/finish", "").status() == 200
+    expect seller().get("/things/{b}").status() == 404
+  })
+}
+
+test "a report that races a finish never has its replacement sold" {
+  with_server(() => {
+    (usual, b, hal) = (usual_list(), add_mug("B"), hire("hal"))
+    replies = simulate(only: [], () => {
+      tasks.map_index(2, i => {
+        if i == 0 { return try_report(usual.id, usual.a, "damaged") }
+        hal.post("/lists/{usual.id}/finish", "")
+      })
+    })
+
+    expect (replies[0].status() == 200 and is_refused(replies[1], "not_fetched"))
+      or (is_refused(replies[0], "finished") and replies[1].status() == 200)
+    expect hal.get("/things/{b}").status() == 200
   })
 }

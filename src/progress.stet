@@ -110,6 +110,23 @@ pub fn Progress.accept(self, garage: Garage, ticks: [Step]) -> List<Step> {
   accepted
 }
 
+// A helper may not have read the list since a replacement was chosen, so only a tick shows that
+// they have it. One that has since lost its order isn't among the `items`, and doesn't count.
+pub fn Progress.check_fetched(self, garage: Garage, replacements: [Position]) {
+  claim succeeds == every at in replacements {
+    if @items.has(at) { @done.has(Step { action: :fetch, at }) }
+  }
+
+  unfetched = Set.of(@unfetched())
+  if replacements.first_where(at => unfetched.has(at)) is some(at) {
+    id = garage.spots[at].thing.id
+    fail error.conflict(
+      "Thing {id} is a replacement, and its fetch hasn't been ticked.",
+      code: "not_fetched",
+    )
+  }
+}
+
 pub fn not_a_step() -> error.Error {
   error.conflict("That isn't one of this list's steps.", code: "not_a_step")
 }
