@@ -144,6 +144,25 @@ test "an order that's short waits, and is listed once there's stock" {
   })
 }
 
+test "a list isn't made, finished or abandoned, nor an order canceled, if it's sent a body" {
+  with_server(() => {
+    mugs = [add_item("MUG"), add_item("MUG")]
+    ids = [order("A1", [("MUG", 1)]), order("A2", [("MUG", 1)])]
+    (hal, first_only) = (hire("hal"), `{"orders": [1]}`)
+    expect hal.post("/lists", first_only).status() == 400
+    expect ids_in(hal.get("/orders?status=waiting")) == ids
+
+    list = hal.post("/lists", `{}`)
+    path = "/lists/{list.int_at("id")}"
+    expect list.status() == 201 and orders_in(list) == ids
+    expect hal.post("{path}/finish", first_only).status() == 400
+    expect hal.call("DELETE", path, first_only).status() == 400
+    expect seller().call("DELETE", "/orders/{ids[0]}", `{"lines": []}`).status() == 400
+    expect hal.get(path).body == list.body and ids_in(hal.get("/things")) == mugs
+    expect hal.post("{path}/finish", "").status() == 200
+  })
+}
+
 // ## An order that's canceled while its list is open
 
 data Trip { list: Int, tub: Int, cup: Int, pen: Int, pen_order: Int, new_cup_order: Int }
