@@ -51,5 +51,6 @@ None.
 - A suggestion moves the product's easiest item and those in the same container, up to as many as were sold in the 30 days. Its home is the unblocked container on the floor that holds the fewest things, counting earlier suggestions, or the floor if there's none. It's only made if it saves a step. At most 20 are shown, by times buried × steps saved.
 - Skus and references are compared exactly, including case and characters that can't be seen. A reference can't be used again unless its order was canceled. An order has one line for each product.
 - A label, a reference or a name has up to 100 characters, and a sku up to 64. One with white space at either end is refused, and not trimmed. Any that were saved with a space earlier stay as they are, so stock with such a sku has to be corrected before a new order can have it. Sending that sku back unchanged is refused too.
+- Where no body is taken, `{}` may have white space in or around it, and any content type. `null`, `[]` and white space alone get 400.
 - One request adds up to 1,000 things.
 - Finished lists and picked orders are kept for good.

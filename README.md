@@ -80,6 +80,8 @@ A lift is only struck by a move of the thing, or by recording it as a blocker. T
 
 Lists of things, blocks, orders, lists and helpers come as `{items, next}`. Pass `next` as `after` for the following page, and `limit` for shorter ones. A write that's repeated with the same `Idempotency-Key` header is done once, apart from `POST /helpers`.
 
+A POST or a DELETE that takes no body gets 400 and changes nothing if it's sent one, other than `{}`.
+
 An error is `{error, code}`. The codes for a 409 are `blocked`, `loop`, `not_neighbors`, `not_a_container`, `not_empty`, `set_aside`, `duplicate`, `picked`, `finished`, `not_a_step`, `not_on_list`, `not_fetched`, `nothing_to_pick` and `over_quota`. The quotas are 20,000 things, 50,000 blocks, and 5,000 items on orders that haven't been picked. At those sizes a list takes one to five seconds, and ticking all of it or reporting an item takes about one.
 
 ## What's proved, checked and tested

@@ -8,3 +8,6 @@ limits src/main.stet
   // One file says which rows a statement can reach.
   only src/access may use server/tables
   nobody may use db.unchecked
+
+  // Every other input is read by the library, which checks it against its route.
+  only src/bodies may use http.Request.any_sent

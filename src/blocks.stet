@@ -9,6 +9,7 @@ import server/owned
 import server/row
 import server/verbs { Verbs }
 import ./access { ThingId, Turn }
+import ./bodies { NoBody }
 import ./gaps
 import ./quota
 import ./things
@@ -70,7 +71,7 @@ fn count(edit tx: Tx) -> Int {
   row.required(tx.one<Int>("select count(*) from {access.blocks()}"))
 }
 
-fn remove_block(seller: Staff<Text>, edit tx: Tx, id: ThingId, blocker: ThingId) {
+fn remove_block(seller: Staff<Text>, edit tx: Tx, id: ThingId, blocker: ThingId, _: NoBody) {
   turn = access.take_sellers_turn(edit tx, seller)
   tx.must_change("delete from {turn.blocks()} where blocked = {id} and blocker = {blocker}")
 }

@@ -8,6 +8,7 @@ import server/owned
 import server/row
 import server/verbs { Verbs }
 import ./access
+import ./bodies { NoBody }
 import ./things { Label }
 
 pub fn add_routes(edit router: http.Router<Text>) {
@@ -33,6 +34,6 @@ fn list_helpers(seller: Staff<Text>, paging: owned.Wanted<100>) -> Page<Helper> 
   db.page<Helper>(access.helpers(seller), "id", paging.page())
 }
 
-fn dismiss(seller: Staff<Text>, edit tx: Tx, id: Int) {
+fn dismiss(seller: Staff<Text>, edit tx: Tx, id: Int, _: NoBody) {
   tx.must_change("delete from {access.helpers(seller)} where id = {id}")
 }

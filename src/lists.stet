@@ -10,6 +10,7 @@ import server/owned
 import server/row
 import server/verbs { Verbs }
 import ./access { OrderId, ThingId, Turn }
+import ./bodies { NoBody }
 import ./closing
 import ./directions { Direction }
 import ./garage { Garage, Position }
@@ -50,7 +51,7 @@ pub PickingList is Json { writes_null = true }
 pub type Changed = http.Noted<db.NoNote, Int>
 
 // Takes in every waiting order that can be filled.
-fn make_list(caller: SignedIn<Text>, edit tx: Tx) -> Changed {
+fn make_list(caller: SignedIn<Text>, edit tx: Tx, _: NoBody) -> Changed {
   // No other change can take the items or the orders once they've been read.
   claim before garage.load(_) { access.take_turn returned _ }
   claim before orders.waiting(_) { access.take_turn returned _ }
@@ -165,7 +166,7 @@ data Finished is Json { put_back: List<Thing> }
 
 // Its orders' items have left the garage, and whatever was lifted has been put back. The reply
 // names the items that it held, which are spare again where they were, unless they're marked.
-fn finish(caller: SignedIn<Text>, edit tx: Tx, id: Int) -> Finished {
+fn finish(caller: SignedIn<Text>, edit tx: Tx, id: Int, _: NoBody) -> Finished {
   // Nothing is sold or picked until the replacements are known to have been fetched, and no other
   // change can add one meanwhile.
   claim before garage.load(_) { access.take_turn returned _ }
@@ -189,7 +190,7 @@ fn finish(caller: SignedIn<Text>, edit tx: Tx, id: Int) -> Finished {
 }
 
 // Its items are spare again, and its orders go back to waiting.
-fn abandon(caller: SignedIn<Text>, edit tx: Tx, id: Int) {
+fn abandon(caller: SignedIn<Text>, edit tx: Tx, id: Int, _: NoBody) {
   turn = access.take_turn(edit tx, caller)
   check_is_open(edit tx, id)
   ids = orders.on_list(edit tx, id).map(order => order.id)

@@ -9,6 +9,7 @@ import server/row
 import server/row_ids
 import server/verbs { Verbs }
 import ./access { OrderId, Turn }
+import ./bodies { NoBody }
 import ./quota
 import ./things { Label, NewSku, Sku }
 
@@ -104,7 +105,7 @@ fn list_orders(_: SignedIn<Text>, filter: Filter, paging: owned.Wanted<100>) -> 
 
 fn show_order(_: SignedIn<Text>, edit tx: Tx, id: OrderId) -> Order { find(edit tx, id) }
 
-fn cancel(seller: Staff<Text>, edit tx: Tx, id: OrderId) {
+fn cancel(seller: Staff<Text>, edit tx: Tx, id: OrderId, _: NoBody) {
   turn = access.take_sellers_turn(edit tx, seller)
   order = find(edit tx, id)
   if order.status is :picked {

@@ -6,6 +6,7 @@ import server/http { SignedIn, Staff }
 import server/verbs { Verbs }
 import ./access { ThingId }
 import ./blocks
+import ./bodies { NoBody }
 import ./garage
 import ./lists
 import ./orders
@@ -54,7 +55,7 @@ fn not_on_list() -> error.Error {
 }
 
 // A list that holds the item goes on holding it.
-fn clear_mark(seller: Staff<Text>, edit tx: Tx, id: ThingId) {
+fn clear_mark(seller: Staff<Text>, edit tx: Tx, id: ThingId, _: NoBody) {
   turn = access.take_sellers_turn(edit tx, seller)
   tx.must_change("update {turn.things()} set problem = null where id = {id}")
 }

@@ -10,6 +10,7 @@ import server/row
 import server/verbs { Verbs }
 import ./access { OrderId, ThingId, Turn }
 import ./blocks
+import ./bodies { NoBody }
 import ./quota
 
 pub fn add_routes(edit router: http.Router<Text>) {
@@ -163,7 +164,7 @@ fn set_aside(order_id: OrderId) -> error.Error {
   error.conflict("It's set aside for order {order_id}.", code: "set_aside")
 }
 
-fn forget(seller: Staff<Text>, edit tx: Tx, id: ThingId) {
+fn forget(seller: Staff<Text>, edit tx: Tx, id: ThingId, _: NoBody) {
   turn = access.take_sellers_turn(edit tx, seller)
   if find(edit tx, id).order_id is some(order_id) { fail set_aside(order_id) }
 
