@@ -109,6 +109,47 @@ test "a move strikes the lifts of what it carries, and no opens or fetches" {
   })
 }
 
+test "a fetched item that's put back in the way has to be lifted" {
+  with_server(() => {
+    tub = add_box("tub")
+    (cup, pen) = (add_item("CUP", tub), add_item("PEN", tub))
+    block(pen, "under", cup)
+    (for_cup, _) = (order("cup", [("CUP", 1)]), order("pen", [("PEN", 1)]))
+    id = seller().post("/lists", "").int_at("id")
+    expect try_ticks(id, [("open", tub), ("fetch", cup)]).status() == 200
+    expect seller().delete("/orders/{for_cup}").status() == 204
+
+    // Recording the block is enough, with no move.
+    if each(true, false) {
+      expect try_move([cup], tub).status() == 204
+      expect steps_in(show_list(id), "done") == "open tub"
+    }
+
+    block(pen, "under", cup)
+    list = show_list(id)
+    expect steps_in(list) == "lift CUP, fetch PEN"
+    expect steps_in(list, "close_up") == "return CUP, close tub"
+    expect list.int_at("put_back.size") == 1 and list.int_at("put_back.0.id") == cup
+    expect is_refused(try_ticks(id, [("fetch", pen)]), "blocked")
+  })
+}
+
+test "a fetched item has to be fetched again if it's moved, but not if it's only carried" {
+  with_server(() => {
+    (tub, shelf) = (add_box("tub"), add_box("shelf"))
+    (mug, _) = (add_item("MUG", tub), order("mug", [("MUG", 1)]))
+    id = seller().post("/lists", "").int_at("id")
+    expect try_ticks(id, [("open", tub), ("fetch", mug)]).status() == 200
+
+    // It's carried even if the move names it too.
+    expect try_move([tub, mug][..each(1, 2)], shelf).status() == 204
+    expect steps_in(show_list(id), "done") == "open tub, fetch MUG"
+
+    expect try_move([mug], none).status() == 204
+    expect steps_in(show_list(id), "done") == "open tub" and steps_in(show_list(id)) == "fetch MUG"
+  })
+}
+
 test "recording a block again strikes its blocker's lift from every list" {
   with_server(() => {
     usual = usual_list()
