@@ -66,6 +66,9 @@ type Model {
   times_buried: Map<Text, Int> = Map(),
   ticked: Map<Int, List<ModelStep>> = Map(),  // For each open list.
   made_with: Set<(Int, Int)> = Set(),         // Each list, with each item that it had at first.
+
+  // Each list, with each thing that the seller has set down since that list last took it out.
+  set_down: Set<(Int, Int)> = Set(),
 }
 
 fn pick<T: Copy>(choices: [T], n: Pick) -> T? { copy choices.get(n % max(choices.size, 1)) }
@@ -150,12 +153,27 @@ fn Model.block(edit self, blocked: ModelThing, how: How, blocker: ModelThing) {
 
   @blocks.retain(block => block.blocked != blocked.id or block.blocker != blocker.id)
   @blocks.push(ModelBlock { blocked: blocked.id, blocker: blocker.id, how })
-  @strike_lifts([blocker.id])
+  @record_place([blocker.id])
 }
 
-fn Model.strike_lifts(edit self, ids: [Int]) {
+// The seller has said where these things are, so they aren't in any helper's hands.
+fn Model.record_place(edit self, ids: [Int]) {
+  for action in ["lift", "fetch"] { @strike(action, ids) }
+  for list in @open_lists { @set_down.extend(ids.map(id => (list, id))) }
+}
+
+fn Model.strike(edit self, action: Str, ids: [Int]) {
   for _, edit steps in @ticked {
-    steps.retain(step => not (step.action == "lift" and ids.has(step.id)))
+    steps.retain(step => not (step.action == action and ids.has(step.id)))
+  }
+}
+
+// Whatever is in `done`, these steps never reach past what the seller has set down in their way.
+fn Model.check_reach(self, list: Int, steps: [ModelStep]) {
+  for i, step in steps {
+    for blocker in @in_way(step.id).filter(id => @set_down.has((list, id))) {
+      expect steps[..i].any(earlier => earlier.id == blocker and earlier.action != "open")
+    }
   }
 }
 
@@ -213,7 +231,8 @@ fn Model.put(edit self, moving: [Int], into: Int?) {
   between = @blocks.filter(block => moving.has(block.blocked) and moving.has(block.blocker))
   @pull_out(moving)
   @blocks.extend(between)
-  @strike_lifts(@things.map(thing => thing.id).filter(id => @is_within(id, moving)))
+  @record_place(moving)
+  @strike("lift", @things.map(thing => thing.id).filter(id => @is_within(id, moving)))
   for edit thing in @things {
     if moving.has(thing.id) { thing.inside = into }
   }
@@ -373,6 +392,12 @@ fn Model.tick(edit self, list: Int, steps: [ModelStep]) {
   expect outcome(reply) == expected
   if expected != "200" { return }
 
+  new = after.done(list).filter(step => not @done(list).has(step))
+  @check_reach(list, new)
+  for step in new.filter(each => each.action != "open") {
+    _ = @set_down.swap_remove((list, step.id))
+  }
+
   @ticked = after.ticked
   @follow(reply)
 }
@@ -435,6 +460,7 @@ fn Model.report(edit self, list: Int, item: ModelThing, problem: Problem) {
 // Checks each step as a helper would find it, and that each order then has what it asked for.
 fn Model.follow(self, list: Reply) {
   (id, steps) = (list.int_at("id"), steps_at(list, "steps"))
+  @check_reach(id, steps)
   expect steps_at(list, "done") == @done(id) and Set.of(steps) == @left(id)
 
   var taken = @done(id)
@@ -869,6 +895,26 @@ test "the server agrees with the model when lists with replacements are ended" (
     })
 
     actions.extend([:finish(0), :tick_first(0, 11), :finish(0)])
+  }
+
+  play(actions)
+}
+
+// Elsewhere few items have been fetched when the garage changes. Here one list wants all five of
+// the morning's, and they keep being moved, carried and stacked, whether they're set aside or held.
+test "the server agrees with the model when fetched items are put back" (seed: Seed) {
+  set_time_limit(5m)
+  var rng = random.new(seed), actions: List<Action> = [:order(1, 0), :order(0, 2), :make_list]
+  for _ in 0..10 {
+    (a, b, item) = (draw_pick(edit rng), draw_pick(edit rng), Pick(3 + rng.below(5)))
+    actions.push(:tick_first(0, a % 7))
+    actions.push(match rng.below(8) {
+      0..=2 => :block_with_neighbor(item, How.all[a % 2], b)
+      3 | 4 => :move(item, [], b, :all)
+      5 => :move(a % 2, [item], b, :all)
+      6 => :cancel(a % 3)
+      else => :report(0, b, Problem.all[a % 2])
+    })
   }
 
   play(actions)
