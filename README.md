@@ -66,7 +66,7 @@ An item that's set aside for an order can't be given another sku (`set_aside`), 
 
 When an order on an open list is canceled, that list holds its items until it's finished or abandoned, since the helper may have fetched them already. They have no `order_id`, and are in the list's `put_back`, in order of id. No list fetches them, and shortages and suggestions don't count them as spare. The seller can still move or delete one. Afterward they're spare where they're recorded, and don't count as sold or buried.
 
-Ticks are optional, apart from a replacement's fetch, and change no thing, block or other list. A list's `steps` are what its unfetched items need as the garage is now recorded, less what's `done`. A tick that's in `done` already is ignored. Any other has to be in `steps` (or it gets `not_a_step`), with nothing left that has to come before it (`blocked`). If one is refused, none is saved. A move strikes from `done` the lifts of all that it moves or carries, and recording a block strikes its blocker's lift. A thing that's deleted or sold drops out of `done`.
+Ticks are optional, apart from a replacement's fetch, and change no thing, block or other list. A list's `steps` are what its unfetched items need as the garage is now recorded, less what's `done`. A tick that's in `done` already is ignored. Any other has to be in `steps` (or it gets `not_a_step`), with nothing left that has to come before it (`blocked`). If one is refused, none is saved. A move strikes from `done` the lifts of all that it moves or carries, and the fetch of an item that it moves. An item that's only carried keeps its fetch, since it isn't really in there. Recording a block strikes its blocker's lift and fetch. A thing that's deleted or sold drops out of `done`.
 
 **Helpers: tick what you've done before you report a problem.** The service only knows what's been ticked. Otherwise it may send you to another tub when a spare is in the one you've opened, and what you've lifted or opened may drop out of `close_up`.
 
@@ -76,7 +76,7 @@ While a replacement is set aside for one of a list's orders and its fetch isn't 
 
 `close_up` says how to put the garage back after `done` and `steps`, and isn't ticked. It has a `close` for each container that's opened, and a `return` for each thing that's lifted or fetched and isn't set aside for the list's orders. Its order is digging in reverse, as the garage is now recorded. Read it before you finish, since a finished list has no `done` or `close_up`. It has no lifts or opens, so it doesn't dig to anything that the seller has moved or covered since.
 
-A lift is only struck by a move of the thing, or by recording it as a blocker. The service can't know that someone else has put it back, so it stays in `done`. **Helpers who share a stack: close up once both of you have finished fetching.**
+A lift or a fetch is only struck by a move of the thing, or by recording it as a blocker. The service can't know that someone else has put it back, so it stays in `done`. **Helpers who share a stack: close up once both of you have finished fetching.**
 
 Lists of things, blocks, orders, lists and helpers come as `{items, next}`. Pass `next` as `after` for the following page, and `limit` for shorter ones. A write that's repeated with the same `Idempotency-Key` header is done once, apart from `POST /helpers`.
 
@@ -145,7 +145,7 @@ Taking turns
 - No exchange of one item for an identical spare would shorten a new list, and ties go to the containers that could supply the most. A list isn't always the shortest possible, and in an extreme garage comparing is cut short (NOTES.md).
 - Large garages get a list in a few seconds, whatever their shape or the database's statistics.
 - Finishing and abandoning lists, canceling orders, and the shortages that are shown. That includes a canceled order's items becoming held, and what's in `put_back`.
-- Which lifts a move or a block strikes from `done`.
+- Which lifts and fetches a move or a block strikes from `done`.
 - What a report saves: the mark, the hold, a missing item leaving its stack, and an order going back to waiting. Finding and clearing marks.
 - That a corrected item counts as its new product everywhere, and that past sales and digging stay with the old one.
 - The suggestions, the quotas, the limits on labels and skus, who may call what, and that a dismissed helper changes nothing more.

@@ -56,7 +56,7 @@ fn put_block(
     on conflict (blocked, blocker) do update set how = excluded.how
     """)
   quota.enforce(:blocks, count(edit tx))
-  ticks.strike_lifts(edit tx, turn, [blocker])
+  ticks.strike(edit tx, turn, [blocker])
   Block { blocked: id, how: new.how, blocker }
 }
 

@@ -52,7 +52,7 @@ fn move(seller: Staff<Text>, edit tx: Tx, asked: Move) {
   check_move(loaded, made)
   blocks.pull_out_together(edit tx, turn, made.things)
   tx.execute("update {turn.things()} set inside = {made.into} where id = any({made.things})")
-  ticks.strike_lifts(edit tx, turn, with_contents(loaded, asked.things))
+  ticks.strike(edit tx, turn, made.things, carried: with_contents(loaded, asked.things))
 }
 
 // The things, and all that's inside them at any depth.

@@ -267,6 +267,17 @@ test "a replacement holds up a list with no ticks, until its order is canceled" 
   })
 }
 
+test "a fetched replacement that the seller moves has to be fetched again" {
+  with_server(() => {
+    (usual, b) = (usual_list(), add_mug("B"))
+    expect try_report(usual.id, usual.a, "damaged").status() == 200
+    expect try_ticks(usual.id, [("fetch", b)]).status() == 200
+    expect scene.try_move([b], usual.red).status() == 204
+    expect is_refused(seller().post("/lists/{usual.id}/finish", ""), "not_fetched")
+    expect steps_in(show_list(usual.id)) == "open red, fetch B"
+  })
+}
+
 test "a replacement that was let go needs no tick on a later list" {
   with_server(() => {
     (usual, b) = (usual_list(), add_mug("B"))

@@ -60,9 +60,13 @@ pub fn done_on(edit tx: Tx, garage: Garage, list_id: Int) -> List<Step> {
     .map(tick => tick.step(garage) else panic("a tick is deleted with its thing"))
 }
 
-// These things may be in the way again, so any list that needs to will lift them again.
-pub fn strike_lifts(edit tx: Tx, turn: Turn, ids: [ThingId]) {
-  tx.execute("delete from {turn.ticks()} where action = 'lift' and thing = any({ids})")
+// These things may be in the way again, so any list that needs to will take them out again. The
+// seller has `placed` some, and others were `carried` in those. A fetched item that's only carried
+// isn't really in its container, so it stays fetched.
+pub fn strike(edit tx: Tx, turn: Turn, placed: [ThingId], carried: [ThingId] = []) {
+  (fetched, lifted) = (Set.of(placed).keys(), Set.of(placed + carried).keys())
+  tx.execute("delete from {turn.ticks()} where action = 'fetch' and thing = any({fetched})")
+  tx.execute("delete from {turn.ticks()} where action = 'lift' and thing = any({lifted})")
 }
 
 pub fn forget_all(edit tx: Tx, turn: Turn, list_id: Int) {
