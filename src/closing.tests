@@ -45,3 +45,20 @@ test "a list says how to close up, which isn't ticked, until it's finished"
     expect steps_in(show_list(usual.id), "close_up") == ""
   })
 }
+
+test "abandoning a list says how to undo what's been ticked, and nothing else"
+    with scenarios, Keys, keys.KeyChecks = scene.fake_keys() {
+  with_server(() => {
+    usual = usual_list()
+    ticks = [("lift", usual.red), ("open", usual.blue), ("fetch", usual.a)]
+    var id = usual.id
+    for (count, closing) in [(3, "return A, close blue, return red"), (1, "return red"), (0, "")] {
+      expect try_ticks(id, ticks[..count]).status() == 200
+      abandoned = seller().delete("/lists/{id}")
+      expect abandoned.status() == 200 and steps_in(abandoned, "close_up") == closing
+      expect seller().get("/orders/{usual.order}").text_at("status") == "waiting"
+      expect show_list(id).status() == 404
+      id = seller().post("/lists", "").int_at("id")
+    }
+  })
+}
