@@ -533,7 +533,11 @@ fn Model.finish(edit self, id: Int) {
 }
 
 fn Model.abandon(edit self, id: Int) {
-  expect seller().delete("/lists/{id}").status() == 204
+  // Nothing is sold, so all that's been done has to be undone.
+  reply = seller().delete("/lists/{id}")
+  expect reply.status() == 200
+  @close_up(steps_at(reply, "close_up"), @done(id), items: [])
+
   for order in @orders.filter(each => each.list == id) { @release(order.id) }
   @close(id)
   for edit order in @orders {
@@ -915,6 +919,22 @@ test "the server agrees with the model when fetched items are put back" (seed: S
       6 => :cancel(a % 3)
       else => :report(0, b, Problem.all[a % 2])
     })
+  }
+
+  play(actions)
+}
+
+// Elsewhere a list is seldom abandoned with ticks. Here each is, once the garage has changed.
+test "the server agrees with the model when lists are abandoned partway" (seed: Seed) {
+  set_time_limit(5m)
+  var rng = random.new(seed), actions: List<Action> = [:order(0, 1)]
+  for _ in 0..4 {
+    actions.extend([:add(:mug, draw_pick(edit rng)), :make_list])
+    for _ in 0..2 {
+      actions.extend([:tick_first(0, draw_pick(edit rng)), draw_upset(edit rng)])
+    }
+
+    actions.push(:abandon(0))
   }
 
   play(actions)
