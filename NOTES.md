@@ -43,7 +43,8 @@ None.
 - A correction changes no open list's items or ticks. An order that went back to waiting for want of a spare can only get the corrected item on a later list.
 - An item only counts as a replacement on the list where it became one. If that's abandoned, the next list can sell it without a tick. One that was chosen before the service recorded replacements doesn't count.
 - A list is finished whole. It stays open even if all of its orders are canceled or have gone back to waiting.
-- A finish that's repeated under its `Idempotency-Key` gets the same `put_back`. If one of those items has since gone, or the reply was over 1 MiB, it gets 409 `already_done`.
+- The answer to abandoning a list shows each thing as it stands just afterward, so the list's items have no `order_id` or `held_by`.
+- A finish that's repeated under its `Idempotency-Key` gets the same `put_back`, and an abandoning the same `close_up`. If a thing or an order that the reply names has since gone, or the reply was over 1 MiB, it gets 409 `already_done`.
 - The seller's own move has to name everything that was lifted to make it. Adding or deleting a thing only corrects the record, and needs no digging.
 - A thing that's moved, even within its container, loses its blocks with the things that stay. Record its new blocks afterward. A recorded block between two things of one move stays, with its `how`, and the move makes no new one between them. That goes for a suggested move too.
 - When a thing is moved, sold, deleted or reported missing, what blocked it now blocks what it blocked: `under` if both links were, and otherwise `behind`. If there are several ways across the gap, `under` wins, but a block that's recorded already stays as it is. If that would pass the quota of blocks, the change is refused until some are removed. That goes for a finish and a report too, though their items have gone.

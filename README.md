@@ -53,7 +53,7 @@ Every route but `GET /healthz` needs a bearer token. The seller can call them al
 | `POST /lists/:id/done` | H | Ticks off `{steps: [{action, thing}]}`, where each `thing` is an id, in the order they were done. Answers with the list |
 | `POST /lists/:id/problems` | H | Reports that a `{thing}` that's set aside for one of its orders has a `{problem}`, which is `missing` or `damaged`. Answers with the list |
 | `POST /lists/:id/finish` | H | Records that its orders' items have left, and that all else was put back. A replacement's fetch has to have been ticked. Answers with `{put_back}`, as it stood just before |
-| `DELETE /lists/:id` | H | Abandons an open list, so its orders wait again |
+| `DELETE /lists/:id` | H | Abandons an open list, so its orders wait again. Answers with `{close_up}` |
 | `GET /suggestions` | | Suggests new homes. Each has a `move`, to send to `POST /moves` once it's been done |
 | `POST /helpers` | | Adds `{name}`, and shows their `token` once |
 | `GET /helpers`, `DELETE /helpers/:id` | | Lists helpers, or withdraws one's token |
@@ -75,6 +75,8 @@ A reported item is marked with its `problem`, and the list holds it as it would 
 While a replacement is set aside for one of a list's orders and its fetch isn't in `done`, a finish gets `not_fetched` and changes nothing. That's whoever reported, and even on a list with no ticks. Read the list again, and tick your way to the replacement.
 
 `close_up` says how to put the garage back after `done` and `steps`, and isn't ticked. It has a `close` for each container that's opened, and a `return` for each thing that's lifted or fetched and isn't set aside for the list's orders. Its order is digging in reverse, as the garage is now recorded. Read it before you finish, since a finished list has no `done` or `close_up`. It has no lifts or opens, so it doesn't dig to anything that the seller has moved or covered since.
+
+Abandoning a list answers with a `close_up` of the same form and order. It undoes just what's in `done`, and returns fetched items too, since none is being sold. Keep it, since the list is then gone.
 
 A lift or a fetch is only struck by a move of the thing, or by recording it as a blocker. The service can't know that someone else has put it back, so it stays in `done`. **Helpers who share a stack: close up once both of you have finished fetching.**
 

@@ -116,7 +116,7 @@ test "no order has a marked item, and no step is ticked twice" {
       == "ticked_once"
 
     expect scene.try_report(usual.id, usual.a, "damaged").status() == 200
-    expect seller().delete("/lists/{usual.id}").status() == 204
+    expect seller().delete("/lists/{usual.id}").status() == 200
     expect refuser("update thing set order_id = {usual.order} where id = {usual.a}")
       == "only_unordered_stock_is_marked"
   })

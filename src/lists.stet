@@ -189,15 +189,27 @@ fn finish(caller: SignedIn<Text>, edit tx: Tx, id: Int, _: NoBody) -> Finished {
   Finished { put_back }
 }
 
-// Its items are spare again, and its orders go back to waiting.
-fn abandon(caller: SignedIn<Text>, edit tx: Tx, id: Int, _: NoBody) {
+data Abandoned is Json { close_up: List<Direction> }
+
+// Its items are spare again, and its orders go back to waiting. The reply undoes what's been
+// ticked, and returns the fetched items too, since none is leaving.
+fn abandon(caller: SignedIn<Text>, edit tx: Tx, id: Int, _: NoBody) -> Abandoned {
+  // No tick can be added once they've been read.
+  claim before garage.load(_) { access.take_turn returned _ }
+  claim before ticks.done_on(_, _, _) { access.take_turn returned _ }
+
   turn = access.take_turn(edit tx, caller)
   check_is_open(edit tx, id)
   ids = orders.on_list(edit tx, id).map(order => order.id)
   release_held(edit tx, turn, id)
   tx.execute("update {turn.things()} set order_id = null where order_id = any({ids})")
   tx.execute("update {turn.orders()} set status = 'waiting', list_id = null where list_id = {id}")
+
+  // The items are read once they're released, or canceling their order would spoil a repeat.
+  loaded = garage.load(edit tx)
+  close_up = closing.steps(loaded, ticks.done_on(edit tx, loaded, id), items: [])
   tx.execute("delete from {turn.lists()} where id = {id}")
+  Abandoned { close_up: directions.for_steps(loaded, close_up) }
 }
 
 data Shortages is Json { items: List<Shortage> }

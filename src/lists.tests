@@ -45,7 +45,7 @@ test "an item isn't spare again until its list is over, even if its order is can
     expect is_refused(seller().post("/lists", ""), "nothing_to_pick")
     expect is_refused(seller().delete("/things/{mug}"), "set_aside")
 
-    expect seller().delete("/lists/{id}").status() == 204
+    expect seller().delete("/lists/{id}").status() == 200
     expect ids_in(seller().get("/orders?status=waiting")) == [first, second]
     again = seller().post("/lists", "")
     expect again.int_at("steps.0.thing.order_id") == first
@@ -126,7 +126,7 @@ test "a list that's finished and abandoned at once is only one or the other" {
       seller().get("/things/{mug}").status(),
       seller().get("/orders/{first}").text_at("status"),
     )
-    expect outcome == ([200, 409], 404, "picked") or outcome == ([404, 204], 200, "waiting")
+    expect outcome == ([200, 409], 404, "picked") or outcome == ([404, 200], 200, "waiting")
   })
 }
 
@@ -231,7 +231,7 @@ test "finishing tells the helper what to put back, which is then spare" {
 test "abandoning a list frees what it held" {
   with_server(() => {
     trip = cancel_the_cup()
-    expect seller().delete("/lists/{trip.list}").status() == 204
+    expect seller().delete("/lists/{trip.list}").status() == 200
 
     next = seller().post("/lists", "")
     expect orders_in(next) == [trip.pen_order, trip.new_cup_order]
@@ -295,5 +295,42 @@ test "a helper whose finish lost its reply is told what to put back on a retry" 
     // A repeat never shows a thing that has since gone.
     expect seller().delete("/things/{trip.cup}").status() == 204
     expect is_refused(hal.post("/lists/{trip.list}/finish", ""), "already_done")
+  })
+}
+
+test "a helper whose abandoning lost its reply is told how to close up on a retry" {
+  with_server(() => {
+    (usual, hal) = (scene.usual_list(), hire("hal").with_header("idempotency-key", "monday"))
+    ticks = [("lift", usual.red), ("open", usual.blue), ("fetch", usual.a)]
+    expect scene.try_ticks(usual.id, ticks).status() == 200
+    _ = simulate(only: [:lost_reply], () => hal.delete("/lists/{usual.id}"))
+    told = hal.delete("/lists/{usual.id}")
+    expect steps_in(told, "close_up") == "return A, close blue, return red"
+    expect told.json_at("close_up.0.thing") == hal.get("/things/{usual.a}").body
+
+    expect seller().delete("/orders/{usual.order}").status() == 204
+    expect hal.delete("/lists/{usual.id}").body == told.body
+
+    // A repeat never shows a thing that has since gone.
+    expect seller().delete("/things/{usual.a}").status() == 204
+    expect is_refused(hal.delete("/lists/{usual.id}"), "already_done")
+  })
+}
+
+test "a tick that races an abandoning is either closed up or refused" {
+  with_server(() => {
+    (usual, hal) = (scene.usual_list(), hire("hal"))
+    replies = simulate(only: [], () => {
+      tasks.map_index(2, i => {
+        if i == 0 { return scene.try_ticks(usual.id, [("lift", usual.red)], hal) }
+        seller().delete("/lists/{usual.id}")
+      })
+    })
+
+    // A tick that's saved just before the list goes has no list to answer with.
+    outcome = (replies[0].status(), steps_in(replies[1], "close_up"))
+    expect outcome == (200, "return red")
+      or outcome == (404, "")
+      or (is_refused(replies[0], "already_done") and outcome.1 == "return red")
   })
 }

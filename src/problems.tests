@@ -283,7 +283,7 @@ test "a replacement that was let go needs no tick on a later list" {
     (usual, b) = (usual_list(), add_mug("B"))
     expect steps_in(try_report(usual.id, usual.a, "missing")) == "fetch B"
     if each(false, true) {
-      _ = seller().delete("/lists/{usual.id}")
+      expect seller().delete("/lists/{usual.id}").status() == 200
     } else {
       expect seller().delete("/orders/{usual.order}").status() == 204
       expect seller().post("/lists/{usual.id}/finish", "").status() == 200

@@ -170,7 +170,7 @@ test "an item keeps its sku while it's set aside, even if its order wants the ot
       expect try_correction(mug, body).status() == 200
     }
 
-    expect seller().delete("/lists/{list.int_at("id")}").status() == 204
+    expect seller().delete("/lists/{list.int_at("id")}").status() == 200
     expect try_correction(mug, `{"sku":"CUP"}`).text_at("label") == "big mug"
   })
 }

@@ -48,7 +48,7 @@ test "a list that's over keeps no ticks, and takes none" {
   with_server(() => {
     usual = usual_list()
     expect try_ticks(usual.id, [("lift", usual.red)]).status() == 200
-    expect seller().delete("/lists/{usual.id}").status() == 204
+    expect seller().delete("/lists/{usual.id}").status() == 200
 
     id = seller().post("/lists", "").int_at("id")
     expect steps_in(try_ticks(id, [("lift", usual.red)])) == "open blue, fetch A"

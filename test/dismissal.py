@@ -61,7 +61,7 @@ with running() as server, ThreadPoolExecutor(2) as callers:
             ("POST", "/lists/{id}/done", 200),
             ("POST", "/lists/{id}/problems", 200),
             ("POST", "/lists/{id}/finish", 200),
-            ("DELETE", "/lists/{id}", 204),
+            ("DELETE", "/lists/{id}", 200),
         ]:
             helper = server.call("POST", "/helpers", {"name": "Hal"})
             order_a_mug()
