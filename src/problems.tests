@@ -161,6 +161,46 @@ test "a missing item leaves its stack, and a damaged one stays in the way" {
   })
 }
 
+test "a lifted cup is still returned after another list's helper reports it missing" {
+  with_server(() => {
+    tub = add_box("tub")
+    (pen, cup) = (add_item("PEN", tub), add_item("CUP", tub))
+    block(pen, "under", cup)
+    _ = order("pen", [("PEN", 1)])
+    first = seller().post("/lists", "").int_at("id")
+    expect try_ticks(first, [("open", tub), ("lift", cup)]).status() == 200
+
+    _ = order("cup", [("CUP", 1)])
+    second = seller().post("/lists", "").int_at("id")
+    expect try_ticks(second, [("open", tub)]).status() == 200
+    reported = try_report(second, cup, "missing")
+    expect steps_in(reported, "close_up") == "close tub" and put_back_in(reported) == []
+    expect steps_in(show_list(first)) == "fetch PEN"
+    expect steps_in(show_list(first), "close_up") == "return CUP, close tub"
+    expect steps_in(seller().delete("/lists/{first}"), "close_up") == "return CUP, close tub"
+  })
+}
+
+test "a missing cup that's recorded in the way is lifted and returned" {
+  with_server(() => {
+    tub = add_box("tub")
+    (pen, cup, for_cup) = (add_item("PEN", tub), add_item("CUP", tub), order("cup", [("CUP", 1)]))
+    id = seller().post("/lists", "").int_at("id")
+    expect try_ticks(id, [("open", tub), ("fetch", cup)]).status() == 200
+    expect try_report(id, cup, "missing").status() == 200
+
+    // It was only fetched, so it stays out.
+    expect steps_in(seller().delete("/lists/{id}"), "close_up") == "close tub"
+    expect seller().delete("/orders/{for_cup}").status() == 204
+
+    block(pen, "under", cup)
+    _ = order("pen", [("PEN", 1)])
+    list = seller().post("/lists", "")
+    expect steps_in(list) == "open tub, lift CUP, fetch PEN"
+    expect steps_in(list, "close_up") == "return CUP, close tub"
+  })
+}
+
 test "a mug that was lifted takes the place of one that was fetched" {
   with_server(() => {
     usual = usual_list()
