@@ -29,6 +29,13 @@ pub fn steps(garage: Garage, taken: [Step], items: [Position]) -> List<Step> {
   // Nothing is left out, and nothing else is done.
   claim every step: Step { result.has(step) == undoes(garage, taken, items, step) }
 
+  // Whatever has become of a thing since it was lifted, it isn't left out unless it's being sold.
+  claim every step in taken {
+    if step.action is :lift and step.at < garage.spots.size and not items.has(step.at) {
+      result.has(Step { action: :return, at: step.at })
+    }
+  }
+
   // Nothing is covered before it's been dealt with. A thing only comes twice if it's a box that's
   // closed and then returned.
   claim every i, later in result {

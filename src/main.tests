@@ -489,7 +489,10 @@ fn Model.follow(self, list: Reply) {
 // Checks that closing up leaves nothing out, and covers nothing that's still to be dealt with.
 fn Model.close_up(self, closing: [ModelStep], taken: [ModelStep], items: [Int]) {
   missing = @things.filter(thing => thing.problem == :missing).map(thing => thing.id)
-  to_undo = taken.filter(step => not items.has(step.id) and not missing.has(step.id))
+  to_undo = taken.filter(step => {
+    not items.has(step.id) and not (step.action == "fetch" and missing.has(step.id))
+  })
+
   expected = Set.of(to_undo.map(step => {
     ModelStep { action: if step.action == "open" { "close" } else { "return" }, id: step.id }
   }))
@@ -938,6 +941,21 @@ test "the server agrees with the model when lists are abandoned partway" (seed: 
   }
 
   play(actions)
+}
+
+// Elsewhere a marked item has seldom been lifted. Here the first list digs past a hat that's then
+// ordered and reported, and which keeps being recorded in the way.
+test "the server agrees with the model when lifted items are marked" (seed: Seed) {
+  set_time_limit(5m)
+  var rng = random.new(seed), actions: List<Action> = [:order(1, 0), :make_list]
+  actions.extend([:tick_first(0, draw_pick(edit rng)), :order(0, 2), :make_list])
+  for _ in 0..4 {
+    (a, b, c) = (draw_pick(edit rng), draw_pick(edit rng), draw_pick(edit rng))
+    actions.extend([:tick_first(a, b), :report(1, 0, Problem.all[b % 2])])
+    actions.push(if c < 6 { :block(3 + a % 2, :under, 5) } else { draw_upset(edit rng) })
+  }
+
+  play(actions + [:abandon(draw_pick(edit rng))])
 }
 
 // Something that changes a list that's under way.
