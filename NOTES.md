@@ -19,6 +19,7 @@ None.
 13. A correction that's refused changes nothing, not even the label.
 14. No replacement is sold unless its fetch is ticked.
 15. Nobody is told to reach past an item that the seller has recorded back in the way.
+16. Closing up returns everything that the list shows as lifted, unless it's being sold.
 
 ## Other rules
 - There's one garage. Every helper can see all of it, and can tick, report on, finish or abandon any list.
@@ -36,6 +37,7 @@ None.
 - The first tick that's refused decides the code. A tick of a `close`, a `return` or a thing that doesn't exist gets `not_a_step`, and a report of such a thing gets `not_on_list`. Sending no ticks changes nothing.
 - A move or a block strikes a lift or a fetch from every list's `done`. An item that a move names along with a box around it is only carried, and keeps its fetch. So does one that's recorded as blocked. Recording a block counts even if it was recorded already. A block that's made by a gap closing strikes nothing, and nor does putting a thing back, as after a move's `lifted` or in another list's closing up.
 - `close_up` has no lifts or opens, even if what it returns or closes has been moved or covered since.
+- A missing item has left its stack. So if it's returned, that's before its container is closed, but may be after what used to be on top of it.
 - The spare that replaces a reported item is chosen after a missing item's gap has closed. Every spare is compared, however large the garage, and the list's other items stay as they are.
 - Ticks and reports answer with the list as it stands just afterward, which may include someone else's change. A repeat under its `Idempotency-Key` gets the list as it is then, or 409 `already_done` if it's been abandoned.
 - Clearing a mark doesn't put a missing item back in its stack, or on its order.

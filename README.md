@@ -70,7 +70,7 @@ Ticks are optional, apart from a replacement's fetch, and change no thing, block
 
 **Helpers: tick what you've done before you report a problem.** The service only knows what's been ticked. Otherwise it may send you to another tub when a spare is in the one you've opened, and what you've lifted or opened may drop out of `close_up`.
 
-A reported item is marked with its `problem`, and the list holds it as it would a canceled order's. It's never spare while it's marked, even after the list is over. A damaged item keeps its place and its blocks. A missing one stays recorded in its container, but leaves its stack, and is left out of `put_back` and `close_up`. Its order at once gets the identical spare that leaves the list the fewest `steps`, or the lowest id in a tie, ahead of any waiting order. If there's none, the order goes back to waiting, with its id and its turn, and the list holds its other items.
+A reported item is marked with its `problem`, and the list holds it as it would a canceled order's. It's never spare while it's marked, even after the list is over. A damaged item keeps its place and its blocks. A missing one stays recorded in its container, but leaves its stack, and is left out of `put_back`. It's only in a `close_up` if that list lifts it, in `done` or `steps`. Its order at once gets the identical spare that leaves the list the fewest `steps`, or the lowest id in a tie, ahead of any waiting order. If there's none, the order goes back to waiting, with its id and its turn, and the list holds its other items.
 
 While a replacement is set aside for one of a list's orders and its fetch isn't in `done`, a finish gets `not_fetched` and changes nothing. That's whoever reported, and even on a list with no ticks. Read the list again, and tick your way to the replacement.
 
@@ -104,7 +104,7 @@ A list that's under way (src/progress.stet and src/closing.stet), whatever has b
 - No step repeats one that's done, so no container is opened again. A fetched item isn't lifted.
 - Every unfetched item is still fetched, and each step that's left is one that those items need.
 - A tick is accepted if it's a repeat, or if it's one of the list's steps and earlier ticks have dug its thing out. Any other is refused, and then none is saved. Ticks change no thing or block. Refusing a tick of a thing that doesn't exist is only tested, as are the codes and the order of `done`.
-- Closing up closes each opened container once, and returns each lifted or fetched thing once. It leaves out items that are set aside for the list's orders or marked missing, and does nothing else. That it covers both `done` and `steps` is only tested.
+- Closing up closes each opened container once, and returns each lifted or fetched thing once. It leaves out items that are set aside for the list's orders, and missing ones that were only fetched, and does nothing else. That it covers both `done` and `steps`, or just `done` with nothing set aside when a list is abandoned, is only tested.
 - Nothing is closed or returned before what it holds or blocks, however indirectly, and a box is closed before it's returned.
 
 Which item goes to which order (src/plan.stet, src/choose.stet and src/replacement.stet)

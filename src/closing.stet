@@ -3,12 +3,15 @@ import ./dig { Step }
 import ./garage { Garage, Position }
 
 // Each box that's opened is closed, and each thing that's taken out is returned unless it's
-// leaving. Nothing is done to a thing that's missing.
+// leaving. A missing item that was only fetched is in nobody's hands, so it isn't returned.
 spec fn undoes(garage: Garage, taken: [Step], items: [Position], step: Step) -> Bool {
   spot = garage.spots.get(step.at) else return false
-  spot.thing.problem is not some(:missing) and match step.action {
+  match step.action {
     :close => any earlier in taken { dig.opens(earlier, step.at) }
-    :return => not items.has(step.at) and any earlier in taken { dig.clears(earlier, step.at) }
+    :return => not items.has(step.at) and any earlier in taken {
+      dig.clears(earlier, step.at)
+        and (earlier.action is :lift or spot.thing.problem is not some(:missing))
+    }
     :lift | :open | :fetch => false
   }
 }
@@ -60,11 +63,10 @@ pub fn steps(garage: Garage, taken: [Step], items: [Position]) -> List<Step> {
       }
     }
 
-    if spot.thing.problem == :missing { continue }
     if is_taken.has(Step { action: :open, at }) { found.push(Step { action: :close, at }) }
-    if dig.is_cleared(is_taken, at) and not leaving.has(at) {
-      found.push(Step { action: :return, at })
-    }
+    is_out = is_taken.has(Step { action: :lift, at })
+      or (is_taken.has(Step { action: :fetch, at }) and spot.thing.problem != :missing)
+    if is_out and not leaving.has(at) { found.push(Step { action: :return, at }) }
   }
 
   found
