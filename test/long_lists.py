@@ -1,5 +1,5 @@
 #!/usr/bin/env python3
-"""The longest lists are ticked off, reported on and closed up, in garages at the quotas."""
+"""The longest lists are ticked off, abandoned, reported on and closed up, in garages at the quotas."""
 from lib.garages import ON_ORDER, THINGS, Garage, follow, ticks_of
 from lib.service import running
 
@@ -31,14 +31,25 @@ with running() as server:
     ticked = server.call("POST", f"{path}/done", ticks_of(steps))
     assert (ticked["done"], ticked["steps"], ticked["close_up"]) == (steps, [], picking["close_up"])
 
+    # Abandoning undoes every step, and the next list is the same.
+    assert names(server.call("DELETE", path)["close_up"]) == [
+        ("close" if action == "open" else "return", id) for action, id in reversed(names(steps))
+    ]
+    path = f"/lists/{server.call('POST', '/lists')['id']}"
+    server.call("POST", f"{path}/done", ticks_of(steps))
+
     spare = server.call("POST", "/things", {"kind": "stock", "sku": "P", "label": "spare"})["items"][0]
     reported = server.call("POST", f"{path}/problems", {"thing": items[0], "problem": "missing"})
     assert names(reported["steps"]) == [("fetch", spare["id"])]
+    assert server.call("POST", f"{path}/finish", status=409)["code"] == "not_fetched"
     reported = server.call("POST", f"{path}/problems", {"thing": items[1], "problem": "damaged"})
     assert reported["orders"] == [] and len(reported["put_back"]) == ON_ORDER
 
     server.call("POST", "/moves", {"things": tubs, "into": None})
     assert names(server.call("GET", path)["done"]) == [step for step in names(steps) if step[0] != "lift"]
+    server.call("POST", "/moves", {"things": items * 25, "into": None, "lifted": tubs})
+    assert names(server.call("GET", path)["done"]) == [step for step in names(steps) if step[0] == "open"]
+    server.call("POST", f"{path}/finish", {"orders": [1] * 340_000}, status=400)
     server.call("POST", f"{path}/finish")
 
     # The hardest choice: thousands of spares are each under a whole pile, and the last is a step nearer.

@@ -32,7 +32,9 @@ def work_a_day(garage, analyze):
     call("PUT", f"/things/{added}/blockers/{lowest}", {"how": "under"})
     call("PATCH", f"/things/{added}", {"label": "crate"})
     call("DELETE", f"/things/{added}/blockers/{lowest}")
-    call("DELETE", f"/lists/{call('POST', '/lists')['id']}")
+    picking = call("POST", "/lists")
+    call("POST", f"/lists/{picking['id']}/done", ticks_of(picking["steps"]))
+    call("DELETE", f"/lists/{picking['id']}")
     picking = call("POST", "/lists")
     call("POST", f"/lists/{picking['id']}/done", ticks_of(picking["steps"]))
     call("POST", f"/lists/{picking['id']}/problems", {"thing": 7, "problem": "missing"})
