@@ -104,6 +104,7 @@ A list that's under way (src/progress.stet and src/closing.stet), whatever has b
 - No step repeats one that's done, so no container is opened again. A fetched item isn't lifted.
 - Every unfetched item is still fetched, and each step that's left is one that those items need.
 - A tick is accepted if it's a repeat, or if it's one of the list's steps and earlier ticks have dug its thing out. Any other is refused, and then none is saved. Ticks change no thing or block. Refusing a tick of a thing that doesn't exist is only tested, as are the codes and the order of `done`.
+- A finish sells nothing until it has checked the list's replacements. That check passes just if each one that's still set aside has its fetch in `done`. Recording and finding which items are replacements is only tested.
 - Closing up closes each opened container once, and returns each lifted or fetched thing once. It leaves out items that are set aside for the list's orders, and missing ones that were only fetched, and does nothing else. That it covers both `done` and `steps`, or just `done` with nothing set aside when a list is abandoned, is only tested.
 - Nothing is closed or returned before what it holds or blocks, however indirectly, and a box is closed before it's returned.
 
@@ -128,7 +129,7 @@ Correcting a sku or a label (src/things.stet)
 - A correction that's refused saves nothing, and no correction changes a block, a tick, an order or a list.
 
 Taking turns
-- A move, a new list, ticks and a report ask for the garage's lock before they load the garage, and a correction does before it reads its thing. The lock itself, and its use by other changes, are only tested.
+- A move, a new list, ticks, a report, a finish and an abandoning ask for the garage's lock before they load the garage, and a correction does before it reads its thing. The lock itself, and its use by other changes, are only tested.
 
 **Checked on every call** that loads the garage: each thing is placed once, after its container and its blockers. If the rows had a loop, the request would fail instead of giving steps.
 
@@ -150,6 +151,7 @@ Taking turns
 - Which lifts and fetches a move or a block strikes from `done`.
 - What a report saves: the mark, the hold, a missing item leaving its stack, and an order going back to waiting. Finding and clearing marks.
 - That a corrected item counts as its new product everywhere, and that past sales and digging stay with the old one.
+- That no route which writes ignores a body.
 - The suggestions, the quotas, the limits on labels and skus, who may call what, and that a dismissed helper changes nothing more.
 
 NOTES.md has the decisions that the brief left open.
