@@ -1,9 +1,8 @@
-import ./sketch { garage_of, position_of }
+import ./sketch { garage_of, position_of, words_for }
 
 fn steps_for(phrases: [Str], wanted: [Str]) -> Text {
   drawn = garage_of(phrases)
-  found = steps(drawn, wanted.map(label => position_of(drawn, label)))
-  found.map(step => "{step.action.name} {drawn.spots[step.at].thing.label}").join(", ")
+  words_for(drawn, steps(drawn, wanted.map(label => position_of(drawn, label))))
 }
 
 test "both kinds of link are followed, at every level" {

@@ -154,7 +154,7 @@ test "a list isn't made, finished or abandoned, nor an order canceled, if it's s
 
     list = hal.post("/lists", `{}`)
     path = "/lists/{list.int_at("id")}"
-    expect list.status() == 201 and orders_in(list) == ids
+    expect list.status() == 201 and ids_in(list, "orders") == ids
     expect hal.post("{path}/finish", first_only).status() == 400
     expect hal.call("DELETE", path, first_only).status() == 400
     expect seller().call("DELETE", "/orders/{ids[0]}", `{"lines": []}`).status() == 400
@@ -188,10 +188,6 @@ fn cancel_the_cup() -> Trip {
   }
 }
 
-fn orders_in(list: Reply) -> List<Int> {
-  List.filled_by(list.int_at("orders.size"), i => list.int_at("orders.{i}.id"))
-}
-
 test "a list holds the item of a canceled order, even after a restart" {
   with_server(() => {
     trip = cancel_the_cup()
@@ -201,8 +197,7 @@ test "a list holds the item of a canceled order, even after a restart" {
     }
 
     expect is_refused(seller().post("/lists", ""), "nothing_to_pick")
-    expect scene.rows_in(seller().get("/shortages"), ["order_id", "sku", "wanted", "spare"])
-      == ["{trip.new_cup_order} CUP 1 0"]
+    expect scene.shortages() == ["{trip.new_cup_order} CUP 1 0"]
 
     (list, cup) = (seller().get("/lists/{trip.list}"), seller().get("/things/{trip.cup}"))
     expect steps_in(list) == "open tub, lift CUP, fetch PEN"
@@ -224,7 +219,8 @@ test "finishing tells the helper what to put back, which is then spare" {
     expect seller().get("/lists/{trip.list}").json_at("put_back") == "[]"
 
     next = seller().post("/lists", "")
-    expect orders_in(next) == [trip.new_cup_order] and steps_in(next) == "open tub, fetch CUP"
+    expect ids_in(next, "orders") == [trip.new_cup_order]
+      and steps_in(next) == "open tub, fetch CUP"
   })
 }
 
@@ -234,7 +230,7 @@ test "abandoning a list frees what it held" {
     expect seller().delete("/lists/{trip.list}").status() == 200
 
     next = seller().post("/lists", "")
-    expect orders_in(next) == [trip.pen_order, trip.new_cup_order]
+    expect ids_in(next, "orders") == [trip.pen_order, trip.new_cup_order]
     expect steps_in(next) == "open tub, fetch CUP, fetch PEN" and next.json_at("put_back") == "[]"
   })
 }

@@ -5,7 +5,9 @@ import keys
 import random
 import server/scenarios { Reply, kill, start }
 import server/test_db
-import ./scene { add_box, add_item, ids_in, seller, show_list, try_block, try_move, with_server }
+import ./scene {
+  Tick, add_box, add_item, ids_in, seller, show_list, ticks_in, try_block, try_move, with_server,
+}
 
 with scenarios
 with Keys, keys.KeyChecks = scene.fake_keys()
@@ -53,7 +55,6 @@ data ModelThing {
 data ModelBlock { blocked: Int, blocker: Int, how: How }
 data ModelMove is json.Json { things: List<Int>, into: Int?, lifted: List<Int> }
 data ModelCorrection is json.Json { sku: Text?, label: Text? }
-data ModelStep { action: Text, id: Int }
 data ModelLine { sku: Text, count: Int }
 data ModelOrder { id: Int, lines: List<ModelLine>, list: Int? = none, is_picked: Bool = false }
 
@@ -64,8 +65,8 @@ type Model {
   open_lists: List<Int> = [],
   sent_for: Map<Int, Int> = Map(),  // For each item, the last list that was told to fetch it.
   times_buried: Map<Text, Int> = Map(),
-  ticked: Map<Int, List<ModelStep>> = Map(),  // For each open list.
-  made_with: Set<(Int, Int)> = Set(),         // Each list, with each item that it had at first.
+  ticked: Map<Int, List<Tick>> = Map(),  // For each open list.
+  made_with: Set<(Int, Int)> = Set(),    // Each list, with each item that it had at first.
 
   // Each list, with each thing that the seller has set down since that list last took it out.
   set_down: Set<(Int, Int)> = Set(),
@@ -131,7 +132,7 @@ fn Model.pull_out(edit self, leaving: [Int]) {
 fn Model.remove(edit self, ids: [Int]) {
   @pull_out(ids)
   @things.retain(thing => not ids.has(thing.id))
-  for _, edit steps in @ticked { steps.retain(step => not ids.has(step.id)) }
+  for _, edit steps in @ticked { steps.retain(step => not ids.has(step.thing)) }
 }
 
 // The reply's status, or its code if it's a 409.
@@ -164,15 +165,15 @@ fn Model.record_place(edit self, ids: [Int]) {
 
 fn Model.strike(edit self, action: Str, ids: [Int]) {
   for _, edit steps in @ticked {
-    steps.retain(step => not (step.action == action and ids.has(step.id)))
+    steps.retain(step => not (step.action == action and ids.has(step.thing)))
   }
 }
 
 // Whatever is in `done`, these steps never reach past what the seller has set down in their way.
-fn Model.check_reach(self, list: Int, steps: [ModelStep]) {
+fn Model.check_reach(self, list: Int, steps: [Tick]) {
   for i, step in steps {
-    for blocker in @in_way(step.id).filter(id => @set_down.has((list, id))) {
-      expect steps[..i].any(earlier => earlier.id == blocker and earlier.action != "open")
+    for blocker in @in_way(step.thing).filter(id => @set_down.has((list, id))) {
+      expect steps[..i].any(earlier => earlier.thing == blocker and earlier.action != "open")
     }
   }
 }
@@ -301,8 +302,7 @@ fn Model.share_out(self) -> (List<Int>, List<Text>) {
 
 fn Model.make_list(edit self) {
   (filled, short) = @share_out()
-  shortages = scene.rows_in(seller().get("/shortages"), ["order_id", "sku", "wanted", "spare"])
-  expect shortages.sorted() == short.sorted()
+  expect scene.shortages().sorted() == short.sorted()
 
   list = seller().post("/lists", "")
   expect outcome(list) == if filled.is_empty() { "nothing_to_pick" } else { "201" }
@@ -313,10 +313,10 @@ fn Model.make_list(edit self) {
     if filled.has(order.id) { order.list = list.int_at("id") }
   }
 
-  for i, step in steps_at(list, "steps") {
+  for i, step in ticks_in(list) {
     if step.action != "fetch" { continue }
-    @set_aside(step.id, list.int_at("steps.{i}.thing.order_id"), list.int_at("id"))
-    @made_with.add((list.int_at("id"), step.id))
+    @set_aside(step.thing, list.int_at("steps.{i}.thing.order_id"), list.int_at("id"))
+    @made_with.add((list.int_at("id"), step.thing))
   }
 
   @follow(list)
@@ -332,36 +332,27 @@ fn Model.set_aside(edit self, item: Int, order: Int, list: Int) {
   @sent_for[item] = list
 }
 
-fn steps_at(list: Reply, field: Str) -> List<ModelStep> {
-  List.filled_by(list.int_at("{field}.size"), i => {
-    ModelStep {
-      action: list.text_at("{field}.{i}.action"),
-      id: list.int_at("{field}.{i}.thing.id"),
-    }
-  })
-}
-
 // The items that are set aside for a list's orders.
 fn Model.items_of(self, list: Int) -> List<ModelThing> {
   @things.filter(thing => @orders.any(order => thing.order == order.id and order.list == list))
 }
 
-fn Model.done(self, list: Int) -> List<ModelStep> { copy @ticked.get(list) else [] }
+fn Model.done(self, list: Int) -> List<Tick> { copy @ticked.get(list) else [] }
 
 fn Model.has_done(self, list: Int, action: Str, id: Int) -> Bool {
-  @done(list).has(ModelStep { action, id })
+  @done(list).has(Tick { action, thing: id })
 }
 
 // What a list's unfetched items need, less what's done. A fetched item is out of the way.
-fn Model.left(self, list: Int) -> Set<ModelStep> {
+fn Model.left(self, list: Int) -> Set<Tick> {
   unfetched = @items_of(list).map(item => item.id).filter(id => not @has_done(list, "fetch", id))
-  var needed = Set<ModelStep>()
+  var needed = Set<Tick>()
   for item in unfetched {
-    needed.add(ModelStep { action: "fetch", id: item })
-    for id in @chain(item)[1..] { needed.add(ModelStep { action: "open", id }) }
+    needed.add(Tick { action: "fetch", thing: item })
+    for id in @chain(item)[1..] { needed.add(Tick { action: "open", thing: id }) }
     for id in @in_way(item) {
       if unfetched.has(id) or @has_done(list, "fetch", id) { continue }
-      needed.add(ModelStep { action: "lift", id })
+      needed.add(Tick { action: "lift", thing: id })
     }
   }
 
@@ -369,18 +360,18 @@ fn Model.left(self, list: Int) -> Set<ModelStep> {
 }
 
 // Whether these steps have cleared all that's in a thing's way, and opened all that it's inside.
-fn Model.is_dug_out(self, id: Int, by: [ModelStep]) -> Bool {
-  @in_way(id).all(blocker => by.any(step => step.id == blocker and step.action != "open"))
-    and @chain(id)[1..].all(box => by.has(ModelStep { action: "open", id: box }))
+fn Model.is_dug_out(self, id: Int, by: [Tick]) -> Bool {
+  @in_way(id).all(blocker => by.any(step => step.thing == blocker and step.action != "open"))
+    and @chain(id)[1..].all(box => by.has(Tick { action: "open", thing: box }))
 }
 
-fn Model.tick(edit self, list: Int, steps: [ModelStep]) {
+fn Model.tick(edit self, list: Int, steps: [Tick]) {
   var after = copy self, expected = "200"
   for step in steps {
     if after.done(list).has(step) { continue }
     if not after.left(list).has(step) {
       expected = "not_a_step"
-    } else if not after.is_dug_out(step.id, after.done(list)) {
+    } else if not after.is_dug_out(step.thing, after.done(list)) {
       expected = "blocked"
     }
 
@@ -388,14 +379,14 @@ fn Model.tick(edit self, list: Int, steps: [ModelStep]) {
     after.ticked.get_or_insert(list, []).push(step)
   }
 
-  reply = scene.try_ticks(list, steps.map(step => (step.action[..], step.id)))
+  reply = scene.send_ticks(list, steps)
   expect outcome(reply) == expected
   if expected != "200" { return }
 
   new = after.done(list).filter(step => not @done(list).has(step))
   @check_reach(list, new)
   for step in new.filter(each => each.action != "open") {
-    _ = @set_down.swap_remove((list, step.id))
+    _ = @set_down.swap_remove((list, step.thing))
   }
 
   @ticked = after.ticked
@@ -459,20 +450,20 @@ fn Model.report(edit self, list: Int, item: ModelThing, problem: Problem) {
 
 // Checks each step as a helper would find it, and that each order then has what it asked for.
 fn Model.follow(self, list: Reply) {
-  (id, steps) = (list.int_at("id"), steps_at(list, "steps"))
+  (id, steps) = (list.int_at("id"), ticks_in(list))
   @check_reach(id, steps)
-  expect steps_at(list, "done") == @done(id) and Set.of(steps) == @left(id)
+  expect ticks_in(list, "done") == @done(id) and Set.of(steps) == @left(id)
 
   var taken = @done(id)
   for step in steps {
-    expect @things.any(thing => thing.id == step.id) and @is_dug_out(step.id, taken)
+    expect @things.any(thing => thing.id == step.thing) and @is_dug_out(step.thing, taken)
     expect not taken.has(step)
-    expect step.action == "open" or not taken.has(ModelStep { action: "fetch", id: step.id })
+    expect step.action == "open" or not taken.has(Tick { action: "fetch", thing: step.thing })
     taken.push(step)
   }
 
   items = @items_of(id)
-  expect items.all(item => taken.has(ModelStep { action: "fetch", id: item.id }))
+  expect items.all(item => taken.has(Tick { action: "fetch", thing: item.id }))
   listed = @orders.filter(order => order.list == id)
   expect items.size == listed.sum(order => order.lines.sum(line => line.count))
   for order in listed {
@@ -483,26 +474,26 @@ fn Model.follow(self, list: Reply) {
 
   if @done(id).is_empty() { expect steps.size == @steps_for(items.map(item => item.id)) }
   expect list.json_at("put_back") == @put_back(id)
-  @close_up(steps_at(list, "close_up"), taken, items.map(item => item.id))
+  @close_up(ticks_in(list, "close_up"), taken, items.map(item => item.id))
 }
 
 // Checks that closing up leaves nothing out, and covers nothing that's still to be dealt with.
-fn Model.close_up(self, closing: [ModelStep], taken: [ModelStep], items: [Int]) {
+fn Model.close_up(self, closing: [Tick], taken: [Tick], items: [Int]) {
   missing = @things.filter(thing => thing.problem == :missing).map(thing => thing.id)
   to_undo = taken.filter(step => {
-    not items.has(step.id) and not (step.action == "fetch" and missing.has(step.id))
+    not items.has(step.thing) and not (step.action == "fetch" and missing.has(step.thing))
   })
 
   expected = Set.of(to_undo.map(step => {
-    ModelStep { action: if step.action == "open" { "close" } else { "return" }, id: step.id }
+    Tick { action: if step.action == "open" { "close" } else { "return" }, thing: step.thing }
   }))
 
   expect Set.of(closing) == expected and closing.size == expected.size
   for i, step in closing {
     for later in closing[i + 1..] {
-      expect not @chain(later.id)[1..].has(step.id)
+      expect not @chain(later.thing)[1..].has(step.thing)
       if step.action == "return" {
-        expect later.id != step.id and not @in_way(later.id).has(step.id)
+        expect later.thing != step.thing and not @in_way(later.thing).has(step.thing)
       }
     }
   }
@@ -539,7 +530,7 @@ fn Model.abandon(edit self, id: Int) {
   // Nothing is sold, so all that's been done has to be undone.
   reply = seller().delete("/lists/{id}")
   expect reply.status() == 200
-  @close_up(steps_at(reply, "close_up"), @done(id), items: [])
+  @close_up(ticks_in(reply, "close_up"), @done(id), items: [])
 
   for order in @orders.filter(each => each.list == id) { @release(order.id) }
   @close(id)
@@ -634,12 +625,12 @@ fn Model.act(edit self, action: Action, turn: Int) {
     :make_list => @make_list()
     :tick_first(n, count) => {
       list = pick(@open_lists, n) else return
-      @tick(list, steps_at(show_list(list), "steps").first_items(count))
+      @tick(list, ticks_in(show_list(list)).first_items(count))
     }
     :tick_any(n, picks) => {
       list = pick(@open_lists, n) else return
-      stray = @things.map(thing => ModelStep { action: ["lift", "open"][n % 2], id: thing.id })
-      choices = steps_at(show_list(list), "steps") + @done(list) + stray.last_items(2)
+      stray = @things.map(thing => Tick { action: ["lift", "open"][n % 2], thing: thing.id })
+      choices = ticks_in(show_list(list)) + @done(list) + stray.last_items(2)
       @tick(list, picks.filter_map(each => pick(choices, each)))
     }
     :report(n, which, problem) => {

@@ -9,10 +9,6 @@ import ./scene {
 with scenarios
 with Keys, keys.KeyChecks = scene.fake_keys()
 
-fn put_back_in(reply: Reply) -> List<Int> {
-  List.filled_by(reply.int_at("put_back.size"), i => reply.int_at("put_back.{i}.id"))
-}
-
 // Mug B is in a tub that's alone on the floor. Mug C, which is returned, is beside A.
 fn add_spares(usual: UsualList) -> Int {
   _ = add_mug("B", add_box("green"))
@@ -30,7 +26,7 @@ test "a damaged mug's order gets the spare that leaves the fewest steps" {
     list = try_report(usual.id, usual.a, "damaged", hal)
     expect list.status() == 200 and list.body == show_list(usual.id).body
     expect steps_in(list) == if has_ticked { "fetch C" } else { "open green, fetch B" }
-    expect put_back_in(list) == [usual.a] and list.text_at("put_back.0.problem") == "damaged"
+    expect ids_in(list, "put_back") == [usual.a] and list.text_at("put_back.0.problem") == "damaged"
     expect list.json_at("put_back.0.order_id") == "null"
       and list.int_at("put_back.0.held_by") == usual.id
     expect is_refused(try_report(usual.id, usual.a, "damaged", hal), "not_on_list")
@@ -46,7 +42,7 @@ test "a marked mug isn't spare, even after its list is over, until the seller cl
     expect try_ticks(usual.id, [("fetch", c)], hal).status() == 200
 
     finished = hal.post("/lists/{usual.id}/finish", "")
-    expect finished.status() == 200 and put_back_in(finished) == [usual.a]
+    expect finished.status() == 200 and ids_in(finished, "put_back") == [usual.a]
     expect hal.get("/things/{c}").status() == 404
     for field in ["done", "steps", "close_up"] { expect steps_in(show_list(usual.id), field) == "" }
     expect is_refused(try_ticks(usual.id, [("lift", usual.red)], hal), "finished")
@@ -99,7 +95,7 @@ test "a missing mug that turns up is still held, and has to be put back" {
     ticks = [("lift", usual.red), ("open", usual.blue), ("fetch", usual.a)]
     expect try_ticks(usual.id, ticks).status() == 200
     list = try_report(usual.id, usual.a, "missing")
-    expect put_back_in(list) == [] and steps_in(list, "close_up") == "close blue, return red"
+    expect ids_in(list, "put_back") == [] and steps_in(list, "close_up") == "close blue, return red"
 
     for _ in 0..2 {
       expect seller().delete("/things/{usual.a}/problem").status() == 204
@@ -107,7 +103,7 @@ test "a missing mug that turns up is still held, and has to be put back" {
 
     expect seller().delete("/things/99/problem").status() == 404
     found = show_list(usual.id)
-    expect put_back_in(found) == [usual.a] and found.json_at("put_back.0.problem") == "null"
+    expect ids_in(found, "put_back") == [usual.a] and found.json_at("put_back.0.problem") == "null"
     expect steps_in(found, "close_up") == "return A, close blue, return red"
     expect shortages() == ["{usual.order} MUG 1 0"]
   })
@@ -124,10 +120,11 @@ test "an order with no spare goes back to waiting, and keeps its turn" {
     list = try_report(id, pen, "missing")
     expect ids_in(seller().get("/orders?status=waiting")) == [x]
     expect list.json_at("orders") == "[]" and steps_in(list) == ""
-    expect put_back_in(list) == [cup] and steps_in(list, "close_up") == "return CUP, close tub"
+    expect ids_in(list, "put_back") == [cup]
+      and steps_in(list, "close_up") == "return CUP, close tub"
     expect shortages() == ["{x} CUP 1 0", "{x} PEN 1 0"]
 
-    expect put_back_in(seller().post("/lists/{id}/finish", "")) == [cup]
+    expect ids_in(seller().post("/lists/{id}/finish", ""), "put_back") == [cup]
     _ = order("Y", [("CUP", 1), ("PEN", 1)])
     new_pen = add_item("PEN")
     next = seller().post("/lists", "")
@@ -174,7 +171,7 @@ test "a lifted cup is still returned after another list's helper reports it miss
     second = seller().post("/lists", "").int_at("id")
     expect try_ticks(second, [("open", tub)]).status() == 200
     reported = try_report(second, cup, "missing")
-    expect steps_in(reported, "close_up") == "close tub" and put_back_in(reported) == []
+    expect steps_in(reported, "close_up") == "close tub" and ids_in(reported, "put_back") == []
     expect steps_in(show_list(first)) == "fetch PEN"
     expect steps_in(show_list(first), "close_up") == "return CUP, close tub"
     expect steps_in(seller().delete("/lists/{first}"), "close_up") == "return CUP, close tub"
@@ -285,7 +282,7 @@ test "a replacement isn't sold until its fetch is ticked, even after a restart" 
     expect is_refused(hal.post(finish, ""), "not_fetched")
     expect try_ticks(usual.id, [("fetch", b)], hal).status() == 200
     finished = hal.post(finish, "")
-    expect finished.status() == 200 and put_back_in(finished) == [usual.a]
+    expect finished.status() == 200 and ids_in(finished, "put_back") == [usual.a]
     expect hal.get("/things/{b}").status() == 404
     expect hal.get("/orders/{usual.order}").text_at("status") == "picked"
   })
@@ -302,7 +299,7 @@ test "a replacement holds up a list with no ticks, until its order is canceled" 
 
     expect seller().delete("/orders/{for_mug}").status() == 204
     finished = hal.post("/lists/{id}/finish", "")
-    expect finished.status() == 200 and put_back_in(finished) == [a, b]
+    expect finished.status() == 200 and ids_in(finished, "put_back") == [a, b]
     expect hal.get("/things/{hat}").status() == 404
   })
 }

@@ -55,11 +55,18 @@ pub fn block(blocked: Int, how: Str, blocker: Int) {
   expect try_block(blocked, how, blocker).status() == 200
 }
 
-// Gives some fields of each of a page's items, with spaces between them.
-pub fn rows_in(page: Reply, fields: [Str]) -> List<Text> {
-  List.filled_by(page.int_at("items.size"), i => {
-    fields.map(field => page.text_at("items.{i}.{field}")).join(" ")
-  })
+// The path to each entry of a list in a reply, such as "steps.0" and "steps.1".
+fn paths_in(reply: Reply, list: Str) -> List<Text> {
+  List.filled_by(reply.int_at("{list}.size"), i => "{list}.{i}")
+}
+
+pub fn ids_in(reply: Reply, list: Str = "items") -> List<Int> {
+  paths_in(reply, list).map(path => reply.int_at("{path}.id"))
+}
+
+// Gives some fields of each entry, with spaces between them.
+pub fn rows_in(reply: Reply, fields: [Str], list: Str = "items") -> List<Text> {
+  paths_in(reply, list).map(path => fields.map(field => reply.text_at("{path}.{field}")).join(" "))
 }
 
 // Each is like "3 under 4".
@@ -90,19 +97,30 @@ pub fn shortages() -> List<Text> {
   rows_in(seller().get("/shortages"), ["order_id", "sku", "wanted", "spare"])
 }
 
-pub fn steps_in(reply: Reply, field: Str = "steps") -> Text {
-  steps = List.filled_by(reply.int_at("{field}.size"), i => {
-    reply.text_at("{field}.{i}.action") + " " + reply.text_at("{field}.{i}.thing.label")
-  })
+// Gives steps in words, such as "lift red, open blue".
+pub fn steps_in(reply: Reply, list: Str = "steps") -> Text {
+  rows_in(reply, ["action", "thing.label"], list).join(", ")
+}
 
-  steps.join(", ")
+// A step as a helper ticks it.
+pub data Tick { action: Text, thing: Int }
+pub Tick is json.Json
+
+pub fn ticks_in(reply: Reply, list: Str = "steps") -> List<Tick> {
+  paths_in(reply, list).map(path => {
+    Tick { action: reply.text_at("{path}.action"), thing: reply.int_at("{path}.thing.id") }
+  })
 }
 
 pub fn show_list(id: Int) -> Reply { seller().get("/lists/{id}") }
 
+pub fn send_ticks(list: Int, ticks: [Tick], by: TestClient = seller()) -> Reply {
+  by.post("/lists/{list}/done", json.object().put("steps", ticks).finish())
+}
+
+// Takes ticks that are written out, such as ("lift", red).
 pub fn try_ticks(list: Int, ticks: [(Str, Int)], by: TestClient = seller()) -> Reply {
-  steps = ticks.map(((action, id)) => json.object().put("action", action).put("thing", id).finish())
-  by.post("/lists/{list}/done", `{"steps":[` + steps.join(",") + "]}")
+  send_ticks(list, ticks.map(((action, thing)) => Tick { action, thing }), by)
 }
 
 pub fn try_report(list: Int, item: Int, problem: Str, by: TestClient = seller()) -> Reply {
@@ -124,10 +142,6 @@ pub fn usual_list() -> UsualList {
   list = seller().post("/lists", "")
   expect steps_in(list) == "lift red, open blue, fetch A"
   UsualList { id: list.int_at("id"), order: for_mug, red, blue, a }
-}
-
-pub fn ids_in(page: Reply) -> List<Int> {
-  List.filled_by(page.int_at("items.size"), i => page.int_at("items.{i}.id"))
 }
 
 // Writes to the database directly, as no route would.

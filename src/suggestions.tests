@@ -85,9 +85,7 @@ test "marked items aren't suggested" {
       list = scene.try_report(list.int_at("id"), list.int_at("steps.2.thing.id"), "damaged")
     }
 
-    ticks =
-      List.filled_by(3, i => (["lift", "open", "fetch"][i], list.int_at("steps.{i}.thing.id")))
-    expect scene.try_ticks(list.int_at("id"), ticks).status() == 200
+    expect scene.send_ticks(list.int_at("id"), scene.ticks_in(list)).status() == 200
     expect seller().post("/lists/{list.int_at("id")}/finish", "").status() == 200
     expect seller().get("/suggestions").int_at("items.0.move.things.size") == 2
   })
