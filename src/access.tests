@@ -3,8 +3,8 @@ import server/access_test { Customer }
 import server/request_search
 import server/scenarios
 import ./scene {
-  add_box, add_item, block, hire, order, seller, try_correction, try_move, try_report, try_ticks,
-  with_server,
+  add_box, add_item, block, finish_list, hire, order, seller, send_ticks, ticks_in, try_correction,
+  try_list, try_move, try_report, with_server,
 }
 
 with scenarios
@@ -20,15 +20,14 @@ fn set_up(name: Str) -> Customer {
   expect try_move([mugs[0]], top, [top]).status() == 204
   for day in 0..2 {
     _ = order("{name} {day}", [("MUG", 1)])
-    list = helper.post("/lists", "")
-    (id, last) = (list.int_at("id"), list.int_at("steps.size") - 1)
-    first = (list.text_at("steps.0.action"), list.int_at("steps.0.thing.id"))
-    expect try_ticks(id, [(first.0[..], first.1)], helper).status() == 200
+    list = try_list(helper)
+    (id, steps) = (list.int_at("id"), ticks_in(list))
+    expect send_ticks(id, steps[..1], helper).status() == 200
     if day == 1 {
-      expect try_report(id, list.int_at("steps.{last}.thing.id"), "damaged", helper).status() == 200
+      expect try_report(id, steps[steps.size - 1].thing, "damaged", helper).status() == 200
     }
 
-    if day == 0 { expect helper.post("/lists/{id}/finish", "").status() == 200 }
+    if day == 0 { finish_list(id, helper) }
   }
 
   _ = order("{name} waits", [("MUG", 1)])

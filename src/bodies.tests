@@ -2,7 +2,7 @@
 import keys
 import server/scenarios { served_routes }
 import server/test_db
-import ./scene { add_box, add_item, block, hire, order, seller, with_server }
+import ./scene { add_box, add_item, block, hire, new_list, order, seller, with_server }
 
 with scenarios
 with Keys, keys.KeyChecks = scene.fake_keys()
@@ -11,7 +11,7 @@ with Keys, keys.KeyChecks = scene.fake_keys()
 fn set_up() {
   block(add_item("MUG"), "under", add_box("lid"))
   _ = (add_item("HAT"), order("listed", [("HAT", 1)]))
-  expect hire("hal").post("/lists", "").status() == 201
+  _ = new_list(hire("hal"))
   _ = order("waiting", [("MUG", 1)])
 }
 

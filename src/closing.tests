@@ -1,6 +1,9 @@
 import keys
 import server/scenarios
-import ./scene { add_box, block, seller, show_list, steps_in, try_ticks, usual_list, with_server }
+import ./scene {
+  add_box, block, finish_list, new_list, seller, send_ticks, show_list, steps_in, try_ticks,
+  usual_list, with_server,
+}
 import ./sketch { garage_of, position_of, steps_of, words_for }
 
 fn closing_after(phrases: [Str], taken: Str, items: [Str] = []) -> Text {
@@ -37,11 +40,11 @@ test "a list says how to close up, which isn't ticked, until it's finished"
       expect scene.is_refused(try_ticks(usual.id, [tick]), "not_a_step")
     }
 
-    expect try_ticks(usual.id, [("lift", usual.red)]).status() == 200
+    usual.tick_first(1)
     block(usual.red, "behind", add_box("bike"))
     expect steps_in(show_list(usual.id), "close_up") == "close blue, return red, return bike"
 
-    expect seller().post("/lists/{usual.id}/finish", "").status() == 200
+    finish_list(usual.id)
     expect steps_in(show_list(usual.id), "close_up") == ""
   })
 }
@@ -50,15 +53,14 @@ test "abandoning a list says how to undo what's been ticked, and nothing else"
     with scenarios, Keys, keys.KeyChecks = scene.fake_keys() {
   with_server(() => {
     usual = usual_list()
-    ticks = [("lift", usual.red), ("open", usual.blue), ("fetch", usual.a)]
     var id = usual.id
     for (count, closing) in [(3, "return A, close blue, return red"), (1, "return red"), (0, "")] {
-      expect try_ticks(id, ticks[..count]).status() == 200
+      expect send_ticks(id, usual.steps[..count]).status() == 200
       abandoned = seller().delete("/lists/{id}")
       expect abandoned.status() == 200 and steps_in(abandoned, "close_up") == closing
       expect seller().get("/orders/{usual.order}").text_at("status") == "waiting"
       expect show_list(id).status() == 404
-      id = seller().post("/lists", "").int_at("id")
+      id = new_list()
     }
   })
 }

@@ -4,7 +4,9 @@ import sql
 import server/scenarios
 import server/test_db
 import ./main
-import ./scene { add_box, add_item, block, order, seller, with_server, write_sql }
+import ./scene {
+  add_box, add_item, block, finish_list, new_list, order, seller, with_server, write_sql,
+}
 
 with scenarios
 with Keys, keys.KeyChecks = scene.fake_keys()
@@ -56,7 +58,7 @@ test "an order has items just while it's listed, and only of its own products" {
   with_server(() => {
     (mug, hat, pen) = (add_item("MUG"), add_item("HAT"), add_item("PEN"))
     listed = order("A1", [("MUG", 1)])
-    list = seller().post("/lists", "").int_at("id")
+    list = new_list()
     waiting = order("A2", [("HAT", 1)])
 
     expect refuser("update thing set order_id = {listed} where id = {pen}") == "was_ordered"
@@ -76,7 +78,7 @@ test "an order has items just while it's listed, and only of its own products" {
 test "an item can't become another product while it's set aside" {
   with_server(() => {
     (mug, _, _) = (add_item("MUG"), add_item("HAT"), order("A1", [("MUG", 1), ("HAT", 1)]))
-    expect seller().post("/lists", "").status() == 201
+    _ = new_list()
     expect refuser("update thing set sku = 'PEN' where id = {mug}") == "was_ordered"
     expect refuser("update thing set sku = 'HAT' where id = {mug}")
       == "order_gets_what_it_asked_for"
@@ -86,7 +88,7 @@ test "an item can't become another product while it's set aside" {
 test "only an open list holds an item, and no order can have it meanwhile" {
   with_server(() => {
     (tub, mug, _) = (add_box("tub"), add_item("MUG"), order("A1", [("MUG", 1)]))
-    list = seller().post("/lists", "").int_at("id")
+    list = new_list()
     expect seller().delete("/orders/1").status() == 204
     waiting = order("A2", [("MUG", 1)])
 
@@ -97,7 +99,7 @@ test "only an open list holds an item, and no order can have it meanwhile" {
     expect refuser("delete from picking_list") == "held_by_list"
     expect refuser("update picking_list set finished_at = now()") == "finished_list_holds_nothing"
 
-    expect seller().post("/lists/{list}/finish", "").status() == 200
+    finish_list(list)
     expect refuser("update thing set held_by = {list} where id = {mug}")
       == "finished_list_holds_nothing"
   })
@@ -111,7 +113,7 @@ test "no order has a marked item, and no step is ticked twice" {
         == "only_unordered_stock_is_marked"
     }
 
-    expect scene.try_ticks(usual.id, [("lift", usual.red)]).status() == 200
+    usual.tick_first(1)
     expect refuser("insert into tick select id + 1, list_id, action, thing from tick")
       == "ticked_once"
 
@@ -209,7 +211,7 @@ test "a list that was open before items could be held holds those of an order th
   test_db.run(main.main, Migrations.steps[..14], inserts: open_list, () => {
     expect seller().get("/lists/1").json_at("steps.0.thing.held_by") == "null"
     expect seller().delete("/orders/1").status() == 204
-    expect seller().post("/lists/1/finish", "").text_at("put_back.0.label") == "mug"
+    expect scene.try_finish(1).text_at("put_back.0.label") == "mug"
   })
 }
 
@@ -226,7 +228,7 @@ test "a replacement that was made before they were recorded needs no tick" {
     "insert into thing (kind, label, sku, held_by, problem) values ('stock', 'A', 'MUG', 1, 'damaged')",
   ]
   test_db.run(main.main, Migrations.steps[..18], inserts: open_list + reported, () => {
-    expect seller().post("/lists/1/finish", "").text_at("put_back.0.label") == "A"
+    expect scene.try_finish(1).text_at("put_back.0.label") == "A"
     expect seller().get("/things/1").status() == 404
   })
 }

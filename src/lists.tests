@@ -2,8 +2,8 @@ import keys
 import tasks
 import server/scenarios { Reply, kill, start }
 import ./scene {
-  add_box, add_item, block, blocks_of, hire, ids_in, is_refused, order, seller, steps_in, try_move,
-  with_server,
+  add_box, add_item, block, blocks_of, finish_list, hire, ids_in, is_refused, new_list, order,
+  pen_under_cup, seller, steps_in, try_finish, try_list, try_move, with_server,
 }
 
 with scenarios
@@ -16,12 +16,12 @@ test "one list fetches every waiting order, and says which item is whose" {
     _ = [add_item("MUG", top), add_item("HAT", bottom), add_item("MUG", bottom)]
     (first, second) = (order("A1", [("HAT", 1)]), order("A2", [("MUG", 1)]))
 
-    list = hire("hal").post("/lists", "")
+    list = try_list(hire("hal"))
     expect list.status() == 201 and steps_in(list) == "lift top, open bottom, fetch HAT, fetch MUG"
     expect list.int_at("steps.2.thing.order_id") == first
     expect list.int_at("steps.3.thing.order_id") == second
     expect ids_in(seller().get("/orders?status=listed")) == [first, second]
-    expect is_refused(seller().post("/lists", ""), "nothing_to_pick")
+    expect is_refused(try_list(), "nothing_to_pick")
   })
 }
 
@@ -29,7 +29,7 @@ test "a list's steps follow the garage when it's restacked" {
   with_server(() => {
     (tub, crate) = (add_box("tub"), add_box("crate"))
     _ = (add_item("MUG", tub), order("A1", [("MUG", 1)]))
-    id = seller().post("/lists", "").int_at("id")
+    id = new_list()
 
     expect try_move([tub], crate).status() == 204
     block(crate, "behind", add_box("bike"))
@@ -40,21 +40,21 @@ test "a list's steps follow the garage when it's restacked" {
 test "an item isn't spare again until its list is over, even if its order is canceled" {
   with_server(() => {
     (mug, first) = (add_item("MUG"), order("A1", [("MUG", 1)]))
-    id = seller().post("/lists", "").int_at("id")
+    id = new_list()
     second = order("A2", [("MUG", 1)])
-    expect is_refused(seller().post("/lists", ""), "nothing_to_pick")
+    expect is_refused(try_list(), "nothing_to_pick")
     expect is_refused(seller().delete("/things/{mug}"), "set_aside")
 
     expect seller().delete("/lists/{id}").status() == 200
     expect ids_in(seller().get("/orders?status=waiting")) == [first, second]
-    again = seller().post("/lists", "")
+    again = try_list()
     expect again.int_at("steps.0.thing.order_id") == first
 
     expect seller().delete("/orders/{first}").status() == 204
     expect steps_in(seller().get("/lists/{again.int_at("id")}")) == ""
-    expect is_refused(seller().post("/lists", ""), "nothing_to_pick")
-    expect seller().post("/lists/{again.int_at("id")}/finish", "").status() == 200
-    expect seller().post("/lists", "").int_at("steps.0.thing.order_id") == second
+    expect is_refused(try_list(), "nothing_to_pick")
+    finish_list(again.int_at("id"))
+    expect try_list().int_at("steps.0.thing.order_id") == second
   })
 }
 
@@ -62,7 +62,7 @@ test "when helpers ask for a list at once, only one is sent for the item" {
   with_server(() => {
     helpers = [hire("hal"), hire("ida"), hire("jo")]
     _ = (add_item("MUG"), order("A1", [("MUG", 1)]), order("A2", [("MUG", 1)]))
-    statuses = tasks.map_index(3, i => helpers[i].post("/lists", "").status())
+    statuses = tasks.map_index(3, i => try_list(helpers[i]).status())
     expect statuses.sorted() == [201, 409, 409]
   })
 }
@@ -71,8 +71,8 @@ test "a helper whose reply was lost gets the same list on a retry" {
   with_server(() => {
     hal = hire("hal").with_header("idempotency-key", "monday")
     _ = (add_item("MUG"), order("A1", [("MUG", 1)]))
-    _ = simulate(only: [:lost_reply], () => hal.post("/lists", ""))
-    expect steps_in(hal.post("/lists", "")) == "fetch MUG"
+    _ = simulate(only: [:lost_reply], () => try_list(hal))
+    expect steps_in(try_list(hal)) == "fetch MUG"
     expect hal.get("/lists?open=true").int_at("items.size") == 1
   })
 }
@@ -81,7 +81,7 @@ test "the database refuses to take an item from its order, or to give an order m
   with_server(() => {
     mugs = [add_item("MUG"), add_item("MUG"), add_item("MUG")]
     ids = [order("A1", [("MUG", 1)]), order("A2", [("MUG", 1)])]
-    expect seller().post("/lists", "").status() == 201
+    _ = new_list()
 
     expect scene.write_sql("update thing set order_id = {ids.sum()} - order_id") fails _
     expect scene.write_sql("update thing set order_id = {ids[0]} where id = {mugs[2]}") fails _
@@ -96,14 +96,14 @@ test "finishing a list removes its items for good, and closes up their stacks" {
     block(mug, "under", top)
     block(bottom, "under", mug)
     (hal, first) = (hire("hal"), order("A1", [("MUG", 1)]))
-    id = hal.post("/lists", "").int_at("id")
-    expect hal.post("/lists/{id}/finish", "").status() == 200
+    id = new_list(hal)
+    finish_list(id, hal)
 
     expect ids_in(hal.get("/things")) == [top, bottom]
       and blocks_of(top) == ["{bottom} under {top}"]
     expect hal.get("/orders/{first}").text_at("status") == "picked"
     expect steps_in(hal.get("/lists/{id}")) == "" and ids_in(hal.get("/lists?open=false")) == [id]
-    expect is_refused(hal.post("/lists/{id}/finish", ""), "finished")
+    expect is_refused(try_finish(id, hal), "finished")
     expect is_refused(hal.delete("/lists/{id}"), "finished")
     expect is_refused(seller().delete("/orders/{first}"), "picked")
 
@@ -115,7 +115,7 @@ test "finishing a list removes its items for good, and closes up their stacks" {
 test "a list that's finished and abandoned at once is only one or the other" {
   with_server(() => {
     (mug, first) = (add_item("MUG"), order("A1", [("MUG", 1)]))
-    id = seller().post("/lists", "").int_at("id")
+    id = new_list()
     calls = [("POST", "/lists/{id}/finish"), ("DELETE", "/lists/{id}")]
     statuses = simulate(only: [], () => {
       tasks.map_index(2, i => seller().call(calls[i].0, calls[i].1, "").status())
@@ -134,13 +134,13 @@ test "an order that's short waits, and is listed once there's stock" {
   with_server(() => {
     _ = add_item("MUG")
     id = order("A1", [("MUG", 2)])
-    expect is_refused(seller().post("/lists", ""), "nothing_to_pick")
+    expect is_refused(try_list(), "nothing_to_pick")
     expect seller().get("/shortages").json_at("items")
       == `[{"order_id":1,"sku":"MUG","wanted":2,"spare":1}]`
 
     _ = add_item("MUG")
     expect seller().get("/shortages").int_at("items.size") == 0
-    expect seller().post("/lists", "").int_at("orders.0.id") == id
+    expect try_list().int_at("orders.0.id") == id
   })
 }
 
@@ -170,11 +170,9 @@ data Trip { list: Int, tub: Int, cup: Int, pen: Int, pen_order: Int, new_cup_ord
 // The cup's order is canceled while the helper is out, and a new one is entered under its
 // reference.
 fn cancel_the_cup() -> Trip {
-  tub = add_box("tub")
-  (cup, pen) = (add_item("CUP", tub), add_item("PEN", tub))
-  block(pen, "under", cup)
+  (tub, cup, pen) = pen_under_cup()
   (cup_order, pen_order) = (order("A", [("CUP", 1)]), order("B", [("PEN", 1)]))
-  list = seller().post("/lists", "")
+  list = try_list()
   expect steps_in(list) == "open tub, fetch CUP, fetch PEN"
 
   expect seller().delete("/orders/{cup_order}").status() == 204
@@ -196,7 +194,7 @@ test "a list holds the item of a canceled order, even after a restart" {
       start([])
     }
 
-    expect is_refused(seller().post("/lists", ""), "nothing_to_pick")
+    expect is_refused(try_list(), "nothing_to_pick")
     expect scene.shortages() == ["{trip.new_cup_order} CUP 1 0"]
 
     (list, cup) = (seller().get("/lists/{trip.list}"), seller().get("/things/{trip.cup}"))
@@ -210,7 +208,7 @@ test "finishing tells the helper what to put back, which is then spare" {
   with_server(() => {
     trip = cancel_the_cup()
     held = seller().get("/things/{trip.cup}").body
-    finished = hire("hal").post("/lists/{trip.list}/finish", "")
+    finished = try_finish(trip.list, hire("hal"))
     expect finished.status() == 200 and finished.body == `{"put_back":[` + held + "]}"
 
     cup = seller().get("/things/{trip.cup}")
@@ -218,7 +216,7 @@ test "finishing tells the helper what to put back, which is then spare" {
     expect seller().get("/things/{trip.pen}").status() == 404
     expect seller().get("/lists/{trip.list}").json_at("put_back") == "[]"
 
-    next = seller().post("/lists", "")
+    next = try_list()
     expect ids_in(next, "orders") == [trip.new_cup_order]
       and steps_in(next) == "open tub, fetch CUP"
   })
@@ -229,7 +227,7 @@ test "abandoning a list frees what it held" {
     trip = cancel_the_cup()
     expect seller().delete("/lists/{trip.list}").status() == 200
 
-    next = seller().post("/lists", "")
+    next = try_list()
     expect ids_in(next, "orders") == [trip.pen_order, trip.new_cup_order]
     expect steps_in(next) == "open tub, fetch CUP, fetch PEN" and next.json_at("put_back") == "[]"
   })
@@ -242,7 +240,7 @@ test "a held item stays held when it's moved, and can be deleted" {
     expect seller().get("/lists/{trip.list}").int_at("put_back.0.id") == trip.cup
     expect seller().delete("/things/{trip.cup}").status() == 204
 
-    finished = seller().post("/lists/{trip.list}/finish", "")
+    finished = try_finish(trip.list)
     expect finished.status() == 200 and finished.body == `{"put_back":[]}`
     expect seller().get("/orders/{trip.pen_order}").text_at("status") == "picked"
   })
@@ -251,7 +249,7 @@ test "a held item stays held when it's moved, and can be deleted" {
 test "an order that's canceled as its list is finished is either picked or put back" {
   with_server(() => {
     (mug, first) = (add_item("MUG"), order("A1", [("MUG", 1)]))
-    id = seller().post("/lists", "").int_at("id")
+    id = new_list()
     _ = order("A2", [("MUG", 1)])
     calls = [("DELETE", "/orders/{first}"), ("POST", "/lists/{id}/finish")]
     replies = simulate(only: [], () => {
@@ -262,7 +260,7 @@ test "an order that's canceled as its list is finished is either picked or put b
       replies[0].status(),
       replies[1].int_at("put_back.size"),
       seller().get("/things/{mug}").status(),
-      seller().post("/lists", "").status(),
+      try_list().status(),
     )
     expect outcome == (204, 1, 200, 201) or outcome == (409, 0, 404, 409)
   })
@@ -271,7 +269,7 @@ test "an order that's canceled as its list is finished is either picked or put b
 test "a list that's asked for as an order is canceled doesn't get that order's item" {
   with_server(() => {
     (_, first) = (add_item("MUG"), order("A1", [("MUG", 1)]))
-    expect seller().post("/lists", "").status() == 201
+    _ = new_list()
     _ = order("A2", [("MUG", 1)])
     calls = [("DELETE", "/orders/{first}"), ("POST", "/lists"), ("POST", "/lists")]
     statuses = simulate(only: [], () => {
@@ -285,20 +283,19 @@ test "a list that's asked for as an order is canceled doesn't get that order's i
 test "a helper whose finish lost its reply is told what to put back on a retry" {
   with_server(() => {
     (trip, hal) = (cancel_the_cup(), hire("hal").with_header("idempotency-key", "monday"))
-    _ = simulate(only: [:lost_reply], () => hal.post("/lists/{trip.list}/finish", ""))
-    expect hal.post("/lists/{trip.list}/finish", "").int_at("put_back.0.id") == trip.cup
+    _ = simulate(only: [:lost_reply], () => try_finish(trip.list, hal))
+    expect try_finish(trip.list, hal).int_at("put_back.0.id") == trip.cup
 
     // A repeat never shows a thing that has since gone.
     expect seller().delete("/things/{trip.cup}").status() == 204
-    expect is_refused(hal.post("/lists/{trip.list}/finish", ""), "already_done")
+    expect is_refused(try_finish(trip.list, hal), "already_done")
   })
 }
 
 test "a helper whose abandoning lost its reply is told how to close up on a retry" {
   with_server(() => {
     (usual, hal) = (scene.usual_list(), hire("hal").with_header("idempotency-key", "monday"))
-    ticks = [("lift", usual.red), ("open", usual.blue), ("fetch", usual.a)]
-    expect scene.try_ticks(usual.id, ticks).status() == 200
+    usual.tick_first(3)
     _ = simulate(only: [:lost_reply], () => hal.delete("/lists/{usual.id}"))
     told = hal.delete("/lists/{usual.id}")
     expect steps_in(told, "close_up") == "return A, close blue, return red"

@@ -6,7 +6,8 @@ import random
 import server/scenarios { Reply, kill, start }
 import server/test_db
 import ./scene {
-  Tick, add_box, add_item, ids_in, seller, show_list, ticks_in, try_block, try_move, with_server,
+  Tick, add_box, add_item, finish_list, ids_in, new_list, seller, show_list, ticks_in, try_block,
+  try_finish, try_list, try_move, with_server,
 }
 
 with scenarios
@@ -304,7 +305,7 @@ fn Model.make_list(edit self) {
   (filled, short) = @share_out()
   expect scene.shortages().sorted() == short.sorted()
 
-  list = seller().post("/lists", "")
+  list = try_list()
   expect outcome(list) == if filled.is_empty() { "nothing_to_pick" } else { "201" }
   if filled.is_empty() { return }
 
@@ -508,7 +509,7 @@ fn Model.steps_for(self, items: [Int]) -> Int {
 fn Model.finish(edit self, id: Int) {
   @follow(show_list(id))
   (items, put_back) = (@items_of(id), @put_back(id))
-  reply = seller().post("/lists/{id}/finish", "")
+  reply = try_finish(id)
 
   // However an item came to be on the list later, only a tick shows that the helper knew of it.
   is_known = items.all(item => @made_with.has((id, item.id)) or @has_done(id, "fetch", item.id))

@@ -2,7 +2,7 @@ import keys
 import tasks
 import server/scenarios
 import ./scene {
-  add_box, add_item, block, blocks_of, ids_in, is_refused, post_thing, rows_in, seller, steps_in,
+  add_box, add_clutter, add_item, block, blocks_of, ids_in, is_refused, rows_in, seller, steps_in,
   try_move, with_server,
 }
 
@@ -99,7 +99,7 @@ test "naming a box and its contents doesn't unpack it" {
 test "a named thing that's carried keeps its blocks, and nothing is lifted for it" {
   with_server(() => {
     (shelf, tub) = (add_box("shelf"), add_box("tub"))
-    (bag, towel) = (add_box("bag", tub), post_thing("clutter", "towel", tub).int_at("items.0.id"))
+    (bag, towel) = (add_box("bag", tub), add_clutter("towel", tub))
     hat = add_item("HAT", bag)
     block(bag, "under", towel)
 

@@ -1,6 +1,6 @@
 import keys
 import server/scenarios
-import ./scene { hire, ids_in, is_refused, order, seller, try_order, with_server }
+import ./scene { hire, ids_in, is_refused, order, seller, try_list, try_order, with_server }
 
 with scenarios
 with Keys, keys.KeyChecks = scene.fake_keys()
@@ -44,7 +44,7 @@ test "an order that was saved with a space in its reference is still picked" {
     _ = (scene.add_item("MUG"), order("Q1", [("MUG", 1)]))
     scene.write_sql("update orders set reference = 'Q1 '")
     scene.write_sql("update thing set label = ' mug'")
-    list = seller().post("/lists", "")
+    list = try_list()
     expect list.text_at("orders.0.reference") == "Q1 " and scene.steps_in(list) == "fetch  mug"
   })
 }
@@ -58,7 +58,7 @@ test "an order that was saved with a no-break space in its sku is still picked" 
     scene.write_sql(
       "insert into thing (kind, label, sku) values ('stock', 'mug', 'MUG' || chr(160))"
     )
-    list = seller().post("/lists", "")
+    list = try_list()
     expect list.text_at("orders.0.lines.0.sku") == "MUG\u{a0}"
       and scene.steps_in(list) == "fetch mug"
   })

@@ -2,8 +2,9 @@ import keys
 import tasks
 import server/scenarios { Reply, kill, start }
 import ./scene {
-  UsualList, add_box, add_item, add_mug, block, blocks_of, hire, ids_in, is_refused, order, seller,
-  shortages, show_list, steps_in, try_report, try_ticks, usual_list, with_server,
+  UsualList, add_box, add_clutter, add_item, add_mug, block, blocks_of, finish_list, hire, ids_in,
+  is_refused, new_list, order, pen_under_cup, seller, shortages, show_list, steps_in, try_finish,
+  try_list, try_report, try_ticks, usual_list, with_server,
 }
 
 with scenarios
@@ -19,9 +20,7 @@ test "a damaged mug's order gets the spare that leaves the fewest steps" {
   with_server(() => {
     (usual, hal, has_ticked) = (usual_list(), hire("hal"), each(true, false))
     _ = add_spares(usual)
-    if has_ticked {
-      expect try_ticks(usual.id, [("lift", usual.red), ("open", usual.blue)], hal).status() == 200
-    }
+    if has_ticked { usual.tick_first(2, hal) }
 
     list = try_report(usual.id, usual.a, "damaged", hal)
     expect list.status() == 200 and list.body == show_list(usual.id).body
@@ -37,11 +36,11 @@ test "a marked mug isn't spare, even after its list is over, until the seller cl
   with_server(() => {
     (usual, hal) = (usual_list(), hire("hal"))
     c = add_spares(usual)
-    expect try_ticks(usual.id, [("lift", usual.red), ("open", usual.blue)], hal).status() == 200
+    usual.tick_first(2, hal)
     expect try_report(usual.id, usual.a, "damaged", hal).status() == 200
     expect try_ticks(usual.id, [("fetch", c)], hal).status() == 200
 
-    finished = hal.post("/lists/{usual.id}/finish", "")
+    finished = try_finish(usual.id, hal)
     expect finished.status() == 200 and ids_in(finished, "put_back") == [usual.a]
     expect hal.get("/things/{c}").status() == 404
     for field in ["done", "steps", "close_up"] { expect steps_in(show_list(usual.id), field) == "" }
@@ -66,7 +65,7 @@ test "a damaged mug keeps its mark when it's given another sku" {
   with_server(() => {
     usual = usual_list()
     expect try_report(usual.id, usual.a, "damaged").status() == 200
-    expect seller().post("/lists/{usual.id}/finish", "").status() == 200
+    finish_list(usual.id)
     expect seller().delete("/orders/{usual.order}").status() == 204
 
     corrected = scene.try_correction(usual.a, `{"sku":"MUG-CHIPPED"}`)
@@ -92,8 +91,7 @@ test "a replacement goes by the skus as they've been corrected" {
 test "a missing mug that turns up is still held, and has to be put back" {
   with_server(() => {
     usual = usual_list()
-    ticks = [("lift", usual.red), ("open", usual.blue), ("fetch", usual.a)]
-    expect try_ticks(usual.id, ticks).status() == 200
+    usual.tick_first(3)
     list = try_report(usual.id, usual.a, "missing")
     expect ids_in(list, "put_back") == [] and steps_in(list, "close_up") == "close blue, return red"
 
@@ -114,7 +112,7 @@ test "an order with no spare goes back to waiting, and keeps its turn" {
     tub = add_box("tub")
     (cup, pen) = (add_item("CUP", tub), add_item("PEN", tub))
     x = order("X", [("CUP", 1), ("PEN", 1)])
-    id = seller().post("/lists", "").int_at("id")
+    id = new_list()
     expect try_ticks(id, [("open", tub), ("fetch", cup)]).status() == 200
 
     list = try_report(id, pen, "missing")
@@ -124,10 +122,10 @@ test "an order with no spare goes back to waiting, and keeps its turn" {
       and steps_in(list, "close_up") == "return CUP, close tub"
     expect shortages() == ["{x} CUP 1 0", "{x} PEN 1 0"]
 
-    expect ids_in(seller().post("/lists/{id}/finish", ""), "put_back") == [cup]
+    expect ids_in(try_finish(id), "put_back") == [cup]
     _ = order("Y", [("CUP", 1), ("PEN", 1)])
     new_pen = add_item("PEN")
-    next = seller().post("/lists", "")
+    next = try_list()
     expect next.int_at("orders.size") == 1 and next.int_at("orders.0.id") == x
     expect seller().get("/things/{new_pen}").int_at("order_id") == x
   })
@@ -135,13 +133,11 @@ test "an order with no spare goes back to waiting, and keeps its turn" {
 
 test "a missing item leaves its stack, and a damaged one stays in the way" {
   with_server(() => {
-    tub = add_box("tub")
-    (pen, cup) = (add_item("PEN", tub), add_item("CUP", tub))
-    towel = scene.post_thing("clutter", "towel", tub).int_at("items.0.id")
-    block(pen, "under", cup)
+    (tub, cup, pen) = pen_under_cup()
+    towel = add_clutter("towel", tub)
     block(cup, "under", towel)
     _ = (order("cup", [("CUP", 1)]), order("pen", [("PEN", 1)]))
-    made = seller().post("/lists", "")
+    made = try_list()
     expect steps_in(made) == "open tub, lift towel, fetch CUP, fetch PEN"
 
     problem = each("missing", "damaged")
@@ -160,15 +156,13 @@ test "a missing item leaves its stack, and a damaged one stays in the way" {
 
 test "a lifted cup is still returned after another list's helper reports it missing" {
   with_server(() => {
-    tub = add_box("tub")
-    (pen, cup) = (add_item("PEN", tub), add_item("CUP", tub))
-    block(pen, "under", cup)
+    (tub, cup, _) = pen_under_cup()
     _ = order("pen", [("PEN", 1)])
-    first = seller().post("/lists", "").int_at("id")
+    first = new_list()
     expect try_ticks(first, [("open", tub), ("lift", cup)]).status() == 200
 
     _ = order("cup", [("CUP", 1)])
-    second = seller().post("/lists", "").int_at("id")
+    second = new_list()
     expect try_ticks(second, [("open", tub)]).status() == 200
     reported = try_report(second, cup, "missing")
     expect steps_in(reported, "close_up") == "close tub" and ids_in(reported, "put_back") == []
@@ -182,7 +176,7 @@ test "a missing cup that's recorded in the way is lifted and returned" {
   with_server(() => {
     tub = add_box("tub")
     (pen, cup, for_cup) = (add_item("PEN", tub), add_item("CUP", tub), order("cup", [("CUP", 1)]))
-    id = seller().post("/lists", "").int_at("id")
+    id = new_list()
     expect try_ticks(id, [("open", tub), ("fetch", cup)]).status() == 200
     expect try_report(id, cup, "missing").status() == 200
 
@@ -192,7 +186,7 @@ test "a missing cup that's recorded in the way is lifted and returned" {
 
     block(pen, "under", cup)
     _ = order("pen", [("PEN", 1)])
-    list = seller().post("/lists", "")
+    list = try_list()
     expect steps_in(list) == "open tub, lift CUP, fetch PEN"
     expect steps_in(list, "close_up") == "return CUP, close tub"
   })
@@ -220,7 +214,7 @@ test "a spare goes to the order that was reported, ahead of an older one that's 
   with_server(() => {
     (older, a) = (order("older", [("MUG", 1), ("HAT", 1)]), add_mug("A"))
     newer = order("newer", [("MUG", 1)])
-    id = seller().post("/lists", "").int_at("id")
+    id = new_list()
     _ = (add_mug("B"), add_item("HAT"))
     expect try_report(id, a, "missing").int_at("steps.0.thing.order_id") == newer
     expect shortages() == ["{older} MUG 1 0"]
@@ -232,7 +226,7 @@ test "when two lists report at once, only one gets the last spare" {
     mugs = ["A", "B", "C"].map(label => add_mug(label))
     ids = ["first", "second"].map(reference => {
       _ = order(reference, [("MUG", 1)])
-      seller().post("/lists", "").int_at("id")
+      new_list()
     })
 
     expect try_report(ids[0], mugs[0], "lost").status() == 400
@@ -265,23 +259,22 @@ test "a helper whose report lost its reply gets the list on a retry" {
 test "a replacement isn't sold until its fetch is ticked, even after a restart" {
   with_server(() => {
     (usual, hal, green) = (usual_list(), hire("hal"), add_box("green"))
-    (b, finish) = (add_mug("B", green), "/lists/{usual.id}/finish")
-    ticks = [("lift", usual.red), ("open", usual.blue), ("fetch", usual.a)]
-    expect try_ticks(usual.id, ticks, hal).status() == 200
+    b = add_mug("B", green)
+    usual.tick_first(3, hal)
     list = try_report(usual.id, usual.a, "damaged")
-    expect is_refused(hal.post(finish, ""), "not_fetched")
+    expect is_refused(try_finish(usual.id, hal), "not_fetched")
 
     kill()
     start([])
-    expect is_refused(hal.post(finish, ""), "not_fetched")
+    expect is_refused(try_finish(usual.id, hal), "not_fetched")
     expect show_list(usual.id).body == list.body and list.json_at("finished_at") == "null"
     expect hal.get("/orders/{usual.order}").text_at("status") == "listed"
     expect hal.get("/things/{b}").int_at("inside") == green
 
     expect try_ticks(usual.id, [("open", green)], hal).status() == 200
-    expect is_refused(hal.post(finish, ""), "not_fetched")
+    expect is_refused(try_finish(usual.id, hal), "not_fetched")
     expect try_ticks(usual.id, [("fetch", b)], hal).status() == 200
-    finished = hal.post(finish, "")
+    finished = try_finish(usual.id, hal)
     expect finished.status() == 200 and ids_in(finished, "put_back") == [usual.a]
     expect hal.get("/things/{b}").status() == 404
     expect hal.get("/orders/{usual.order}").text_at("status") == "picked"
@@ -292,13 +285,13 @@ test "a replacement holds up a list with no ticks, until its order is canceled" 
   with_server(() => {
     (a, hat, hal) = (add_mug("A"), add_item("HAT"), hire("hal"))
     (for_mug, _) = (order("1", [("MUG", 1)]), order("2", [("HAT", 1)]))
-    id = hal.post("/lists", "").int_at("id")
+    id = new_list(hal)
     b = add_mug("B")
     expect try_report(id, a, "damaged", hal).status() == 200
-    expect is_refused(hal.post("/lists/{id}/finish", ""), "not_fetched")
+    expect is_refused(try_finish(id, hal), "not_fetched")
 
     expect seller().delete("/orders/{for_mug}").status() == 204
-    finished = hal.post("/lists/{id}/finish", "")
+    finished = try_finish(id, hal)
     expect finished.status() == 200 and ids_in(finished, "put_back") == [a, b]
     expect hal.get("/things/{hat}").status() == 404
   })
@@ -310,7 +303,7 @@ test "a fetched replacement that the seller moves has to be fetched again" {
     expect try_report(usual.id, usual.a, "damaged").status() == 200
     expect try_ticks(usual.id, [("fetch", b)]).status() == 200
     expect scene.try_move([b], usual.red).status() == 204
-    expect is_refused(seller().post("/lists/{usual.id}/finish", ""), "not_fetched")
+    expect is_refused(try_finish(usual.id), "not_fetched")
     expect steps_in(show_list(usual.id)) == "open red, fetch B"
   })
 }
@@ -323,12 +316,12 @@ test "a replacement that was let go needs no tick on a later list" {
       expect seller().delete("/lists/{usual.id}").status() == 200
     } else {
       expect seller().delete("/orders/{usual.order}").status() == 204
-      expect seller().post("/lists/{usual.id}/finish", "").status() == 200
+      finish_list(usual.id)
       _ = order("again", [("MUG", 1)])
     }
 
-    id = seller().post("/lists", "").int_at("id")
-    expect seller().post("/lists/{id}/finish", "").status() == 200
+    id = new_list()
+    finish_list(id)
     expect seller().get("/things/{b}").status() == 404
   })
 }
@@ -339,7 +332,7 @@ test "a report that races a finish never has its replacement sold" {
     replies = simulate(only: [], () => {
       tasks.map_index(2, i => {
         if i == 0 { return try_report(usual.id, usual.a, "damaged") }
-        hal.post("/lists/{usual.id}/finish", "")
+        try_finish(usual.id, hal)
       })
     })
 

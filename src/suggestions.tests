@@ -1,14 +1,15 @@
 import keys
 import server/scenarios { day, kill, start, wait }
-import ./scene { add_box, add_item, block, order, seller, steps_in, with_server }
+import ./scene {
+  add_box, add_item, block, finish_list, new_list, order, seller, steps_in, try_list, with_server,
+}
 
 with scenarios
 with Keys, keys.KeyChecks = scene.fake_keys()
 
 fn sell(reference: Str, wanted: [(Str, Int)]) {
   _ = order(reference, wanted)
-  id = seller().post("/lists", "").int_at("id")
-  expect seller().post("/lists/{id}/finish", "").status() == 200
+  finish_list(new_list())
 }
 
 fn count_suggestions() -> Int { seller().get("/suggestions").int_at("items.size") }
@@ -37,7 +38,7 @@ test "a product that's dug out three times gets a home, and the move can be sent
     expect seller().post("/moves", found.json_at("items.0.move")).status() == 204
     expect count_suggestions() == 0
     _ = order("A4", [("MUG", 1)])
-    expect steps_in(seller().post("/lists", "")) == "open top, fetch MUG"
+    expect steps_in(try_list()) == "open top, fetch MUG"
   })
 }
 
@@ -53,7 +54,7 @@ test "sales that needed no digging don't count" {
 // Returns a list that holds these items, since their order has been canceled.
 fn hold(wanted: [(Str, Int)]) -> Int {
   canceled = order("canceled", wanted)
-  id = seller().post("/lists", "").int_at("id")
+  id = new_list()
   expect seller().delete("/orders/{canceled}").status() == 204
   id
 }
@@ -62,7 +63,7 @@ test "held items aren't suggested, and those that are put back weren't sold or b
   with_server(() => {
     _ = stack_tubs()
     for reference in ["A1", "A2"] { sell(reference, [("MUG", 1)]) }
-    expect seller().post("/lists/{hold([("MUG", 2)])}/finish", "").status() == 200
+    finish_list(hold([("MUG", 2)]))
     expect count_suggestions() == 0
 
     sell("A3", [("MUG", 1)])
@@ -80,13 +81,13 @@ test "marked items aren't suggested" {
     _ = stack_tubs()
     for reference in ["A1", "A2", "A3"] { sell(reference, [("MUG", 1)]) }
     _ = order("A4", [("MUG", 1)])
-    var list = seller().post("/lists", "")
+    var list = try_list()
     for _ in 0..3 {
       list = scene.try_report(list.int_at("id"), list.int_at("steps.2.thing.id"), "damaged")
     }
 
     expect scene.send_ticks(list.int_at("id"), scene.ticks_in(list)).status() == 200
-    expect seller().post("/lists/{list.int_at("id")}/finish", "").status() == 200
+    finish_list(list.int_at("id"))
     expect seller().get("/suggestions").int_at("items.0.move.things.size") == 2
   })
 }

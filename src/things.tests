@@ -2,8 +2,9 @@ import keys
 import tasks
 import server/scenarios { anonymous, kill, start }
 import ./scene {
-  add_box, add_item, block, blocks_of, hire, ids_in, is_refused, order, post_thing, rows_in, seller,
-  shortages, show_list, steps_in, try_correction, usual_list, with_server,
+  add_box, add_clutter, add_item, block, blocks_of, hire, ids_in, is_refused, order, post_thing,
+  rows_in, seller, shortages, show_list, steps_in, try_correction, try_finish, try_list, usual_list,
+  with_server,
 }
 
 with scenarios
@@ -84,7 +85,7 @@ test "a mistyped sku is corrected where the item lies, and its order can then be
   with_server(() => {
     (red, blue) = (add_box("red"), add_box("blue"))
     a = post_thing("stock", "A", blue, "MGU").int_at("items.0.id")
-    towel = post_thing("clutter", "towel", blue).int_at("items.0.id")
+    towel = add_clutter("towel", blue)
     block(blue, "under", red)
     block(a, "under", towel)
     for_mug = order("A1", [("MUG", 1)])
@@ -95,7 +96,7 @@ test "a mistyped sku is corrected where the item lies, and its order can then be
     expect corrected.status() == 200 and corrected.body == before.replace("MGU", "MUG")
     expect blocks_of(a) == ["{a} under {towel}"]
     expect shortages() == [] and ids_in(seller().get("/things?sku=MGU")) == []
-    expect steps_in(seller().post("/lists", "")) == "lift red, open blue, lift towel, fetch A"
+    expect steps_in(try_list()) == "lift red, open blue, lift towel, fetch A"
   })
 }
 
@@ -128,7 +129,7 @@ test "one of three mugs that were added together turns out to be a cup" {
 test "a correction that's refused changes nothing, not even the label" {
   with_server(() => {
     tub = add_box("tub")
-    (mug, towel) = (scene.add_mug("mug", tub), post_thing("clutter", "towel").int_at("items.0.id"))
+    (mug, towel) = (scene.add_mug("mug", tub), add_clutter("towel"))
     before = seller().get("/things").body
     for id in [tub, towel] {
       expect try_correction(id, `{"label":"box","sku":"BOX"}`).status() == 400
@@ -160,7 +161,7 @@ test "an item keeps its sku while it's set aside, even if its order wants the ot
   with_server(() => {
     (mug, _, _) = (add_item("MUG"), add_item("MUG"), add_item("CUP"))
     _ = order("A1", [("MUG", 1), ("CUP", 1)])
-    list = seller().post("/lists", "")
+    list = try_list()
     for body in [`{"sku":"CUP","label":"cup"}`, `{"sku":"HAT","label":"hat"}`] {
       expect is_refused(try_correction(mug, body), "set_aside")
     }
@@ -178,8 +179,7 @@ test "an item keeps its sku while it's set aside, even if its order wants the ot
 test "an item that a list holds can be corrected, and isn't spare until that list is over" {
   with_server(() => {
     usual = usual_list()
-    ticks = [("lift", usual.red), ("open", usual.blue), ("fetch", usual.a)]
-    expect scene.try_ticks(usual.id, ticks).status() == 200
+    usual.tick_first(3)
     expect seller().delete("/orders/{usual.order}").status() == 204
 
     before = show_list(usual.id).body
@@ -188,7 +188,7 @@ test "an item that a list holds can be corrected, and isn't spare until that lis
     for_cup = order("A1", [("CUP", 1)])
     expect shortages() == ["{for_cup} CUP 1 0"]
 
-    expect seller().post("/lists/{usual.id}/finish", "").text_at("put_back.0.sku") == "CUP"
+    expect try_finish(usual.id).text_at("put_back.0.sku") == "CUP"
     expect shortages() == []
   })
 }
@@ -198,11 +198,7 @@ test "an item that's corrected as a list is made is either corrected or listed, 
     (hal, mug, _) = (hire("hal"), add_item("MUG"), order("A1", [("MUG", 1)]))
     replies = simulate(only: [], () => {
       tasks.map_index(2, i => {
-        if i == 0 {
-          try_correction(mug, `{"sku":"CUP","label":"cup"}`)
-        } else {
-          hal.post("/lists", "")
-        }
+        if i == 0 { try_correction(mug, `{"sku":"CUP","label":"cup"}`) } else { try_list(hal) }
       })
     })
 

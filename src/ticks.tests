@@ -2,8 +2,8 @@ import keys
 import tasks
 import server/scenarios { kill, start }
 import ./scene {
-  add_box, add_item, block, hire, is_refused, order, seller, show_list, steps_in, try_move,
-  try_ticks, usual_list, with_server,
+  add_box, add_item, block, finish_list, hire, is_refused, new_list, order, pen_under_cup, seller,
+  send_ticks, show_list, steps_in, try_move, try_ticks, usual_list, with_server,
 }
 
 with scenarios
@@ -17,11 +17,10 @@ test "a helper ticks steps off, and finds their place again after a restart" {
     expect is_refused(try_ticks(usual.id, [("lift", usual.red), ("open", usual.red)]), "not_a_step")
     expect steps_in(show_list(usual.id), "done") == ""
 
-    ticks = [("lift", usual.red), ("open", usual.blue)]
-    list = try_ticks(usual.id, ticks, hal)
+    list = send_ticks(usual.id, usual.steps[..2], hal)
     expect list.status() == 200 and steps_in(list, "done") == "lift red, open blue"
     expect steps_in(list) == "fetch A" and steps_in(list, "close_up") == "close blue, return red"
-    expect try_ticks(usual.id, ticks, hal).body == list.body
+    expect send_ticks(usual.id, usual.steps[..2], hal).body == list.body
 
     kill()
     start([])
@@ -47,12 +46,12 @@ test "the first tick that's refused decides the code, and no ticks change nothin
 test "a list that's over keeps no ticks, and takes none" {
   with_server(() => {
     usual = usual_list()
-    expect try_ticks(usual.id, [("lift", usual.red)]).status() == 200
+    usual.tick_first(1)
     expect seller().delete("/lists/{usual.id}").status() == 200
 
-    id = seller().post("/lists", "").int_at("id")
+    id = new_list()
     expect steps_in(try_ticks(id, [("lift", usual.red)])) == "open blue, fetch A"
-    expect seller().post("/lists/{id}/finish", "").status() == 200
+    finish_list(id)
     expect steps_in(show_list(id), "done") == ""
     expect is_refused(try_ticks(id, [("lift", usual.red)]), "finished")
   })
@@ -65,12 +64,12 @@ test "a thing that's deleted, or sold by another list, drops out of what's done"
     block(hat, "under", lid)
     ids = ["MUG", "HAT"].map(sku => {
       _ = order(sku, [(sku, 1)])
-      seller().post("/lists", "").int_at("id")
+      new_list()
     })
 
     expect try_ticks(ids[0], [("lift", lid), ("lift", hat)]).status() == 200
     expect steps_in(show_list(ids[1])) == "lift lid, fetch HAT"
-    expect seller().post("/lists/{ids[1]}/finish", "").status() == 200
+    finish_list(ids[1])
     expect steps_in(show_list(ids[0]), "done") == "lift lid"
     expect seller().delete("/things/{lid}").status() == 204
     expect steps_in(show_list(ids[0]), "done") == "" and steps_in(show_list(ids[0])) == "fetch MUG"
@@ -80,7 +79,7 @@ test "a thing that's deleted, or sold by another list, drops out of what's done"
 test "a lifted thing that's moved, and then put back in the way, has to be lifted again" {
   with_server(() => {
     usual = usual_list()
-    expect try_ticks(usual.id, [("lift", usual.red), ("open", usual.blue)]).status() == 200
+    usual.tick_first(2)
     expect try_move([usual.red], none).status() == 204
     moved = show_list(usual.id)
     expect steps_in(moved, "done") == "open blue" and steps_in(moved) == "fetch A"
@@ -111,11 +110,9 @@ test "a move strikes the lifts of what it carries, and no opens or fetches" {
 
 test "a fetched item that's put back in the way has to be lifted" {
   with_server(() => {
-    tub = add_box("tub")
-    (cup, pen) = (add_item("CUP", tub), add_item("PEN", tub))
-    block(pen, "under", cup)
+    (tub, cup, pen) = pen_under_cup()
     (for_cup, _) = (order("cup", [("CUP", 1)]), order("pen", [("PEN", 1)]))
-    id = seller().post("/lists", "").int_at("id")
+    id = new_list()
     expect try_ticks(id, [("open", tub), ("fetch", cup)]).status() == 200
     expect seller().delete("/orders/{for_cup}").status() == 204
 
@@ -138,7 +135,7 @@ test "a fetched item has to be fetched again if it's moved, but not if it's only
   with_server(() => {
     (tub, shelf) = (add_box("tub"), add_box("shelf"))
     (mug, _) = (add_item("MUG", tub), order("mug", [("MUG", 1)]))
-    id = seller().post("/lists", "").int_at("id")
+    id = new_list()
     expect try_ticks(id, [("open", tub), ("fetch", mug)]).status() == 200
 
     // It's carried even if the move names it too.
@@ -154,7 +151,7 @@ test "recording a block again strikes its blocker's lift from every list" {
   with_server(() => {
     usual = usual_list()
     _ = (add_item("HAT", usual.blue), order("hat", [("HAT", 1)]))
-    ids = [usual.id, seller().post("/lists", "").int_at("id")]
+    ids = [usual.id, new_list()]
     for id in ids { expect try_ticks(id, [("lift", usual.red)]).status() == 200 }
 
     expect is_refused(scene.try_block(usual.a, "under", usual.red), "not_neighbors")
@@ -169,9 +166,8 @@ test "recording a block again strikes its blocker's lift from every list" {
 test "when helpers tick the same steps at once, each is saved once" {
   with_server(() => {
     (usual, helpers) = (usual_list(), [hire("hal"), hire("ida"), hire("jo")])
-    ticks = [("lift", usual.red), ("open", usual.blue), ("fetch", usual.a)]
     statuses = simulate(only: [], () => {
-      tasks.map_index(3, i => try_ticks(usual.id, ticks[..i + 1], helpers[i]).status())
+      tasks.map_index(3, i => send_ticks(usual.id, usual.steps[..i + 1], helpers[i]).status())
     })
 
     expect statuses == [200, 200, 200]
