@@ -45,6 +45,10 @@ test "a block joins neighbors, and the database insists on that too" {
     mug = add_item("MUG", tub)
     expect is_refused(try_block(tub, "under", mug), "not_neighbors")
     expect try_block(tub, "under", 99).status() == 404
-    expect scene.write_sql("insert into block values ({tub}, 'under', {mug})") fails _
+    expect scene.refuser("insert into block values ({mug}, 'under', {tub})")
+      == "block_joins_neighbors"
+
+    // The other way around is also a loop, which is found first.
+    expect scene.refuser("insert into block values ({tub}, 'under', {mug})") == "no_loops"
   })
 }

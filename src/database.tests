@@ -5,22 +5,11 @@ import server/scenarios
 import server/test_db
 import ./main
 import ./scene {
-  add_box, add_item, block, finish_list, new_list, order, seller, with_server, write_sql,
+  add_box, add_item, block, finish_list, new_list, order, refuser, seller, with_server, write_sql,
 }
 
 with scenarios
 with Keys, keys.KeyChecks = scene.fake_keys()
-
-// Returns the rule's name, so that a slip in a statement can't pass for a refusal.
-fn refuser(statement: Sql) -> Text {
-  write_sql(statement) catch e {
-    if e.cause is :foreign_key(name) | :constraint(name) | :duplicate(name) { return name }
-    if e.code == "P0001" and e.status == 500 { return "no_loops" }  // Nothing else uses `raise`.
-    return "{e}".trim_prefix("it broke the rule ")
-  }
-
-  "nothing"
-}
 
 test "neither end of a block can be moved away from the other" {
   with_server(() => {
@@ -182,6 +171,15 @@ test "loops are told apart among all the ways to link four things" {
   })
 }
 
+// ## Upgrades
+
+// The migrations that come before the first one with these words in it. A step's name is private.
+fn migrations_before(words: Str) -> List<db.Step> {
+  count = Migrations.steps.find_where(step => step.statement().with_placeholders().contains(words))
+    else panic("no migration has those words")
+  copy Migrations.steps[..count]
+}
+
 test "a garage that was saved before loops were checked is kept, and is checked from then on" {
   rows: List<Sql> = [
     """
@@ -190,7 +188,7 @@ test "a garage that was saved before loops were checked is kept, and is checked 
       """,
     "insert into block values (1, 'under', 2)",
   ]
-  test_db.run(main.main, Migrations.steps[..13], inserts: rows, () => {
+  test_db.run(main.main, migrations_before("function has_loop"), inserts: rows, () => {
     expect scene.steps_in(seller().get("/things/3/steps")) == "lift lid, open tub, fetch bag"
     expect refuser("insert into block values (2, 'under', 1)") == "no_loops"
   })
@@ -208,7 +206,7 @@ const open_list: List<Sql> = [
 ]
 
 test "a list that was open before items could be held holds those of an order that's canceled" {
-  test_db.run(main.main, Migrations.steps[..14], inserts: open_list, () => {
+  test_db.run(main.main, migrations_before("add held_by"), inserts: open_list, () => {
     expect seller().get("/lists/1").json_at("steps.0.thing.held_by") == "null"
     expect seller().delete("/orders/1").status() == 204
     expect scene.try_finish(1).text_at("put_back.0.label") == "mug"
@@ -216,7 +214,7 @@ test "a list that was open before items could be held holds those of an order th
 }
 
 test "a list that was open before there were ticks or marks can be worked through" {
-  test_db.run(main.main, Migrations.steps[..16], inserts: open_list, () => {
+  test_db.run(main.main, migrations_before("create table tick"), inserts: open_list, () => {
     expect seller().get("/lists/1").json_at("steps.0.thing.problem") == "null"
     expect scene.steps_in(scene.try_ticks(1, [("fetch", 1)]), "done") == "fetch mug"
     expect scene.steps_in(scene.try_report(1, 1, "damaged"), "close_up") == "return mug"
@@ -227,8 +225,13 @@ test "a replacement that was made before they were recorded needs no tick" {
   reported: List<Sql> = [
     "insert into thing (kind, label, sku, held_by, problem) values ('stock', 'A', 'MUG', 1, 'damaged')",
   ]
-  test_db.run(main.main, Migrations.steps[..18], inserts: open_list + reported, () => {
-    expect scene.try_finish(1).text_at("put_back.0.label") == "A"
-    expect seller().get("/things/1").status() == 404
-  })
+  test_db.run(
+    main.main,
+    migrations_before("add replacement_on"),
+    inserts: open_list + reported,
+    () => {
+      expect scene.try_finish(1).text_at("put_back.0.label") == "A"
+      expect seller().get("/things/1").status() == 404
+    },
+  )
 }

@@ -83,9 +83,11 @@ test "the database refuses to take an item from its order, or to give an order m
     ids = [order("A1", [("MUG", 1)]), order("A2", [("MUG", 1)])]
     _ = new_list()
 
-    expect scene.write_sql("update thing set order_id = {ids.sum()} - order_id") fails _
-    expect scene.write_sql("update thing set order_id = {ids[0]} where id = {mugs[2]}") fails _
-    expect scene.write_sql("delete from thing where id = {mugs[0]}") fails _
+    expect scene.refuser("update thing set order_id = {ids.sum()} - order_id")
+      == "item_keeps_its_order"
+    expect scene.refuser("update thing set order_id = {ids[0]} where id = {mugs[2]}")
+      == "order_gets_what_it_asked_for"
+    expect scene.refuser("delete from thing where id = {mugs[0]}") == "order_gets_what_it_asked_for"
     scene.write_sql("delete from thing where id = {mugs[2]}")
   })
 }

@@ -195,3 +195,15 @@ pub fn write_sql(statement: Sql) {
     db.transaction(tx => tx.execute(db.unchecked(statement)))
   }
 }
+
+// Returns the name of the rule that refuses a statement, so that a slip in the statement can't pass
+// for a refusal.
+pub fn refuser(statement: Sql) -> Text {
+  write_sql(statement) catch e {
+    if e.cause is :foreign_key(name) | :constraint(name) | :duplicate(name) { return name }
+    if e.code == "P0001" and e.status == 500 { return "no_loops" }  // Nothing else uses `raise`.
+    return "{e}".trim_prefix("it broke the rule ")
+  }
+
+  "nothing"
+}
