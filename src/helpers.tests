@@ -33,3 +33,19 @@ test "a helper's name has no space at either end" {
     expect seller().post("/helpers", `{"name":"Hal Jones"}`).status() == 201
   })
 }
+
+test "a 400, a 401, a 403 and a 404 each have an error and no code" {
+  with_server(() => {
+    replies = [
+      seller().post("/things", `{}`),
+      with_token("stranger", "a guess at a token").get("/things"),
+      hire("hal").get("/helpers"),
+      seller().get("/things/99"),
+    ]
+    expect replies.map(reply => reply.status()) == [400, 401, 403, 404]
+    expect replies[0].text_at("field") == "kind"
+    for reply in replies {
+      expect not reply.text_at("error").is_empty() and not reply.body.contains(`"code"`)
+    }
+  })
+}

@@ -24,6 +24,14 @@ test "a box takes its contents with it, stacked as they were" {
   })
 }
 
+test "a move with no `into` goes to the floor" {
+  with_server(() => {
+    mug = add_item("MUG", add_box("tub"))
+    expect seller().post("/moves", json.object().put("things", [mug]).finish()).status() == 204
+    expect seller().get("/things/{mug}").json_at("inside") == "null"
+  })
+}
+
 test "a move has to clear the way at both ends" {
   with_server(() => {
     (tub, crate, lid, bike) = (add_box("tub"), add_box("crate"), add_box("lid"), add_box("bike"))

@@ -107,6 +107,23 @@ test "a missing mug that turns up is still held, and has to be put back" {
   })
 }
 
+test "a missing mug that turns up has to have its blocks recorded again" {
+  with_server(() => {
+    tub = add_box("tub")
+    (mug, towel) = (add_mug("mug", tub), add_clutter("towel", tub))
+    block(mug, "under", towel)
+    (_, first) = (order("A1", [("MUG", 1)]), new_list())
+    expect try_report(first, mug, "missing").status() == 200
+    finish_list(first)
+    expect seller().delete("/things/{mug}/problem").status() == 204
+
+    next = new_list()
+    expect steps_in(show_list(next)) == "open tub, fetch mug"
+    block(mug, "under", towel)
+    expect steps_in(show_list(next)) == "open tub, lift towel, fetch mug"
+  })
+}
+
 test "an order with no spare goes back to waiting, and keeps its turn" {
   with_server(() => {
     tub = add_box("tub")
@@ -210,6 +227,26 @@ test "a mug that was lifted takes the place of one that was fetched" {
   })
 }
 
+test "abandoning returns both a damaged mug and its replacement" {
+  with_server(() => {
+    (usual, green) = (usual_list(), add_box("green"))
+    b = add_mug("B", green)
+    usual.tick_first(3)
+    expect try_report(usual.id, usual.a, "damaged").status() == 200
+    expect try_ticks(usual.id, [("open", green), ("fetch", b)]).status() == 200
+
+    told = seller().delete("/lists/{usual.id}")
+    expect steps_in(told, "close_up") == "return B, close green, return A, close blue, return red"
+    expect told.text_at("close_up.2.thing.problem") == "damaged"
+    for i in 0..5 {
+      expect told.json_at("close_up.{i}.thing.order_id") == "null"
+      expect told.json_at("close_up.{i}.thing.held_by") == "null"
+    }
+
+    expect steps_in(try_list()) == "open green, fetch B"
+  })
+}
+
 test "a spare goes to the order that was reported, ahead of an older one that's waiting" {
   with_server(() => {
     (older, a) = (order("older", [("MUG", 1), ("HAT", 1)]), add_mug("A"))
@@ -294,6 +331,23 @@ test "a replacement holds up a list with no ticks, until its order is canceled" 
     finished = try_finish(id, hal)
     expect finished.status() == 200 and ids_in(finished, "put_back") == [a, b]
     expect hal.get("/things/{hat}").status() == 404
+  })
+}
+
+test "an order with two replacements isn't sold until both are ticked" {
+  with_server(() => {
+    (a, b) = (add_mug("A"), add_mug("B"))
+    (_, id) = (order("A1", [("MUG", 2)]), new_list())
+    (c, d) = (add_mug("C"), add_mug("D"))
+    expect try_report(id, a, "missing").status() == 200
+    expect steps_in(try_report(id, b, "damaged")) == "fetch C, fetch D"
+
+    expect try_ticks(id, [("fetch", c)]).status() == 200
+    expect is_refused(try_finish(id), "not_fetched")
+    expect try_ticks(id, [("fetch", d)]).status() == 200
+    finished = try_finish(id)
+    expect finished.status() == 200 and ids_in(finished, "put_back") == [b]
+    expect ids_in(seller().get("/things")) == [a, b]
   })
 }
 

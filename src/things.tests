@@ -72,6 +72,30 @@ test "things are listed by where they are, and by product" {
   })
 }
 
+test "the last page has no `next`, and an empty or unknown filter is ignored" {
+  with_server(() => {
+    (tub, mug, hat) = (add_box("tub"), add_item("MUG"), add_item("HAT"))
+    first = seller().get("/things?limit=2")
+    last = seller().get("/things?limit=2&after={first.text_at("next")}")
+    expect ids_in(first) == [tub, mug]
+    expect ids_in(last) == [hat] and not last.body.contains(`"next"`)
+    for query in ["sku=", "skus=MUG"] {
+      expect ids_in(seller().get("/things?{query}")) == [tub, mug, hat]
+    }
+  })
+}
+
+test "a repeat under a key adds nothing, and the key can't be used for another request" {
+  with_server(() => {
+    keyed = seller().with_header("idempotency-key", "monday")
+    tub = `{"kind":"container","label":"tub"}`
+    (first, again) = (keyed.post("/things", tub), keyed.post("/things", tub))
+    expect first.status() == 201 and again.status() == 201 and again.body == first.body
+    expect is_refused(keyed.post("/things", `{"kind":"container","label":"bag"}`), "key_reused")
+    expect rows_in(seller().get("/things"), ["label"]) == ["tub"]
+  })
+}
+
 test "a thing can be relabeled" {
   with_server(() => {
     tub = add_box("tub")

@@ -147,6 +147,20 @@ test "a fetched item has to be fetched again if it's moved, but not if it's only
   })
 }
 
+test "a fetched item stays fetched when it's recorded under something" {
+  with_server(() => {
+    tub = add_box("tub")
+    (mug, _) = (add_item("MUG", tub), order("mug", [("MUG", 1)]))
+    id = new_list()
+    expect try_ticks(id, [("open", tub), ("fetch", mug)]).status() == 200
+
+    block(mug, "under", scene.add_clutter("towel", tub))
+    list = show_list(id)
+    expect steps_in(list, "done") == "open tub, fetch MUG" and steps_in(list) == ""
+    expect steps_in(list, "close_up") == "close tub"
+  })
+}
+
 test "recording a block again strikes its blocker's lift from every list" {
   with_server(() => {
     usual = usual_list()
