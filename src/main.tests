@@ -141,6 +141,30 @@ fn outcome(reply: Reply) -> Text {
   if reply.status() == 409 { reply.text_at("code") } else { "{reply.status()}" }
 }
 
+// With no sku, it adds a box.
+fn Model.add(edit self, sku: Text?, inside: Int?) {
+  id = if sku is some(name) { add_item(name, inside) } else { add_box("box", inside) }
+  @things.push(ModelThing { id, sku, label: sku else "box", inside })
+}
+
+fn Model.delete(edit self, thing: ModelThing) {
+  expected = if thing.order is not none {
+    "set_aside"
+  } else if @things.any(each => each.inside == thing.id) {
+    "not_empty"
+  } else {
+    "204"
+  }
+
+  expect outcome(seller().delete("/things/{thing.id}")) == expected
+  if expected == "204" { @remove([thing.id]) }
+}
+
+fn Model.clear_mark(edit self, id: Int) {
+  expect seller().delete("/things/{id}/problem").status() == 204
+  @change(id, thing => thing.problem = none)
+}
+
 fn Model.block(edit self, blocked: ModelThing, how: How, blocker: ModelThing) {
   expected = if blocked.inside != blocker.inside {
     "not_neighbors"
@@ -270,6 +294,12 @@ fn Model.close(edit self, list: Int) {
   for edit thing in @things {
     if thing.held_by == list { thing.held_by = none }
   }
+}
+
+fn Model.place_order(edit self, reference: Str, lines: [ModelLine]) {
+  reply = scene.try_order(reference, lines.map(line => (line.sku[..], line.count)))
+  expect reply.status() == if lines.is_empty() { 400 } else { 201 }
+  if not lines.is_empty() { @orders.push(ModelOrder { id: reply.int_at("id"), lines }) }
 }
 
 fn Model.cancel(edit self, order: ModelOrder) {
@@ -580,13 +610,12 @@ fn Model.take_suggestion(edit self, n: Pick) {
   expect @easiest(sku) == steps_after
 }
 
+fn sku_of(product: Product?) -> Text? { product.map(each => Text(each.name)) }
+
+// Turns an action's picks into a request. It's skipped if there's nothing to pick from.
 fn Model.act(edit self, action: Action, turn: Int) {
   match action {
-    :add(product, place) => {
-      (sku, inside) = (product.map(each => Text(each.name)), @pick_place(place))
-      id = if sku is some(name) { add_item(name, inside) } else { add_box("box", inside) }
-      @things.push(ModelThing { id, sku, label: sku else "box", inside })
-    }
+    :add(product, place) => @add(sku_of(product), @pick_place(place))
     :block(a, how, b) => @block(@pick(a) else return, how, @pick(b) else return)
     :block_with_neighbor(a, how, b) => {
       thing = @pick(a) else return
@@ -598,29 +627,14 @@ fn Model.act(edit self, action: Action, turn: Int) {
       moving = ([first] + others).filter_map(n => @pick(n)?.id)
       if not moving.is_empty() { @move(moving, @pick_place(place), lifting) }
     }
-    :delete(n) => {
-      thing = @pick(n) else return
-      expected = if thing.order is not none {
-        "set_aside"
-      } else if @things.any(each => each.inside == thing.id) {
-        "not_empty"
-      } else {
-        "204"
-      }
-
-      expect outcome(seller().delete("/things/{thing.id}")) == expected
-      if expected == "204" { @remove([thing.id]) }
-    }
+    :delete(n) => @delete(@pick(n) else return)
     :correct(n, product, is_relabeled) => {
       label: Text? = if is_relabeled { "label {turn}" } else { none }
-      @correct(@pick(n) else return, product.map(each => Text(each.name)), label)
+      @correct(@pick(n) else return, sku_of(product), label)
     }
     :order(mugs, hats) => {
       both = [ModelLine { sku: "mug", count: mugs }, ModelLine { sku: "hat", count: hats }]
-      lines = both.filter(line => line.count > 0)
-      reply = scene.try_order("order {turn}", lines.map(line => (line.sku[..], line.count)))
-      expect reply.status() == if lines.is_empty() { 400 } else { 201 }
-      if not lines.is_empty() { @orders.push(ModelOrder { id: reply.int_at("id"), lines }) }
+      @place_order("order {turn}", both.filter(line => line.count > 0))
     }
     :cancel(n) => @cancel(pick(@orders.reversed(), n) else return)
     :make_list => @make_list()
@@ -640,9 +654,7 @@ fn Model.act(edit self, action: Action, turn: Int) {
     }
     :clear_mark(n) => {
       marked = @things.filter(thing => thing.problem is not none)
-      id = pick(marked + @things.last_items(1), n)?.id else return
-      expect seller().delete("/things/{id}/problem").status() == 204
-      @change(id, thing => thing.problem = none)
+      @clear_mark(pick(marked + @things.last_items(1), n)?.id else return)
     }
     :finish(n) => @finish(pick(@open_lists, n) else return)
     :abandon(n) => @abandon(pick(@open_lists, n) else return)
