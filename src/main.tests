@@ -5,6 +5,7 @@ import keys
 import random
 import server/scenarios { Reply, kill, start }
 import server/test_db
+import ./model/state { How, Model, ModelBlock, ModelLine, ModelOrder, ModelThing, Problem }
 import ./scene {
   Tick, add_box, add_item, finish_list, ids_in, new_list, seller, show_list, ticks_in, try_block,
   try_finish, try_list, try_move, with_server,
@@ -16,8 +17,6 @@ with Keys, keys.KeyChecks = scene.fake_keys()
 type Pick = Int where 0 <= it < 12
 type Picks = List<Pick> where it.size <= 12
 type Product = mug | hat
-type How = under | behind
-type Problem = missing | damaged
 type Lifting = all | all_but(Pick) | nothing
 type Count = Int where 0 <= it <= 2
 
@@ -43,35 +42,8 @@ type Action =
 
 type Actions = List<Action> where it.size <= 24
 
-data ModelThing {
-  id: Int,
-  sku: Text?,
-  label: Text,
-  inside: Int?,
-  order: Int? = none,
-  held_by: Int? = none,
-  problem: Problem? = none,
-}
-
-data ModelBlock { blocked: Int, blocker: Int, how: How }
 data ModelMove is json.Json { things: List<Int>, into: Int?, lifted: List<Int> }
 data ModelCorrection is json.Json { sku: Text?, label: Text? }
-data ModelLine { sku: Text, count: Int }
-data ModelOrder { id: Int, lines: List<ModelLine>, list: Int? = none, is_picked: Bool = false }
-
-type Model {
-  things: List<ModelThing> = [],
-  blocks: List<ModelBlock> = [],
-  orders: List<ModelOrder> = [],
-  open_lists: List<Int> = [],
-  sent_for: Map<Int, Int> = Map(),  // For each item, the last list that was told to fetch it.
-  times_buried: Map<Text, Int> = Map(),
-  ticked: Map<Int, List<Tick>> = Map(),  // For each open list.
-  made_with: Set<(Int, Int)> = Set(),    // Each list, with each item that it had at first.
-
-  // Each list, with each thing that the seller has set down since that list last took it out.
-  set_down: Set<(Int, Int)> = Set(),
-}
 
 fn pick<T: Copy>(choices: [T], n: Pick) -> T? { copy choices.get(n % max(choices.size, 1)) }
 
@@ -81,59 +53,6 @@ fn Model.pick(self, n: Pick) -> ModelThing? { pick(@things, n) }
 fn Model.pick_place(self, n: Pick) -> Int? {
   boxes = @things.filter(thing => thing.sku is none)
   boxes.get(n % (boxes.size + 1))?.id
-}
-
-// The thing, its container, that one's container, and so on.
-fn Model.chain(self, id: Int?) -> List<Int> {
-  thing = @things.first_where(each => id == each.id) else return []
-  [thing.id] + @chain(thing.inside)
-}
-
-// Those that block it, however indirectly.
-fn Model.blockers(self, id: Int) -> List<Int> {
-  direct = @blocks.filter(block => block.blocked == id).map(block => block.blocker)
-  Set.of(direct + direct.flat_map(each => @blockers(each))).keys()
-}
-
-// All that has to be cleared to reach a thing.
-fn Model.in_way(self, id: Int?) -> List<Int> { @chain(id).flat_map(each => @blockers(each)) }
-
-fn Model.has_block(self, blocked: Int, blocker: Int) -> Bool {
-  @blocks.any(block => block.blocked == blocked and block.blocker == blocker)
-}
-
-// What blocked each now blocks what it blocked. A block that's there already stays as it is.
-fn Model.pull_out(edit self, leaving: [Int]) {
-  before = copy self
-  var links = copy @blocks
-  for id in leaving {
-    (below, above) =
-      (links.filter(each => each.blocker == id), links.filter(each => each.blocked == id))
-    links.retain(each => each.blocker != id and each.blocked != id)
-    for low in below {
-      for high in above {
-        how: How = if low.how is :under and high.how is :under { :under } else { :behind }
-        links.push(ModelBlock { blocked: low.blocked, blocker: high.blocker, how })
-      }
-    }
-  }
-
-  @blocks.retain(block => not leaving.has(block.blocked) and not leaving.has(block.blocker))
-  for link in links.sorted_by(each => each.how is :behind) {
-    if not @has_block(link.blocked, link.blocker) { @blocks.push(link) }
-  }
-
-  // Nothing that stays is forgotten.
-  for thing in @things.filter(each => not leaving.has(each.id)) {
-    expect @blockers(thing.id).sorted()
-      == before.blockers(thing.id).filter(id => not leaving.has(id)).sorted()
-  }
-}
-
-fn Model.remove(edit self, ids: [Int]) {
-  @pull_out(ids)
-  @things.retain(thing => not ids.has(thing.id))
-  for _, edit steps in @ticked { steps.retain(step => not ids.has(step.thing)) }
 }
 
 // The reply's status, or its code if it's a 409.
@@ -182,18 +101,6 @@ fn Model.block(edit self, blocked: ModelThing, how: How, blocker: ModelThing) {
   @record_place([blocker.id])
 }
 
-// The seller has said where these things are, so they aren't in any helper's hands.
-fn Model.record_place(edit self, ids: [Int]) {
-  for action in ["lift", "fetch"] { @strike(action, ids) }
-  for list in @open_lists { @set_down.extend(ids.map(id => (list, id))) }
-}
-
-fn Model.strike(edit self, action: Str, ids: [Int]) {
-  for _, edit steps in @ticked {
-    steps.retain(step => not (step.action == action and ids.has(step.thing)))
-  }
-}
-
 // Whatever is in `done`, these steps never reach past what the seller has set down in their way.
 fn Model.check_reach(self, list: Int, steps: [Tick]) {
   for i, step in steps {
@@ -208,13 +115,6 @@ fn Model.unblock(edit self, n: Pick) {
   expect seller().delete("/things/{block.blocked}/blockers/{block.blocker}").status() == 204
   @blocks.retain(each => each != block)
 }
-
-fn Model.to_lift(self, moving: [Int], into: Int?) -> List<Int> {
-  (moving.flat_map(id => @in_way(id)) + @in_way(into)).filter(id => not moving.has(id))
-}
-
-// Whether a thing is one of these, or is inside one at any depth.
-fn Model.is_within(self, id: Int?, boxes: [Int]) -> Bool { @chain(id).any(each => boxes.has(each)) }
 
 fn Model.move(edit self, named: [Int], into: Int?, lifting: Lifting) {
   // A thing that's inside another of them is carried along, as if it hadn't been named.
@@ -252,48 +152,10 @@ fn Model.move(edit self, named: [Int], into: Int?, lifting: Lifting) {
   }
 }
 
-// The things keep the blocks between them, and lose those with things that stay.
-fn Model.put(edit self, moving: [Int], into: Int?) {
-  between = @blocks.filter(block => moving.has(block.blocked) and moving.has(block.blocker))
-  @pull_out(moving)
-  @blocks.extend(between)
-  @record_place(moving)
-  @strike("lift", @things.map(thing => thing.id).filter(id => @is_within(id, moving)))
-  for edit thing in @things {
-    if moving.has(thing.id) { thing.inside = into }
-  }
-}
-
-fn Model.spare(self, sku: Str) -> List<ModelThing> {
-  @things.filter(
-    thing => thing.sku == sku
-      and thing.order is none
-      and thing.held_by is none
-      and thing.problem is none
-  )
-}
-
-fn Model.release(edit self, order: Int, held_by: Int? = none) {
-  for edit thing in @things {
-    if thing.order == order {
-      thing.order = none
-      thing.held_by = held_by
-    }
-  }
-}
-
 // The items that a list holds, each as a thing is shown.
 fn Model.put_back(self, list: Int) -> Text {
   held = @things.filter(thing => thing.held_by == list and thing.problem != :missing)
   "[" + held.map(thing => seller().get("/things/{thing.id}").body).join(",") + "]"
-}
-
-fn Model.close(edit self, list: Int) {
-  @open_lists.retain(each => each != list)
-  _ = @ticked.swap_remove(list)
-  for edit thing in @things {
-    if thing.held_by == list { thing.held_by = none }
-  }
 }
 
 fn Model.place_order(edit self, reference: Str, lines: [ModelLine]) {
@@ -309,26 +171,6 @@ fn Model.cancel(edit self, order: ModelOrder) {
 
   @release(order.id, held_by: order.list)
   @orders.retain(each => each.id != order.id)
-}
-
-// Returns the waiting orders that can be filled, oldest first, and what the others lack.
-fn Model.share_out(self) -> (List<Int>, List<Text>) {
-  var promised = List<ModelLine>(), filled = List<Int>(), short = List<Text>()
-  for order in @orders.filter(each => each.list is none) {
-    lacks = order.lines.filter_map(line => {
-      spare = @spare(line.sku).size
-        - promised.filter(each => each.sku == line.sku).sum(each => each.count)
-      if spare < line.count { "{order.id} {line.sku} {line.count} {spare}" } else { none }
-    })
-
-    short.extend(lacks)
-    if lacks.is_empty() {
-      promised.extend(order.lines)
-      filled.push(order.id)
-    }
-  }
-
-  (filled, short)
 }
 
 fn Model.make_list(edit self) {
@@ -351,49 +193,6 @@ fn Model.make_list(edit self) {
   }
 
   @follow(list)
-}
-
-fn Model.set_aside(edit self, item: Int, order: Int, list: Int) {
-  edit thing = @things.first_where(each => each.id == item) else panic("there's no such item")
-  expect thing.order is none and thing.problem is none
-  thing.order = order
-
-  // Whatever has become of its order, another helper may have the item in their hands.
-  if @sent_for.get(item) is some(other) { expect not @open_lists.has(other) }
-  @sent_for[item] = list
-}
-
-// The items that are set aside for a list's orders.
-fn Model.items_of(self, list: Int) -> List<ModelThing> {
-  @things.filter(thing => @orders.any(order => thing.order == order.id and order.list == list))
-}
-
-fn Model.done(self, list: Int) -> List<Tick> { copy @ticked.get(list) else [] }
-
-fn Model.has_done(self, list: Int, action: Str, id: Int) -> Bool {
-  @done(list).has(Tick { action, thing: id })
-}
-
-// What a list's unfetched items need, less what's done. A fetched item is out of the way.
-fn Model.left(self, list: Int) -> Set<Tick> {
-  unfetched = @items_of(list).map(item => item.id).filter(id => not @has_done(list, "fetch", id))
-  var needed = Set<Tick>()
-  for item in unfetched {
-    needed.add(Tick { action: "fetch", thing: item })
-    for id in @chain(item)[1..] { needed.add(Tick { action: "open", thing: id }) }
-    for id in @in_way(item) {
-      if unfetched.has(id) or @has_done(list, "fetch", id) { continue }
-      needed.add(Tick { action: "lift", thing: id })
-    }
-  }
-
-  needed.difference(Set.of(@done(list)))
-}
-
-// Whether these steps have cleared all that's in a thing's way, and opened all that it's inside.
-fn Model.is_dug_out(self, id: Int, by: [Tick]) -> Bool {
-  @in_way(id).all(blocker => by.any(step => step.thing == blocker and step.action != "open"))
-    and @chain(id)[1..].all(box => by.has(Tick { action: "open", thing: box }))
 }
 
 fn Model.tick(edit self, list: Int, steps: [Tick]) {
@@ -422,12 +221,6 @@ fn Model.tick(edit self, list: Int, steps: [Tick]) {
 
   @ticked = after.ticked
   @follow(reply)
-}
-
-fn Model.change(edit self, id: Int, how: fn(edit ModelThing)) {
-  for edit thing in @things {
-    if thing.id == id { how(edit thing) }
-  }
 }
 
 fn Model.correct(edit self, thing: ModelThing, sku: Text?, label: Text?) {
@@ -530,12 +323,6 @@ fn Model.close_up(self, closing: [Tick], taken: [Tick], items: [Int]) {
   }
 }
 
-// Each item is fetched, all that's in its way is cleared, and each container around it is opened.
-fn Model.steps_for(self, items: [Int]) -> Int {
-  Set.of(items + items.flat_map(id => @in_way(id))).size
-    + Set.of(items.flat_map(id => copy @chain(id)[1..])).size
-}
-
 fn Model.finish(edit self, id: Int) {
   @follow(show_list(id))
   (items, put_back) = (@items_of(id), @put_back(id))
@@ -568,14 +355,6 @@ fn Model.abandon(edit self, id: Int) {
   for edit order in @orders {
     if order.list == id { order.list = none }
   }
-}
-
-// The fewest steps that fetch a spare item of this product.
-fn Model.easiest(self, sku: Str) -> Int? { @spare(sku).map(item => @steps_for([item.id])).min() }
-
-fn Model.sold(self, sku: Str) -> Int {
-  lines = @orders.filter(order => order.is_picked).flat_map(order => order.lines)
-  lines.filter(line => line.sku == sku).sum(line => line.count)
 }
 
 fn Model.take_suggestion(edit self, n: Pick) {
