@@ -4,10 +4,10 @@ import json
 import keys
 import random
 import server/scenarios { Reply, kill, start }
-import server/test_db
+import ./model/checks { check_close_up, check_reach, expected_put_back, follow }
 import ./model/state { How, Model, ModelBlock, ModelLine, ModelOrder, ModelThing, Problem }
 import ./scene {
-  Tick, add_box, add_item, finish_list, ids_in, new_list, seller, show_list, ticks_in, try_block,
+  Tick, add_box, add_item, finish_list, new_list, seller, show_list, ticks_in, try_block,
   try_finish, try_list, try_move, with_server,
 }
 
@@ -101,15 +101,6 @@ fn Model.block(edit self, blocked: ModelThing, how: How, blocker: ModelThing) {
   @record_place([blocker.id])
 }
 
-// Whatever is in `done`, these steps never reach past what the seller has set down in their way.
-fn Model.check_reach(self, list: Int, steps: [Tick]) {
-  for i, step in steps {
-    for blocker in @in_way(step.thing).filter(id => @set_down.has((list, id))) {
-      expect steps[..i].any(earlier => earlier.thing == blocker and earlier.action != "open")
-    }
-  }
-}
-
 fn Model.unblock(edit self, n: Pick) {
   block = pick(@blocks, n) else return
   expect seller().delete("/things/{block.blocked}/blockers/{block.blocker}").status() == 204
@@ -152,12 +143,6 @@ fn Model.move(edit self, named: [Int], into: Int?, lifting: Lifting) {
   }
 }
 
-// The items that a list holds, each as a thing is shown.
-fn Model.put_back(self, list: Int) -> Text {
-  held = @things.filter(thing => thing.held_by == list and thing.problem != :missing)
-  "[" + held.map(thing => seller().get("/things/{thing.id}").body).join(",") + "]"
-}
-
 fn Model.place_order(edit self, reference: Str, lines: [ModelLine]) {
   reply = scene.try_order(reference, lines.map(line => (line.sku[..], line.count)))
   expect reply.status() == if lines.is_empty() { 400 } else { 201 }
@@ -192,7 +177,7 @@ fn Model.make_list(edit self) {
     @made_with.add((list.int_at("id"), step.thing))
   }
 
-  @follow(list)
+  follow(self, list)
 }
 
 fn Model.tick(edit self, list: Int, steps: [Tick]) {
@@ -214,13 +199,13 @@ fn Model.tick(edit self, list: Int, steps: [Tick]) {
   if expected != "200" { return }
 
   new = after.done(list).filter(step => not @done(list).has(step))
-  @check_reach(list, new)
+  check_reach(self, list, new)
   for step in new.filter(each => each.action != "open") {
     _ = @set_down.swap_remove((list, step.thing))
   }
 
   @ticked = after.ticked
-  @follow(reply)
+  follow(self, reply)
 }
 
 fn Model.correct(edit self, thing: ModelThing, sku: Text?, label: Text?) {
@@ -269,63 +254,12 @@ fn Model.report(edit self, list: Int, item: ModelThing, problem: Problem) {
     }
   }
 
-  @follow(reply)
-}
-
-// Checks each step as a helper would find it, and that each order then has what it asked for.
-fn Model.follow(self, list: Reply) {
-  (id, steps) = (list.int_at("id"), ticks_in(list))
-  @check_reach(id, steps)
-  expect ticks_in(list, "done") == @done(id) and Set.of(steps) == @left(id)
-
-  var taken = @done(id)
-  for step in steps {
-    expect @things.any(thing => thing.id == step.thing) and @is_dug_out(step.thing, taken)
-    expect not taken.has(step)
-    expect step.action == "open" or not taken.has(Tick { action: "fetch", thing: step.thing })
-    taken.push(step)
-  }
-
-  items = @items_of(id)
-  expect items.all(item => taken.has(Tick { action: "fetch", thing: item.id }))
-  listed = @orders.filter(order => order.list == id)
-  expect items.size == listed.sum(order => order.lines.sum(line => line.count))
-  for order in listed {
-    for line in order.lines {
-      expect items.count(item => item.order == order.id and item.sku == line.sku) == line.count
-    }
-  }
-
-  if @done(id).is_empty() { expect steps.size == @steps_for(items.map(item => item.id)) }
-  expect list.json_at("put_back") == @put_back(id)
-  @close_up(ticks_in(list, "close_up"), taken, items.map(item => item.id))
-}
-
-// Checks that closing up leaves nothing out, and covers nothing that's still to be dealt with.
-fn Model.close_up(self, closing: [Tick], taken: [Tick], items: [Int]) {
-  missing = @things.filter(thing => thing.problem == :missing).map(thing => thing.id)
-  to_undo = taken.filter(step => {
-    not items.has(step.thing) and not (step.action == "fetch" and missing.has(step.thing))
-  })
-
-  expected = Set.of(to_undo.map(step => {
-    Tick { action: if step.action == "open" { "close" } else { "return" }, thing: step.thing }
-  }))
-
-  expect Set.of(closing) == expected and closing.size == expected.size
-  for i, step in closing {
-    for later in closing[i + 1..] {
-      expect not @chain(later.thing)[1..].has(step.thing)
-      if step.action == "return" {
-        expect later.thing != step.thing and not @in_way(later.thing).has(step.thing)
-      }
-    }
-  }
+  follow(self, reply)
 }
 
 fn Model.finish(edit self, id: Int) {
-  @follow(show_list(id))
-  (items, put_back) = (@items_of(id), @put_back(id))
+  follow(self, show_list(id))
+  (items, put_back) = (@items_of(id), expected_put_back(self, id))
   reply = try_finish(id)
 
   // However an item came to be on the list later, only a tick shows that the helper knew of it.
@@ -348,7 +282,7 @@ fn Model.abandon(edit self, id: Int) {
   // Nothing is sold, so all that's been done has to be undone.
   reply = seller().delete("/lists/{id}")
   expect reply.status() == 200
-  @close_up(ticks_in(reply, "close_up"), @done(id), items: [])
+  check_close_up(self, ticks_in(reply, "close_up"), @done(id), items: [])
 
   for order in @orders.filter(each => each.list == id) { @release(order.id) }
   @close(id)
@@ -445,43 +379,6 @@ fn Model.act(edit self, action: Action, turn: Int) {
   }
 }
 
-fn Model.compare(self) {
-  stored = seller().get("/things")
-  expect ids_in(stored) == @things.map(thing => thing.id)
-  for i, thing in @things {
-    expect stored.json_at("items.{i}.sku") == json.encode(thing.sku)
-    expect stored.text_at("items.{i}.label") == thing.label
-    expect stored.json_at("items.{i}.inside") == json.encode(thing.inside)
-    expect stored.json_at("items.{i}.order_id") == json.encode(thing.order)
-    expect stored.json_at("items.{i}.held_by") == json.encode(thing.held_by)
-    expect stored.json_at("items.{i}.problem")
-      == json.encode(thing.problem.map(problem => Text(problem.name)))
-  }
-
-  entered = seller().get("/orders")
-  expect ids_in(entered) == @orders.map(order => order.id)
-  for i, order in @orders {
-    status = if order.is_picked {
-      "picked"
-    } else if order.list is none {
-      "waiting"
-    } else {
-      "listed"
-    }
-
-    expect entered.text_at("items.{i}.status") == status
-    expect entered.json_at("items.{i}.list_id") == json.encode(order.list)
-  }
-
-  saved = test_db.rows("select concat_ws(' ', blocked, how, blocker) from block")
-    .filter_map(row => copy row[0])
-  expect saved.sorted()
-    == @blocks.map(block => "{block.blocked} {block.how.name} {block.blocker}").sorted()
-
-  expect ids_in(seller().get("/lists?open=true")) == @open_lists
-  for id in @open_lists { @follow(show_list(id)) }
-}
-
 // A mug is put in the bottom tub, and dug out again.
 const sale: List<Action> = [:add(:mug, 0), :order(1, 0), :make_list, :finish(0)]
 
@@ -521,7 +418,7 @@ fn play(actions: [Action]) {
     var model = Model {}
     for turn, action in morning + actions + evening {
       model.act(action, turn)
-      if turn >= morning.size { model.compare() }
+      if turn >= morning.size { checks.compare(model) }
     }
   })
 }
