@@ -1,23 +1,18 @@
 // Runs generated days against both the server and a model that's written from the spec's words.
 // The model doesn't plan. It plays the helper, and follows each list a step at a time.
-import json
 import keys
 import random
-import server/scenarios { Reply, kill, start }
-import ./model/checks { check_close_up, check_reach, expected_put_back, follow }
-import ./model/state { How, Model, ModelBlock, ModelLine, ModelOrder, ModelThing, Problem }
-import ./scene {
-  Tick, add_box, add_item, finish_list, new_list, seller, show_list, ticks_in, try_block,
-  try_finish, try_list, try_move, with_server,
-}
+import server/scenarios { kill, start }
+import ./model/checks
+import ./model/requests { Lifting }
+import ./model/state { How, Model, ModelLine, ModelThing, Pick, Problem, pick }
+import ./scene { Tick, show_list, ticks_in, with_server }
 
 with scenarios
 with Keys, keys.KeyChecks = scene.fake_keys()
 
-type Pick = Int where 0 <= it < 12
 type Picks = List<Pick> where it.size <= 12
 type Product = mug | hat
-type Lifting = all | all_but(Pick) | nothing
 type Count = Int where 0 <= it <= 2
 
 type Action =
@@ -42,11 +37,6 @@ type Action =
 
 type Actions = List<Action> where it.size <= 24
 
-data ModelMove is json.Json { things: List<Int>, into: Int?, lifted: List<Int> }
-data ModelCorrection is json.Json { sku: Text?, label: Text? }
-
-fn pick<T: Copy>(choices: [T], n: Pick) -> T? { copy choices.get(n % max(choices.size, 1)) }
-
 fn Model.pick(self, n: Pick) -> ModelThing? { pick(@things, n) }
 
 // Picks a container, or the floor.
@@ -55,323 +45,62 @@ fn Model.pick_place(self, n: Pick) -> Int? {
   boxes.get(n % (boxes.size + 1))?.id
 }
 
-// The reply's status, or its code if it's a 409.
-fn outcome(reply: Reply) -> Text {
-  if reply.status() == 409 { reply.text_at("code") } else { "{reply.status()}" }
-}
-
-// With no sku, it adds a box.
-fn Model.add(edit self, sku: Text?, inside: Int?) {
-  id = if sku is some(name) { add_item(name, inside) } else { add_box("box", inside) }
-  @things.push(ModelThing { id, sku, label: sku else "box", inside })
-}
-
-fn Model.delete(edit self, thing: ModelThing) {
-  expected = if thing.order is not none {
-    "set_aside"
-  } else if @things.any(each => each.inside == thing.id) {
-    "not_empty"
-  } else {
-    "204"
-  }
-
-  expect outcome(seller().delete("/things/{thing.id}")) == expected
-  if expected == "204" { @remove([thing.id]) }
-}
-
-fn Model.clear_mark(edit self, id: Int) {
-  expect seller().delete("/things/{id}/problem").status() == 204
-  @change(id, thing => thing.problem = none)
-}
-
-fn Model.block(edit self, blocked: ModelThing, how: How, blocker: ModelThing) {
-  expected = if blocked.inside != blocker.inside {
-    "not_neighbors"
-  } else if blocked.id == blocker.id or @blockers(blocker.id).has(blocked.id) {
-    "loop"
-  } else {
-    "200"
-  }
-
-  expect outcome(try_block(blocked.id, how.name, blocker.id)) == expected
-  if expected != "200" { return }
-
-  @blocks.retain(block => block.blocked != blocked.id or block.blocker != blocker.id)
-  @blocks.push(ModelBlock { blocked: blocked.id, blocker: blocker.id, how })
-  @record_place([blocker.id])
-}
-
-fn Model.unblock(edit self, n: Pick) {
-  block = pick(@blocks, n) else return
-  expect seller().delete("/things/{block.blocked}/blockers/{block.blocker}").status() == 204
-  @blocks.retain(each => each != block)
-}
-
-fn Model.move(edit self, named: [Int], into: Int?, lifting: Lifting) {
-  // A thing that's inside another of them is carried along, as if it hadn't been named.
-  moving = named.filter(id => not @chain(id)[1..].any(box => named.has(box)))
-  needed = @to_lift(moving, into)
-  lifted: List<Int> = match lifting {
-    :all => needed
-    :all_but(n) => needed.filter(id => pick(needed, n) != id)
-    :nothing => []
-  }
-
-  expected = if @is_within(into, named) {
-    "loop"
-  } else if lifted != needed {
-    "blocked"
-  } else {
-    "204"
-  }
-
-  expect outcome(try_move(named, into, lifted)) == expected
-  if expected != "204" { return }
-
-  before = copy self
-  @put(moving, into)
-
-  // Whatever the move names, no box loses its contents, and what moves together stays as stacked.
-  for i, thing in before.things {
-    if before.is_within(thing.inside, named) { expect @things[i].inside == thing.inside }
-  }
-
-  for block in before.blocks + @blocks {
-    if before.is_within(block.blocked, named) and before.is_within(block.blocker, named) {
-      expect before.blocks.has(block) and @blocks.has(block)
-    }
-  }
-}
-
-fn Model.place_order(edit self, reference: Str, lines: [ModelLine]) {
-  reply = scene.try_order(reference, lines.map(line => (line.sku[..], line.count)))
-  expect reply.status() == if lines.is_empty() { 400 } else { 201 }
-  if not lines.is_empty() { @orders.push(ModelOrder { id: reply.int_at("id"), lines }) }
-}
-
-fn Model.cancel(edit self, order: ModelOrder) {
-  reply = seller().delete("/orders/{order.id}")
-  expect outcome(reply) == if order.is_picked { "picked" } else { "204" }
-  if order.is_picked { return }
-
-  @release(order.id, held_by: order.list)
-  @orders.retain(each => each.id != order.id)
-}
-
-fn Model.make_list(edit self) {
-  (filled, short) = @share_out()
-  expect scene.shortages().sorted() == short.sorted()
-
-  list = try_list()
-  expect outcome(list) == if filled.is_empty() { "nothing_to_pick" } else { "201" }
-  if filled.is_empty() { return }
-
-  @open_lists.push(list.int_at("id"))
-  for edit order in @orders {
-    if filled.has(order.id) { order.list = list.int_at("id") }
-  }
-
-  for i, step in ticks_in(list) {
-    if step.action != "fetch" { continue }
-    @set_aside(step.thing, list.int_at("steps.{i}.thing.order_id"), list.int_at("id"))
-    @made_with.add((list.int_at("id"), step.thing))
-  }
-
-  follow(self, list)
-}
-
-fn Model.tick(edit self, list: Int, steps: [Tick]) {
-  var after = copy self, expected = "200"
-  for step in steps {
-    if after.done(list).has(step) { continue }
-    if not after.left(list).has(step) {
-      expected = "not_a_step"
-    } else if not after.is_dug_out(step.thing, after.done(list)) {
-      expected = "blocked"
-    }
-
-    if expected != "200" { break }
-    after.ticked.get_or_insert(list, []).push(step)
-  }
-
-  reply = scene.send_ticks(list, steps)
-  expect outcome(reply) == expected
-  if expected != "200" { return }
-
-  new = after.done(list).filter(step => not @done(list).has(step))
-  check_reach(self, list, new)
-  for step in new.filter(each => each.action != "open") {
-    _ = @set_down.swap_remove((list, step.thing))
-  }
-
-  @ticked = after.ticked
-  follow(self, reply)
-}
-
-fn Model.correct(edit self, thing: ModelThing, sku: Text?, label: Text?) {
-  expected = if sku is none {
-    if label is none { "400" } else { "200" }
-  } else if thing.sku is none {
-    "400"
-  } else if thing.order is not none and sku != thing.sku {
-    "set_aside"
-  } else {
-    "200"
-  }
-
-  reply = scene.try_correction(thing.id, json.encode(ModelCorrection { sku, label }))
-  expect outcome(reply) == expected
-  if expected != "200" { return }
-
-  expect reply.body == seller().get("/things/{thing.id}").body
-  @change(thing.id, each => {
-    each = ModelThing { ..thing, sku: sku else thing.sku, label: label else thing.label }
-  })
-}
-
-fn Model.report(edit self, list: Int, item: ModelThing, problem: Problem) {
-  reply = scene.try_report(list, item.id, problem.name)
-  is_on_list = @items_of(list).has(item)
-  expect outcome(reply) == if is_on_list { "200" } else { "not_on_list" }
-  if not is_on_list { return }
-
-  (some(order), some(sku)) = (item.order, item.sku) else panic("it's set aside")
-  @change(item.id, thing => thing = ModelThing { ..item, order: none, held_by: list, problem })
-  if problem is :missing { @pull_out([item.id]) }
-
-  best = @spare(sku).map(spare => spare.id).min_by(id => {
-    var trial = copy self
-    trial.change(id, thing => thing.order = order)
-    (trial.left(list).size, id)
-  })
-
-  if best is some(id) {
-    @set_aside(id, order, list)
-  } else {
-    @release(order, held_by: list)
-    for edit each in @orders {
-      if each.id == order { each.list = none }
-    }
-  }
-
-  follow(self, reply)
-}
-
-fn Model.finish(edit self, id: Int) {
-  follow(self, show_list(id))
-  (items, put_back) = (@items_of(id), expected_put_back(self, id))
-  reply = try_finish(id)
-
-  // However an item came to be on the list later, only a tick shows that the helper knew of it.
-  is_known = items.all(item => @made_with.has((id, item.id)) or @has_done(id, "fetch", item.id))
-  expect outcome(reply) == if is_known { "200" } else { "not_fetched" }
-  if not is_known { return }
-
-  expect reply.json_at("put_back") == put_back
-  buried = items.filter(item => not @in_way(item.id).is_empty())
-  for sku in Set.of(buried.filter_map(item => item.sku)) { @times_buried.increment(sku) }
-
-  @remove(items.map(item => item.id))
-  @close(id)
-  for edit order in @orders {
-    if order.list == id { order.is_picked = true }
-  }
-}
-
-fn Model.abandon(edit self, id: Int) {
-  // Nothing is sold, so all that's been done has to be undone.
-  reply = seller().delete("/lists/{id}")
-  expect reply.status() == 200
-  check_close_up(self, ticks_in(reply, "close_up"), @done(id), items: [])
-
-  for order in @orders.filter(each => each.list == id) { @release(order.id) }
-  @close(id)
-  for edit order in @orders {
-    if order.list == id { order.list = none }
-  }
-}
-
-fn Model.take_suggestion(edit self, n: Pick) {
-  has_home = @things.any(each => {
-    each.sku is none and each.inside is none and @blockers(each.id).is_empty()
-  })
-
-  steps_after = if has_home { 2 } else { 1 }
-  expected = @times_buried.filter_map((sku, times) => {
-    steps = try @easiest(sku)
-    is_buried = @spare(sku).all(item => not @in_way(item.id).is_empty())
-    if times < 3 or not is_buried or steps <= steps_after { return none }
-    "{sku} {times} {steps} {steps_after}"
-  })
-
-  found = seller().get("/suggestions")
-  expect scene.rows_in(found, ["sku", "times_buried", "steps_now", "steps_after"]).sorted()
-    == expected.sorted()
-  if expected.is_empty() { return }
-
-  taken = "items.{n % expected.size}"
-  (sku, move) =
-    (found.text_at("{taken}.sku"), json.decode<ModelMove>(found.json_at("{taken}.move")))
-  first = @spare(sku).first_where(item => item.id == move.things[0]) else panic("it isn't spare")
-  beside = @spare(sku).filter(item => item.inside == first.inside).map(item => item.id)
-  expect @easiest(sku) == @steps_for([first.id]) and move.things.all(id => beside.has(id))
-  expect Set.of(move.things).size == min(beside.size, @sold(sku))
-  expect Set.of(move.lifted) == Set.of(@to_lift(move.things, move.into))
-
-  expect seller().post("/moves", found.json_at("{taken}.move")).status() == 204
-  @put(move.things, move.into)
-  expect @easiest(sku) == steps_after
-}
-
 fn sku_of(product: Product?) -> Text? { product.map(each => Text(each.name)) }
 
 // Turns an action's picks into a request. It's skipped if there's nothing to pick from.
 fn Model.act(edit self, action: Action, turn: Int) {
   match action {
-    :add(product, place) => @add(sku_of(product), @pick_place(place))
-    :block(a, how, b) => @block(@pick(a) else return, how, @pick(b) else return)
+    :add(product, place) => requests.add(edit self, sku_of(product), @pick_place(place))
+    :block(a, how, b) => requests.block(edit self, @pick(a) else return, how, @pick(b) else return)
     :block_with_neighbor(a, how, b) => {
       thing = @pick(a) else return
       neighbors = @things.filter(each => each.inside == thing.inside and each.id != thing.id)
-      @block(thing, how, pick(neighbors, b) else return)
+      requests.block(edit self, thing, how, pick(neighbors, b) else return)
     }
-    :unblock(n) => @unblock(n)
+    :unblock(n) => requests.unblock(edit self, n)
     :move(first, others, place, lifting) => {
       moving = ([first] + others).filter_map(n => @pick(n)?.id)
-      if not moving.is_empty() { @move(moving, @pick_place(place), lifting) }
+      if not moving.is_empty() {
+        requests.move(edit self, moving, @pick_place(place), lifting)
+      }
     }
-    :delete(n) => @delete(@pick(n) else return)
+    :delete(n) => requests.delete(edit self, @pick(n) else return)
     :correct(n, product, is_relabeled) => {
       label: Text? = if is_relabeled { "label {turn}" } else { none }
-      @correct(@pick(n) else return, sku_of(product), label)
+      requests.correct(edit self, @pick(n) else return, sku_of(product), label)
     }
     :order(mugs, hats) => {
       both = [ModelLine { sku: "mug", count: mugs }, ModelLine { sku: "hat", count: hats }]
-      @place_order("order {turn}", both.filter(line => line.count > 0))
+      requests.place_order(edit self, "order {turn}", both.filter(line => line.count > 0))
     }
-    :cancel(n) => @cancel(pick(@orders.reversed(), n) else return)
-    :make_list => @make_list()
+    :cancel(n) => requests.cancel(edit self, pick(@orders.reversed(), n) else return)
+    :make_list => requests.make_list(edit self)
     :tick_first(n, count) => {
       list = pick(@open_lists, n) else return
-      @tick(list, ticks_in(show_list(list)).first_items(count))
+      requests.tick(edit self, list, ticks_in(show_list(list)).first_items(count))
     }
     :tick_any(n, picks) => {
       list = pick(@open_lists, n) else return
       stray = @things.map(thing => Tick { action: ["lift", "open"][n % 2], thing: thing.id })
       choices = ticks_in(show_list(list)) + @done(list) + stray.last_items(2)
-      @tick(list, picks.filter_map(each => pick(choices, each)))
+      requests.tick(edit self, list, picks.filter_map(each => pick(choices, each)))
     }
     :report(n, which, problem) => {
       list = pick(@open_lists, n) else return
-      @report(list, pick(@items_of(list) + @things.last_items(1), which) else return, problem)
+      requests.report(
+        edit self,
+        list,
+        pick(@items_of(list) + @things.last_items(1), which) else return,
+        problem,
+      )
     }
     :clear_mark(n) => {
       marked = @things.filter(thing => thing.problem is not none)
-      @clear_mark(pick(marked + @things.last_items(1), n)?.id else return)
+      requests.clear_mark(edit self, pick(marked + @things.last_items(1), n)?.id else return)
     }
-    :finish(n) => @finish(pick(@open_lists, n) else return)
-    :abandon(n) => @abandon(pick(@open_lists, n) else return)
-    :take_suggestion(n) => @take_suggestion(n)
+    :finish(n) => requests.finish(edit self, pick(@open_lists, n) else return)
+    :abandon(n) => requests.abandon(edit self, pick(@open_lists, n) else return)
+    :take_suggestion(n) => requests.take_suggestion(edit self, n)
     :crash => {
       kill()
       start([])

@@ -5,6 +5,11 @@ import ../scene { Tick }
 pub type How = under | behind
 pub type Problem = missing | damaged
 
+// Chooses among whatever there is at the time, so it can be drawn before any id is known.
+pub type Pick = Int where 0 <= it < 12
+
+pub fn pick<T: Copy>(choices: [T], n: Pick) -> T? { copy choices.get(n % max(choices.size, 1)) }
+
 pub data ModelThing {
   id: Int,
   sku: Text?,
