@@ -114,12 +114,8 @@ fn Model.act(edit self, action: Action, turn: Int) {
     }
     :report(n, which, problem) => {
       list = pick(@open_lists, n) else return
-      requests.report(
-        edit self,
-        list,
-        pick(@items_of(list) + @things.last_items(1), which) else return,
-        problem,
-      )
+      item = pick(@items_of(list) + @things.last_items(1), which) else return
+      requests.report(edit self, list, item, problem)
     }
     :clear_mark(n) => {
       marked = @things.filter(thing => thing.problem is not none)
