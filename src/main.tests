@@ -71,6 +71,16 @@ test "the server agrees with the model through a long day of chores" (seed: Seed
   play(rounds(seed, 60, (roll, _) => [roll.chore()]))
 }
 
+test "the server agrees with the model when chores mix with ticks, reports and corrections" (
+  seed: Seed,
+) {
+  set_time_limit(5m)
+  play(rounds(seed, 8, (roll, _) => {
+    chores = List.filled_by(4, _ => roll.chore())
+    chores + [:make_list, :tick_first(roll.pick(), roll.pick()), roll.upset(), roll.correction()]
+  }))
+}
+
 // In a long day, the things of one move seldom touch each other. Here about half of the garage
 // moves.
 test "the server agrees with the model when many things are moved at once" (seed: Seed) {
