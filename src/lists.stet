@@ -15,7 +15,7 @@ import ./closing
 import ./directions { Direction }
 import ./garage { Garage, Position }
 import ./orders { Order }
-import ./plan { Shortage }
+import ./plan
 import ./progress { Progress }
 import ./suggestions
 import ./things { Thing }
@@ -27,7 +27,6 @@ pub fn add_routes(edit router: http.Router<Text>) {
   router.read("GET /lists", list_lists)
   router.query("GET /lists/:id", show_list)
   router.change("DELETE /lists/:id", abandon)
-  router.query("GET /shortages", show_shortages)
 }
 
 data Summary { id: Int, created_at: Moment, finished_at: Moment? }
@@ -210,12 +209,4 @@ fn abandon(caller: SignedIn<Text>, edit tx: Tx, id: Int, _: NoBody) -> Abandoned
   close_up = closing.steps(loaded, ticks.done_on(edit tx, loaded, id), items: [])
   tx.execute("delete from {turn.lists()} where id = {id}")
   Abandoned { close_up: directions.for_steps(loaded, close_up) }
-}
-
-data Shortages is Json { items: List<Shortage> }
-
-// Says why orders would be left off the next list.
-fn show_shortages(_: SignedIn<Text>, edit tx: Tx) -> Shortages {
-  loaded = garage.load(edit tx)
-  Shortages { items: plan.for_orders(loaded, orders.waiting(edit tx)).short }
 }

@@ -16,6 +16,7 @@ import ./lists
 import ./moves
 import ./orders
 import ./problems
+import ./shortages
 import ./suggestions
 import ./things
 import ./ticks
@@ -30,6 +31,7 @@ fn add_routes(edit router: http.Router<Text>) {
   lists.add_routes(edit router)
   ticks.add_routes(edit router)
   problems.add_routes(edit router)
+  shortages.add_routes(edit router)
   suggestions.add_routes(edit router)
   router.health("/healthz", () => true)
 }
