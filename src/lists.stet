@@ -1,37 +1,32 @@
-// Picking lists. A list only stores which items it has set aside or holds, which were replacements,
-// and what's been ticked. Its steps are worked out on each read, so they stay right when the seller
-// restacks the garage.
+// A helper makes a picking list, reads it, ticks its steps off, and finishes or abandons it.
 import error
 import json { Json }
-import sql { Row }
 import server/db { Page, Tx }
 import server/http { Created, SignedIn }
 import server/owned
 import server/row
 import server/verbs { Verbs }
-import ./access { OrderId, ThingId, Turn }
+import ./access { OrderId, ThingId }
 import ./bodies { NoBody }
 import ./closing
 import ./directions { Direction }
-import ./garage { Garage, Position }
+import ./garage
 import ./orders { Order }
 import ./plan
 import ./progress { Progress }
 import ./suggestions
 import ./things { Thing }
-import ./ticks
+import ./ticks { Tick }
+import ./under_way { Summary }
 
 pub fn add_routes(edit router: http.Router<Text>) {
   router.change_then("POST /lists", make_list, show_new_list)
+  router.change_then("POST /lists/:id/done", tick_off, show_changed)
   router.change("POST /lists/:id/finish", finish)
   router.read("GET /lists", list_lists)
   router.query("GET /lists/:id", show_list)
   router.change("DELETE /lists/:id", abandon)
 }
-
-data Summary { id: Int, created_at: Moment, finished_at: Moment? }
-Summary is Json { writes_null = true }
-Summary is Row
 
 pub data PickingList {
   id: Int,
@@ -94,8 +89,7 @@ fn show_list(_: SignedIn<Text>, edit tx: Tx, id: Int) -> PickingList {
 
 fn in_full(edit tx: Tx, summary: Summary) -> PickingList {
   listed = orders.on_list(edit tx, summary.id)
-  loaded = garage.load(edit tx)
-  so_far = progress_of(edit tx, loaded, summary.id, listed)
+  (loaded, so_far) = under_way.load(edit tx, summary.id, listed)
   left = so_far.left(loaded)
   PickingList {
     id: summary.id,
@@ -105,46 +99,8 @@ fn in_full(edit tx: Tx, summary: Summary) -> PickingList {
     steps: directions.for_steps(loaded, left),
     close_up: directions.for_steps(loaded, closing.steps(loaded, so_far.done + left, so_far.items)),
     orders: listed,
-    put_back: to_put_back(edit tx, summary.id),
+    put_back: under_way.to_put_back(edit tx, summary.id),
   }
-}
-
-pub fn progress_of(edit tx: Tx, garage: Garage, id: Int, listed: [Order]) -> Progress {
-  Progress { items: set_aside_for(garage, listed), done: ticks.done_on(edit tx, garage, id) }
-}
-
-// The items that a list was sent for and that no longer have an order, unless they're missing.
-fn to_put_back(edit tx: Tx, id: Int) -> List<Thing> {
-  tx.all<Thing>("""
-    select * from {access.things()} where held_by = {id} and problem is distinct from 'missing'
-    order by id
-    """)
-}
-
-// The items that have taken the place of a reported one on this list.
-fn replacements_on(edit tx: Tx, garage: Garage, id: Int) -> List<Position> {
-  tx.all<ThingId>("select id from {access.things()} where replacement_on = {id} order by id")
-    .map(item => garage.position(item) else panic("the garage has every thing"))
-}
-
-fn release_held(edit tx: Tx, turn: Turn, id: Int) {
-  tx.execute("update {turn.things()} set held_by = null where held_by = {id}")
-}
-
-fn set_aside_for(garage: Garage, listed: [Order]) -> List<Position> {
-  // A list fetches all of its orders' items, and nobody else's.
-  claim every at in result { at < garage.spots.size }
-  claim every at, spot in garage.spots {
-    result.has(at) == any order in listed { spot.thing.order_id == some(order.id) }
-  }
-
-  ids = Set.of(listed.map(order => order.id))
-  var items = List<Position>()
-  for at, spot in garage.spots {
-    if spot.thing.order_id is some(id) and ids.has(id) { items.push(at) }
-  }
-
-  items
 }
 
 data Filter is http.Query { open: Bool? }
@@ -155,10 +111,24 @@ fn list_lists(_: SignedIn<Text>, filter: Filter, paging: owned.Wanted<100>) -> P
   db.page<Summary>(rows, "id", paging.page())
 }
 
-pub fn check_is_open(edit tx: Tx, id: Int) {
-  if error.found(tx.find<Summary>(access.lists(), id)).finished_at is not none {
-    fail error.conflict("That list has been finished.", code: "finished")
-  }
+data Ticks is Json { steps: List<Tick> }
+
+fn tick_off(caller: SignedIn<Text>, edit tx: Tx, id: Int, sent: Ticks) -> Changed {
+  // Nothing is saved until the ticks have been accepted, and no thing or block is changed.
+  claim before garage.load(_) { access.take_turn returned _ }
+  claim before access.Turn.ticks(_) { Progress.accept returned _ }
+  claim access.Turn.things never called and access.Turn.blocks never called
+
+  list = under_way.take_turn_on(edit tx, caller, id)
+  (loaded, so_far) = list.load(edit tx)
+
+  // A tick of a thing that doesn't exist is refused, unless an earlier tick is.
+  known = sent.steps.find_where(tick => tick.step(loaded) is none) else sent.steps.size
+  accepted = so_far.accept(loaded, sent.steps[..known].filter_map(tick => tick.step(loaded)))
+  if known < sent.steps.size { fail progress.not_a_step() }
+
+  ticks.save(edit tx, list.turn, loaded, id, accepted)
+  http.Noted { note: (), reply: id }
 }
 
 data Finished is Json { put_back: List<Thing> }
@@ -172,19 +142,17 @@ fn finish(caller: SignedIn<Text>, edit tx: Tx, id: Int, _: NoBody) -> Finished {
   claim before access.Turn.things(_) { Progress.check_fetched returned _ }
   claim before access.Turn.orders(_) { Progress.check_fetched returned _ }
 
-  turn = access.take_turn(edit tx, caller)
-  check_is_open(edit tx, id)
-  loaded = garage.load(edit tx)
-  so_far = progress_of(edit tx, loaded, id, orders.on_list(edit tx, id))
-  so_far.check_fetched(loaded, replacements_on(edit tx, loaded, id))
-  put_back = to_put_back(edit tx, id)
+  list = under_way.take_turn_on(edit tx, caller, id)
+  (loaded, so_far) = list.load(edit tx)
+  so_far.check_fetched(loaded, list.replacements(edit tx, loaded))
+  put_back = under_way.to_put_back(edit tx, id)
 
-  release_held(edit tx, turn, id)
-  ticks.forget_all(edit tx, turn, id)
-  suggestions.record_digging(edit tx, turn, loaded, id, so_far.items)
-  things.remove(edit tx, turn, so_far.items.map(at => loaded.spots[at].thing.id))
-  tx.execute("update {turn.orders()} set status = 'picked' where list_id = {id}")
-  tx.execute("update {turn.lists()} set finished_at = now() where id = {id}")
+  list.release_held(edit tx)
+  ticks.forget_all(edit tx, list.turn, id)
+  suggestions.record_digging(edit tx, list.turn, loaded, id, so_far.items)
+  things.remove(edit tx, list.turn, so_far.items.map(at => loaded.spots[at].thing.id))
+  tx.execute("update {list.turn.orders()} set status = 'picked' where list_id = {id}")
+  tx.execute("update {list.turn.lists()} set finished_at = now() where id = {id}")
   Finished { put_back }
 }
 
@@ -197,16 +165,17 @@ fn abandon(caller: SignedIn<Text>, edit tx: Tx, id: Int, _: NoBody) -> Abandoned
   claim before garage.load(_) { access.take_turn returned _ }
   claim before ticks.done_on(_, _, _) { access.take_turn returned _ }
 
-  turn = access.take_turn(edit tx, caller)
-  check_is_open(edit tx, id)
-  ids = orders.on_list(edit tx, id).map(order => order.id)
-  release_held(edit tx, turn, id)
-  tx.execute("update {turn.things()} set order_id = null where order_id = any({ids})")
-  tx.execute("update {turn.orders()} set status = 'waiting', list_id = null where list_id = {id}")
+  list = under_way.take_turn_on(edit tx, caller, id)
+  ids = list.orders.map(order => order.id)
+  list.release_held(edit tx)
+  tx.execute("update {list.turn.things()} set order_id = null where order_id = any({ids})")
+  tx.execute(
+    "update {list.turn.orders()} set status = 'waiting', list_id = null where list_id = {id}"
+  )
 
   // The items are read once they're released, or canceling their order would spoil a repeat.
   loaded = garage.load(edit tx)
   close_up = closing.steps(loaded, ticks.done_on(edit tx, loaded, id), items: [])
-  tx.execute("delete from {turn.lists()} where id = {id}")
+  tx.execute("delete from {list.turn.lists()} where id = {id}")
   Abandoned { close_up: directions.for_steps(loaded, close_up) }
 }

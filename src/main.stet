@@ -19,7 +19,6 @@ import ./problems
 import ./shortages
 import ./suggestions
 import ./things
-import ./ticks
 
 fn add_routes(edit router: http.Router<Text>) {
   things.add_routes(edit router)
@@ -29,7 +28,6 @@ fn add_routes(edit router: http.Router<Text>) {
   moves.add_routes(edit router)
   orders.add_routes(edit router)
   lists.add_routes(edit router)
-  ticks.add_routes(edit router)
   problems.add_routes(edit router)
   shortages.add_routes(edit router)
   suggestions.add_routes(edit router)

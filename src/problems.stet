@@ -12,6 +12,7 @@ import ./lists
 import ./orders
 import ./replacement
 import ./things { Problem, Thing }
+import ./under_way
 
 pub fn add_routes(edit router: http.Router<Text>) {
   router.change_then("POST /lists/:id/problems", report, lists.show_changed)
@@ -24,27 +25,22 @@ fn report(caller: SignedIn<Text>, edit tx: Tx, id: Int, sent: Report) -> lists.C
   // No other change can take the spare once it's been read.
   claim before garage.load(_) { access.take_turn returned _ }
 
-  turn = access.take_turn(edit tx, caller)
-  lists.check_is_open(edit tx, id)
-  listed = orders.on_list(edit tx, id)
+  list = under_way.take_turn_on(edit tx, caller, id)
   item = tx.find<Thing>(access.things(), sent.thing) else fail not_on_list()
-  order = listed.first_where(each => item.order_id == each.id) else fail not_on_list()
+  order = list.orders.first_where(each => item.order_id == each.id) else fail not_on_list()
   sku = item.sku else panic("only stock is set aside")
 
   tx.execute("""
-    update {turn.things()} set problem = {sent.problem}, order_id = null, held_by = {id}
+    update {list.turn.things()} set problem = {sent.problem}, order_id = null, held_by = {id}
     where id = {item.id}
     """)
-  if sent.problem is :missing { blocks.pull_out(edit tx, turn, [item.id]) }
+  if sent.problem is :missing { blocks.pull_out(edit tx, list.turn, [item.id]) }
 
-  loaded = garage.load(edit tx)
-  if replacement.choose(loaded, lists.progress_of(edit tx, loaded, id, listed), sku) is some(at) {
-    spare = loaded.spots[at].thing.id
-    tx.execute(
-      "update {turn.things()} set order_id = {order.id}, replacement_on = {id} where id = {spare}"
-    )
+  (loaded, so_far) = list.load(edit tx)
+  if replacement.choose(loaded, so_far, sku) is some(at) {
+    list.add_replacement(edit tx, loaded.spots[at].thing.id, order.id)
   } else {
-    orders.send_back(edit tx, turn, order)
+    orders.send_back(edit tx, list.turn, order)
   }
 
   http.Noted { note: (), reply: id }
