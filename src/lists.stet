@@ -121,12 +121,7 @@ fn tick_off(caller: SignedIn<Text>, edit tx: Tx, id: Int, sent: Ticks) -> Change
 
   list = under_way.take_turn_on(edit tx, caller, id)
   (loaded, so_far) = list.load(edit tx)
-
-  // A tick of a thing that doesn't exist is refused, unless an earlier tick is.
-  known = sent.steps.find_where(tick => tick.step(loaded) is none) else sent.steps.size
-  accepted = so_far.accept(loaded, sent.steps[..known].filter_map(tick => tick.step(loaded)))
-  if known < sent.steps.size { fail progress.not_a_step() }
-
+  accepted = so_far.accept(loaded, sent.steps)
   ticks.save(edit tx, list.turn, loaded, id, accepted)
   http.Noted { note: (), reply: id }
 }

@@ -4,6 +4,7 @@ part proofs/progress
 import error
 import ./dig { Step, clears, opens }
 import ./garage { Garage, Position }
+import ./ticks { Tick }
 
 // A list's `items` are those that are set aside for its orders, fetched or not. `done` is in the
 // order in which it was ticked.
@@ -67,47 +68,73 @@ spec fn can_tick(garage: Garage, left: [Step], done: [Step], tick: Step) -> Bool
   done.has(tick) or (left.has(tick) and is_dug_out(garage, tick.at, done))
 }
 
-// Returns the ticks that aren't in `done` yet, or fails for the first that can't be accepted.
-pub fn Progress.accept(self, garage: Garage, ticks: [Step]) -> List<Step> {
-  // They're accepted just if each is a repeat, or is a step that those before it have dug out.
+// Returns the steps that aren't in `done` yet, or fails for the first tick that can't be accepted.
+pub fn Progress.accept(self, garage: Garage, ticks: [Tick]) -> List<Step> {
+  spec ticked = known_steps(garage, ticks)
+
+  // They're accepted just if each names a thing that exists, and is either a repeat or a step that
+  // those before it have dug out.
   claim succeeds
-    == every i, tick in ticks { can_tick(garage, @left(garage), @done + ticks[..i], tick) }
+    == ((every tick in ticks { garage.position(tick.thing) is not none })
+      and every i, step in ticked { can_tick(garage, @left(garage), @done + ticked[..i], step) })
 
   // Each new one is returned once.
   claim if succeeds {
     result.all_distinct(step => step) and every step: Step {
-      result.has(step) == (ticks.has(step) and not @done.has(step))
+      result.has(step) == (ticked.has(step) and not @done.has(step))
     }
   }
 
   // A step that's accepted leaves the others as they were, since all that it needed is done.
   steps_left = @left(garage)
   left = Set.of(steps_left)
-  ready_after = steps_until_ready(garage, @done + ticks)
+  ready_after = steps_until_ready(garage, @done + known_steps(garage, ticks))
 
   var done = Set.of(@done), accepted = List<Step>()
   for i, tick in ticks {
-    invariant every step: Step { done.has(step) == (@done.has(step) or ticks[..i].has(step)) }
-    invariant every step: Step {
-      accepted.has(step) == (done.has(step) and not @done.has(step))
+    invariant every j in 0..i { garage.position(ticks[j].thing) is not none }
+    invariant i <= ticked.size
+    invariant every each: Step { done.has(each) == (@done.has(each) or ticked[..i].has(each)) }
+    invariant every each: Step {
+      accepted.has(each) == (done.has(each) and not @done.has(each))
     }
 
-    invariant accepted.all_distinct(step => step)
-    invariant every j in 0..i { can_tick(garage, steps_left, @done + ticks[..j], ticks[j]) }
+    invariant accepted.all_distinct(each => each)
+    invariant every j in 0..i { can_tick(garage, steps_left, @done + ticked[..j], ticked[j]) }
 
-    prove (@done + ticks)[..@done.size + i] == @done + ticks[..i]
-    if done.has(tick) { continue }
-    if not left.has(tick) { fail not_a_step() }
-    if ready_after[tick.at] > @done.size + i {
-      id = garage.spots[tick.at].thing.id
-      fail error.conflict("Thing {id} hasn't been dug out yet.", code: "blocked")
+    step = tick.step(garage) else fail not_a_step()
+    prove ticked.get(i) == some(step)
+    prove (@done + ticked)[..@done.size + i] == @done + ticked[..i]
+    if done.has(step) { continue }
+    if not left.has(step) { fail not_a_step() }
+    if ready_after[step.at] > @done.size + i {
+      fail error.conflict("Thing {tick.thing} hasn't been dug out yet.", code: "blocked")
     }
 
-    done.add(tick)
-    accepted.push(tick)
+    done.add(step)
+    accepted.push(step)
   }
 
   accepted
+}
+
+// A tick of a thing that doesn't exist has no step.
+fn known_steps(garage: Garage, ticks: [Tick]) -> List<Step> {
+  // Until such a tick, each has its own step in its own place.
+  claim result.size <= ticks.size
+  claim every i, tick in ticks {
+    if every j in 0..=i { garage.position(ticks[j].thing) is not none } {
+      i < result.size
+        and result[i].action == tick.action
+        and garage.position(tick.thing) == some(result[i].at)
+    }
+  }
+
+  ticks.filter_map(tick => tick.step(garage))
+}
+
+fn not_a_step() -> error.Error {
+  error.conflict("That isn't one of this list's steps.", code: "not_a_step")
 }
 
 // A helper may not have read the list since a replacement was chosen, so only a tick shows that
@@ -125,10 +152,6 @@ pub fn Progress.check_fetched(self, garage: Garage, replacements: [Position]) {
       code: "not_fetched",
     )
   }
-}
-
-pub fn not_a_step() -> error.Error {
-  error.conflict("That isn't one of this list's steps.", code: "not_a_step")
 }
 
 // For each thing, how much of `history` it takes to clear the whole way to it. That's more than

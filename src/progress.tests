@@ -12,9 +12,8 @@ fn left_after(phrases: [Str], items: [Str], done: Str) -> Text {
 // The ticks that are new, or the code of the refusal.
 fn ticking(phrases: [Str], items: [Str], done: Str, ticks: Str) -> Text {
   drawn = garage_of(phrases)
-  accepted = progress_of(drawn, items, done).accept(drawn, steps_of(drawn, ticks)) catch e {
-    return copy e.code
-  }
+  sent = steps_of(drawn, ticks).map(step => Tick.of(drawn, step))
+  accepted = progress_of(drawn, items, done).accept(drawn, sent) catch e { return copy e.code }
 
   words_for(drawn, accepted)
 }

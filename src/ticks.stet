@@ -10,6 +10,10 @@ pub data Tick { action: Action, thing: ThingId }
 pub Tick is Json
 Tick is Row
 
+pub fn Tick.of(garage: Garage, step: Step) -> Tick {
+  Tick { action: step.action, thing: garage.spots[step.at].thing.id }
+}
+
 // It's none if the garage has no such thing.
 pub fn Tick.step(self, garage: Garage) -> Step? {
   Step { action: @action, at: try garage.position(@thing) }
@@ -18,13 +22,7 @@ pub fn Tick.step(self, garage: Garage) -> Step? {
 data StoredTick is Row { list_id: Int, tick: Tick }
 
 pub fn save(edit tx: Tx, turn: Turn, garage: Garage, list_id: Int, steps: [Step]) {
-  rows = steps.map(step => {
-    StoredTick {
-      list_id,
-      tick: Tick { action: step.action, thing: garage.spots[step.at].thing.id },
-    }
-  })
-
+  rows = steps.map(step => StoredTick { list_id, tick: Tick.of(garage, step) })
   _ = tx.insert_all(turn.ticks(), rows)
 }
 
