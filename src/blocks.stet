@@ -56,7 +56,7 @@ fn put_block(
     on conflict (blocked, blocker) do update set how = excluded.how
     """)
   quota.enforce(:blocks, count(edit tx))
-  ticks.strike(edit tx, turn, [blocker])
+  ticks.strike(edit tx, turn, placed: Set.of([blocker]))
   Block { blocked: id, how: new.how, blocker }
 }
 
@@ -94,29 +94,28 @@ pub fn pull_out(edit tx: Tx, turn: Turn, leaving: [ThingId]) {
     delete from {turn.blocks()} where blocked = any({leaving}) or blocker = any({leaving})
     returning *
     """)
-  close_gaps(edit tx, turn, removed, leaving)
+  close_gaps(edit tx, turn, removed, Set.of(leaving))
 }
 
 // Takes things out of their stacks, before they're moved. They keep the blocks between them.
-pub fn pull_out_together(edit tx: Tx, turn: Turn, moving: [ThingId]) {
-  ids = Set.of(moving).keys()
+pub fn pull_out_together(edit tx: Tx, turn: Turn, moving: Set<ThingId>) {
   before = tx.all<Block>(
-    "select * from {access.blocks()} where blocked = any({ids}) or blocker = any({ids})"
+    "select * from {access.blocks()} where blocked = any({moving}) or blocker = any({moving})"
   )
 
   // `any` can be planned to search the whole list for each block. A subquery is hashed so long as
-  // it's small, which is why the ids have no repeats.
+  // it's small, which is why the ids are a set.
   tx.execute("""
     delete from {turn.blocks()}
-    where (blocked in (select unnest({ids}::bigint[])))
-      <> (blocker in (select unnest({ids}::bigint[])))
+    where (blocked in (select unnest({moving}::bigint[])))
+      <> (blocker in (select unnest({moving}::bigint[])))
     """)
-  close_gaps(edit tx, turn, before, ids)
+  close_gaps(edit tx, turn, before, moving)
 }
 
 // `before` has every block that named a thing that's leaving.
-fn close_gaps(edit tx: Tx, turn: Turn, before: [Block], leaving: [ThingId]) {
-  bridges = gaps.bridges(before, Set.of(leaving))
+fn close_gaps(edit tx: Tx, turn: Turn, before: [Block], leaving: Set<ThingId>) {
+  bridges = gaps.bridges(before, leaving)
   _ = tx.insert_all(turn.blocks(), bridges, on_conflict: "do nothing")
   quota.enforce(:blocks, count(edit tx))
 }

@@ -30,119 +30,120 @@ fn move(seller: Staff<Text>, edit tx: Tx, asked: Move) {
   // no other change can alter meanwhile.
   claim before garage.load(_) { access.take_sellers_turn returned _ }
   claim before access.Turn.blocks(_) {
-    any garage.load(_) returned loaded {
-      check_move(loaded, without_contents(loaded, asked)) returned _
-    }
+    any garage.load(_) returned loaded { check_move(loaded, asked) returned _ }
   }
 
   claim before access.Turn.things(_) {
-    any garage.load(_) returned loaded {
-      check_move(loaded, without_contents(loaded, asked)) returned _
-    }
+    any garage.load(_) returned loaded { check_move(loaded, asked) returned _ }
   }
 
   // Every named thing is taken from its place, unless it's inside another of them.
   claim before blocks.pull_out_together(_, _, moving) {
-    any garage.load(_) returned loaded { are_outermost(loaded, moving, asked.things) }
+    any garage.load(_) returned loaded { are_outermost(loaded, moving, asked) }
   }
 
   turn = access.take_sellers_turn(edit tx, seller)
   loaded = garage.load(edit tx)
-  made = without_contents(loaded, asked)
-  check_move(loaded, made)
-  blocks.pull_out_together(edit tx, turn, made.things)
-  tx.execute("update {turn.things()} set inside = {made.into} where id = any({made.things})")
-  ticks.strike(edit tx, turn, made.things, carried: with_contents(loaded, asked.things))
+  cargo = check_move(loaded, asked)
+  blocks.pull_out_together(edit tx, turn, cargo.placed)
+  tx.execute("update {turn.things()} set inside = {asked.into} where id = any({cargo.placed})")
+  ticks.strike(edit tx, turn, cargo.placed, cargo.carried)
 }
 
-// The things, and all that's inside them at any depth.
-fn with_contents(garage: Garage, ids: [ThingId]) -> List<ThingId> {
-  claim every at, spot in garage.spots {
-    result.has(spot.thing.id) == goes_along(garage, at, Set.of(ids))
-  }
-
-  is_going = within(garage, Set.of(ids))
-  var found = List<ThingId>()
-  for at, spot in garage.spots {
-    if is_going[at] { found.push(spot.thing.id) }
-  }
-
-  found
-}
+// The things that a move puts in a new place, and the others that go along inside those.
+data Cargo { placed: Set<ThingId>, carried: Set<ThingId> }
 
 // A thing that's inside another of the move's is carried along, just as if it hadn't been named.
-fn without_contents(garage: Garage, asked: Move) -> Move {
-  claim are_outermost(garage, result.things, asked.things)
-  claim result.into == asked.into and result.lifted == asked.lifted
+fn cargo_of(garage: Garage, asked: Move) -> Cargo {
+  claim are_outermost(garage, result.placed, asked)
+  claim every id: ThingId { result.carried.has(id) == asked.carries(garage, id) }
 
-  is_going = within(garage, Set.of(asked.things))
-  outermost = asked.things.filter(id => {
-    not (garage.position(id) is some(at)
-      and garage.spots[at].container is some(box)
-      and is_going[box])
-  })
+  named = Set.of(asked.things)
+  var is_going = List<Bool>(), carried = Set<ThingId>()
+  for at, spot in garage.spots {
+    invariant is_going.size == at
+    invariant every earlier, goes in is_going { goes == goes_along(garage, earlier, asked.things) }
+    invariant every id: ThingId {
+      carried.has(id)
+        == (asked.carries(garage, id) and garage.position(id) is some(seen) and seen < at)
+    }
 
-  Move { ..asked, things: outermost }
+    is_carried = spot.container is some(box) and is_going[box]
+    if is_carried { carried.add(spot.thing.id) }
+    is_going.push(is_carried or named.has(spot.thing.id))
+  }
+
+  Cargo { placed: named.difference(carried), carried }
 }
 
-spec fn Move.clears(self, id: ThingId) -> Bool { @things.has(id) or @lifted.has(id) }
+// Whether a thing is one of the `named` things, or is inside one at any depth.
+spec fn goes_along(garage: Garage, at: Int, named: [ThingId]) -> Bool {
+  decreases at
 
-spec fn is_cleared(garage: Garage, at: Int, asked: Move) -> Bool {
-  garage.spots.get(at) is some(spot) and asked.clears(spot.thing.id)
+  spot = garage.spots.get(at) else return false
+  named.has(spot.thing.id)
+    or (spot.container is some(container) and goes_along(garage, container, named))
 }
 
-// Whether a move clears all that blocks a thing or its containers, and all that blocks those.
+spec fn Move.carries(self, garage: Garage, id: ThingId) -> Bool {
+  garage.position(id) is some(at)
+    and garage.spots[at].container is some(container)
+    and goes_along(garage, container, @things)
+}
+
+spec fn Move.places(self, garage: Garage, id: ThingId) -> Bool {
+  @things.has(id) and not @carries(garage, id)
+}
+
+spec fn are_outermost(garage: Garage, ids: Set<ThingId>, asked: Move) -> Bool {
+  every id: ThingId { ids.has(id) == asked.places(garage, id) }
+}
+
+// Whether the seller had a thing off its stack, either to move it or to reach past it.
+spec fn Move.picks_up(self, garage: Garage, id: ThingId) -> Bool {
+  @places(garage, id) or @lifted.has(id)
+}
+
+spec fn is_picked_up(garage: Garage, at: Int, asked: Move) -> Bool {
+  garage.spots.get(at) is some(spot) and asked.picks_up(garage, spot.thing.id)
+}
+
+// Whether a move picks up all that blocks a thing or its containers, and all that blocks those.
 spec fn can_reach(garage: Garage, at: Int, asked: Move) -> Bool {
   decreases at
 
   spot = garage.spots.get(at) else return false
   (if spot.container is some(container) { can_reach(garage, container, asked) })
     and every blocker in spot.blockers {
-      is_cleared(garage, blocker, asked) and can_reach(garage, blocker, asked)
+      is_picked_up(garage, blocker, asked) and can_reach(garage, blocker, asked)
     }
-}
-
-// Whether a thing would be carried off with the `moving` things.
-spec fn goes_along(garage: Garage, at: Int, moving: Set<ThingId>) -> Bool {
-  decreases at
-
-  spot = garage.spots.get(at) else return false
-  moving.has(spot.thing.id)
-    or (spot.container is some(container) and goes_along(garage, container, moving))
-}
-
-spec fn is_packed_in(garage: Garage, id: ThingId, boxes: Set<ThingId>) -> Bool {
-  garage.position(id) is some(at)
-    and garage.spots[at].container is some(container)
-    and goes_along(garage, container, boxes)
-}
-
-spec fn are_outermost(garage: Garage, moving: [ThingId], named: [ThingId]) -> Bool {
-  (every id in moving { named.has(id) })
-    and every id in named { moving.has(id) != is_packed_in(garage, id, Set.of(named)) }
 }
 
 spec fn is_possible(garage: Garage, asked: Move) -> Bool {
   (every id in asked.things {
-    garage.position(id) is some(at) and can_reach(garage, at, asked)
+    asked.carries(garage, id) or (garage.position(id) is some(at) and can_reach(garage, at, asked))
   })
     and if asked.into is some(id) {
       garage.position(id) is some(at)
         and garage.spots[at].thing.kind is :container
         and can_reach(garage, at, asked)
-        and not goes_along(garage, at, Set.of(asked.things))
+        and not goes_along(garage, at, asked.things)
     }
 }
 
-fn check_move(garage: Garage, asked: Move) {
+// Returns what the move takes, or fails if it couldn't have been made.
+fn check_move(garage: Garage, asked: Move) -> Cargo {
   // A move is accepted just when its way is clear at both ends, and it puts nothing inside itself.
   claim succeeds == is_possible(garage, asked)
+  claim if succeeds { are_outermost(garage, result.placed, asked) }
 
-  moving = asked.things.map(id => error.found(garage.position(id)))
+  cargo = cargo_of(garage, asked)
+  moving = cargo.placed.keys().map(id => error.found(garage.position(id)))
   into = asked.into.map(id => error.found(garage.position(id)))
   if into is some(at) {
-    if garage.spots[at].thing.kind is not :container { fail things.not_a_container() }
-    if within(garage, Set.of(asked.things))[at] {
+    box = garage.spots[at].thing
+    if box.kind is not :container { fail things.not_a_container() }
+    if cargo.placed.has(box.id) or cargo.carried.has(box.id) {
       fail error.conflict("That would put a container inside itself.", code: "loop")
     }
   }
@@ -152,19 +153,8 @@ fn check_move(garage: Garage, asked: Move) {
   if needed.first_where(id => not lifted.has(id)) is some(id) {
     fail error.conflict("Thing {id} has to be lifted first.", code: "blocked")
   }
-}
 
-// For each thing, whether it's one of `boxes`, or is inside one at any depth.
-fn within(garage: Garage, boxes: Set<ThingId>) -> List<Bool> {
-  claim result.size == garage.spots.size
-  claim every at, is_within in result { is_within == goes_along(garage, at, boxes) }
-
-  var found = List<Bool>()
-  for spot in garage.spots {
-    found.push(boxes.has(spot.thing.id) or (spot.container is some(at) and found[at]))
-  }
-
-  found
+  cargo
 }
 
 spec fn is_open_to(garage: Garage, moving: [Position], into: Position?, asked: Move) -> Bool {
@@ -176,8 +166,8 @@ spec fn is_open_to(garage: Garage, moving: [Position], into: Position?, asked: M
 pub fn in_the_way(garage: Garage, moving: [Position], into: Position?) -> List<ThingId> {
   // Lifting these clears the way, and no other way of clearing it leaves one out.
   claim every asked: Move {
-    if every at in moving { is_cleared(garage, at, asked) } {
-      result.all(id => asked.clears(id)) == is_open_to(garage, moving, into, asked)
+    if every at in moving { is_picked_up(garage, at, asked) } {
+      result.all(id => asked.picks_up(garage, id)) == is_open_to(garage, moving, into, asked)
     }
   }
 
@@ -186,7 +176,7 @@ pub fn in_the_way(garage: Garage, moving: [Position], into: Position?) -> List<T
   to_open: List<Position> = if into is some(at) { [at] } else { [] }
   steps = dig.steps(garage, moving, to_open)
   prove every asked: Move {
-    if every step in steps { step.action is :open or is_cleared(garage, step.at, asked) } {
+    if every step in steps { step.action is :open or is_picked_up(garage, step.at, asked) } {
       every step in steps { can_reach(garage, step.at, asked) }
     }
   } by {
@@ -196,7 +186,7 @@ pub fn in_the_way(garage: Garage, moving: [Position], into: Position?) -> List<T
   }
 
   prove every asked: Move {
-    if (every at in moving { is_cleared(garage, at, asked) })
+    if (every at in moving { is_picked_up(garage, at, asked) })
         and is_open_to(garage, moving, into, asked) {
       every step in steps { is_covered(garage, step, asked) }
     }

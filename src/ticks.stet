@@ -35,10 +35,13 @@ pub fn done_on(edit tx: Tx, garage: Garage, list_id: Int) -> List<Step> {
 // These things may be in the way again, so any list that needs to will take them out again. The
 // seller has `placed` some, and others were `carried` in those. A fetched item that's only carried
 // isn't really in its container, so it stays fetched.
-pub fn strike(edit tx: Tx, turn: Turn, placed: [ThingId], carried: [ThingId] = []) {
-  (fetched, lifted) = (Set.of(placed).keys(), Set.of(placed + carried).keys())
-  tx.execute("delete from {turn.ticks()} where action = 'fetch' and thing = any({fetched})")
-  tx.execute("delete from {turn.ticks()} where action = 'lift' and thing = any({lifted})")
+//
+// They're sets because `any` can be planned to search all the ids for each tick, and a move may
+// name one thing any number of times.
+pub fn strike(edit tx: Tx, turn: Turn, placed: Set<ThingId>, carried: Set<ThingId> = Set()) {
+  all_moved = placed.union(carried)
+  tx.execute("delete from {turn.ticks()} where action = 'fetch' and thing = any({placed})")
+  tx.execute("delete from {turn.ticks()} where action = 'lift' and thing = any({all_moved})")
 }
 
 pub fn forget_all(edit tx: Tx, turn: Turn, list_id: Int) {

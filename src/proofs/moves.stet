@@ -16,7 +16,7 @@ spec fn is_complete(garage: Garage, steps: [dig.Step]) -> Bool {
 
 proof fn steps_are_enough(garage: Garage, steps: [dig.Step], asked: Move, at: Int) {
   require is_complete(garage, steps), any step in steps { step.at == at }
-  require every step in steps { step.action is :open or is_cleared(garage, step.at, asked) }
+  require every step in steps { step.action is :open or is_picked_up(garage, step.at, asked) }
   claim can_reach(garage, at, asked)
   decreases at
 
@@ -28,7 +28,8 @@ proof fn steps_are_enough(garage: Garage, steps: [dig.Step], asked: Move, at: In
 }
 
 spec fn is_covered(garage: Garage, step: dig.Step, asked: Move) -> Bool {
-  can_reach(garage, step.at, asked) and (step.action is :open or is_cleared(garage, step.at, asked))
+  can_reach(garage, step.at, asked)
+    and (step.action is :open or is_picked_up(garage, step.at, asked))
 }
 
 proof fn step_is_needed(garage: Garage, steps: [dig.Step], asked: Move, step: dig.Step) {
