@@ -120,22 +120,27 @@ pub fn Garage.buried(self) -> List<Bool> {
   found
 }
 
-pub spec fn Spot.is_spare(self, sku: Text) -> Bool {
-  @thing.sku == some(sku)
+// An item is spare if it isn't set aside for an order, held by a list, or marked.
+pub spec fn Spot.is_spare(self) -> Bool {
+  @thing.sku is not none
     and @thing.order_id is none
     and @thing.held_by is none
     and @thing.problem is none
 }
 
-pub spec fn Garage.spare_count(self, sku: Text) -> Int { @spots.count(spot => spot.is_spare(sku)) }
+pub spec fn Spot.is_spare_of(self, sku: Text) -> Bool { @is_spare() and @thing.sku == some(sku) }
+
+pub spec fn Garage.spare_count(self, sku: Text) -> Int {
+  @spots.count(spot => spot.is_spare_of(sku))
+}
 
 // Whether these are different spare items of one product.
 pub spec fn Garage.are_spare(self, sku: Text, items: [Position]) -> Bool {
   items.all_distinct(at => at)
-    and every at in items { at < @spots.size and @spots[at].is_spare(sku) }
+    and every at in items { at < @spots.size and @spots[at].is_spare_of(sku) }
 }
 
-// The items of each product that aren't set aside for an order, held by a list, or marked.
+// The spare items of each product.
 pub fn Garage.spare_items(self) -> Map<Text, List<Position>> {
   claim every sku, items in result { @are_spare(sku, items) }
   claim every sku: Text { (result.get(sku)?.size else 0) == @spare_count(sku) }

@@ -45,23 +45,15 @@ spec fn owed(orders: [Order], id: OrderId, sku: Text) -> Int {
 // How many items of a product are picked for an order.
 spec fn given(garage: Garage, picks: Map<Position, OrderId>, id: OrderId, sku: Text) -> Int {
   picks.entry_list().count(pick => {
-    pick.value == id and garage.spots.get(pick.key) is some(spot) and spot.is_spare(sku)
+    pick.value == id and garage.spots.get(pick.key) is some(spot) and spot.is_spare_of(sku)
   })
-}
-
-spec fn is_spare_item(garage: Garage, at: Int) -> Bool {
-  garage.spots.get(at) is some(spot)
-    and spot.thing.sku is not none
-    and spot.thing.order_id is none
-    and spot.thing.held_by is none
-    and spot.thing.problem is none
 }
 
 // Says which item goes to which order.
 pub fn pick(garage: Garage, waiting: [Order]) -> Map<Position, OrderId> {
   // No item is taken from an order that has it already, or from a list that holds it, and none
   // is marked.
-  claim every at, _ in result { is_spare_item(garage, at) }
+  claim every at, _ in result { garage.spots.get(at) is some(spot) and spot.is_spare() }
 
   // Each order that can be filled gets just what it asked for, and no other gets anything.
   claim every id: OrderId {
@@ -183,7 +175,7 @@ fn promise(edit stock: Map<Text, Stock>, order: Order) {
 
 fn Plan.picks(self, garage: Garage) -> Map<Position, OrderId> {
   proved require is_from(@products, garage)
-  claim every at, _ in result { is_spare_item(garage, at) }
+  claim every at, _ in result { garage.spots.get(at) is some(spot) and spot.is_spare() }
   claim every id: OrderId {
     every sku: Text {
       given(garage, result, id, sku) == promised(@products, id, sku)
@@ -197,9 +189,9 @@ fn Plan.picks(self, garage: Garage) -> Map<Position, OrderId> {
 
   var picks = Map<Position, OrderId>()
   for i, product in products {
-    invariant every at, _ in picks { is_spare_item(garage, at) }
+    invariant every at, _ in picks { garage.spots.get(at) is some(spot) and spot.is_spare() }
     invariant every at, _ in picks {
-      any j in 0..i { garage.spots[at].is_spare(skus[j]) }
+      any j in 0..i { garage.spots[at].is_spare_of(skus[j]) }
     }
 
     invariant every id: OrderId {

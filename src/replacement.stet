@@ -9,9 +9,7 @@ import ./progress { Progress }
 pub fn choose(garage: Garage, so_far: Progress, sku: Text) -> Position? {
   // The order gets a spare item of the same product, whenever there is one.
   claim (result is none) == (garage.spare_count(sku) == 0)
-  claim if result is some(at) {
-    garage.spots.get(at) is some(spot) and spot.is_spare(sku) and spot.thing.problem is none
-  }
+  claim if result is some(at) { garage.spots.get(at) is some(spot) and spot.is_spare_of(sku) }
 
   spare = garage.spare_items()
   items = try spare.get(sku)
