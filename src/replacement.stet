@@ -3,6 +3,7 @@ import bitset { BitSet }
 import ./dig { Step }
 import ./garage { Garage, Position }
 import ./progress { Progress }
+import ./step_numbers { clearing, opening }
 
 // Returns the spare that leaves the list the fewest steps, or the one with the lowest id in a tie.
 // `so_far` is the list without the item that was reported.
@@ -25,18 +26,18 @@ fn steps_added(garage: Garage, so_far: Progress) -> List<Int> {
   left = Set.of(so_far.left(garage))
   taken = left.union(Set.of(so_far.done))
 
-  // Bit 2 * at is the step that clears a thing, and the next is the one that opens it.
+  // For each thing, `digging` has the numbers of the further steps that it takes to reach it.
   var digging = List<BitSet>(), added = List<Int>()
   for at, spot in garage.spots {
     var extra = BitSet()
     if spot.container is some(box) {
       extra.add_all(digging[box])
-      if not taken.has(Step { action: :open, at: box }) { extra.add(2 * box + 1) }
+      if not taken.has(Step { action: :open, at: box }) { extra.add(opening(box)) }
     }
 
     for blocker in spot.blockers {
       extra.add_all(digging[blocker])
-      if not dig.is_cleared(taken, blocker) { extra.add(2 * blocker) }
+      if not dig.is_cleared(taken, blocker) { extra.add(clearing(blocker)) }
     }
 
     // Its fetch would take the place of a lift that's still to do.

@@ -2,10 +2,7 @@
 // as much time as the steps that it adds.
 import graph { Graph }
 import ./garage { Garage, Position }
-
-// Each thing has two steps. One clears it, by lifting or fetching it, and the other opens it.
-fn clearing(at: Position) -> Size { 2 * at }
-fn opening(at: Position) -> Size { 2 * at + 1 }
+import ./step_numbers { clearing, opening }
 
 // Comparing every item can take minutes in a garage that's within the quotas. This is how many
 // steps and links a Tally looks at before it stops comparing, and is a few seconds' work.
@@ -23,9 +20,9 @@ pub type Tally {
 }
 
 pub fn Tally.new(garage: Garage, effort: Int = most_effort) -> Tally {
-  size = 2 * garage.spots.size
+  size = step_numbers.count_in(garage)
   waits_for = Graph.filled_by(size, (edges, step) => {
-    spot = garage.spots[step / 2]
+    spot = garage.spots[step_numbers.position_for(step)]
     if spot.container is some(container) { edges.add(opening(container)) }
     for blocker in spot.blockers { edges.add(clearing(blocker)) }
   })
