@@ -109,6 +109,11 @@ fn Garage.push(edit self, thing: Thing, blocker_ids: [ThingId]) {
 }
 
 pub fn Garage.position(self, id: ThingId) -> Position? { @positions.get(id) }
+pub fn Garage.id_at(self, at: Position) -> ThingId { @spots[at].thing.id }
+
+pub fn Garage.ids_at(self, positions: [Position]) -> List<ThingId> {
+  positions.map(at => @id_at(at))
+}
 
 // For each thing, whether anything has to be lifted to reach it.
 pub fn Garage.buried(self) -> List<Bool> {

@@ -48,8 +48,8 @@ pub fn suggest(garage: Garage, troubles: [Trouble]) -> List<Suggestion> {
       steps_now: product.steps,
       steps_after,
       move: Move {
-        things: product.items.map(at => garage.spots[at].thing.id),
-        into: home.map(at => garage.spots[at].thing.id),
+        things: garage.ids_at(product.items),
+        into: home.map(at => garage.id_at(at)),
         lifted: moves.in_the_way(garage, product.items, home),
       },
     })

@@ -61,7 +61,7 @@ fn make_list(caller: SignedIn<Text>, edit tx: Tx, _: NoBody) -> Changed {
     tx.execute_one<Int>("insert into {turn.lists()} (created_at) values (now()) returning id")
   )
   order_ids: List<OrderId> = picks.values()
-  item_ids: List<ThingId> = picks.keys().map(at => loaded.spots[at].thing.id)
+  item_ids: List<ThingId> = loaded.ids_at(picks.keys())
   tx.execute(
     "update {turn.orders()} set status = 'listed', list_id = {id} where id = any({order_ids})"
   )
@@ -145,7 +145,7 @@ fn finish(caller: SignedIn<Text>, edit tx: Tx, id: Int, _: NoBody) -> Finished {
   list.release_held(edit tx)
   ticks.forget_all(edit tx, list.turn, id)
   suggestions.record_digging(edit tx, list.turn, loaded, id, so_far.items)
-  things.remove(edit tx, list.turn, so_far.items.map(at => loaded.spots[at].thing.id))
+  things.remove(edit tx, list.turn, loaded.ids_at(so_far.items))
   tx.execute("update {list.turn.orders()} set status = 'picked' where list_id = {id}")
   tx.execute("update {list.turn.lists()} set finished_at = now() where id = {id}")
   Finished { put_back }

@@ -196,5 +196,5 @@ pub fn in_the_way(garage: Garage, moving: [Position], into: Position?) -> List<T
     }
   }
 
-  steps.filter(step => step.action is :lift).map(step => garage.spots[step.at].thing.id)
+  steps.filter(step => step.action is :lift).map(step => garage.id_at(step.at))
 }

@@ -38,7 +38,7 @@ fn report(caller: SignedIn<Text>, edit tx: Tx, id: Int, sent: Report) -> lists.C
 
   (loaded, so_far) = list.load(edit tx)
   if replacement.choose(loaded, so_far, sku) is some(at) {
-    list.add_replacement(edit tx, loaded.spots[at].thing.id, order.id)
+    list.add_replacement(edit tx, loaded.id_at(at), order.id)
   } else {
     orders.send_back(edit tx, list.turn, order)
   }

@@ -146,7 +146,7 @@ pub fn Progress.check_fetched(self, garage: Garage, replacements: [Position]) {
 
   unfetched = Set.of(@unfetched())
   if replacements.first_where(at => unfetched.has(at)) is some(at) {
-    id = garage.spots[at].thing.id
+    id = garage.id_at(at)
     fail error.conflict(
       "Thing {id} is a replacement, and its fetch hasn't been ticked.",
       code: "not_fetched",

@@ -15,7 +15,7 @@ pub fn choose(garage: Garage, so_far: Progress, sku: Text) -> Position? {
   spare = garage.spare_items()
   items = try spare.get(sku)
   added = steps_added(garage, so_far)
-  items.min_by(at => (added[at], garage.spots[at].thing.id))
+  items.min_by(at => (added[at], garage.id_at(at)))
 }
 
 // For each thing, how many more steps the list would have left if it had to fetch that too.

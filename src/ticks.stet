@@ -11,7 +11,7 @@ pub Tick is Json
 Tick is Row
 
 pub fn Tick.of(garage: Garage, step: Step) -> Tick {
-  Tick { action: step.action, thing: garage.spots[step.at].thing.id }
+  Tick { action: step.action, thing: garage.id_at(step.at) }
 }
 
 // It's none if the garage has no such thing.
