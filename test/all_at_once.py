@@ -1,6 +1,7 @@
 #!/usr/bin/env python3
 """Moves a garage at the quotas in one request, and cancels the largest order during its list."""
-from lib.garages import ON_ORDER, THINGS, Garage, run_sql
+from lib.database import run_sql
+from lib.garages import ON_ORDER, THINGS, Garage
 from lib.service import running
 
 with running() as server:

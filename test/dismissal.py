@@ -1,19 +1,16 @@
 #!/usr/bin/env python3
 """Once the seller is told that a helper is dismissed, no request of theirs changes anything."""
-import os
-import subprocess
 import time
 from concurrent.futures import ThreadPoolExecutor
 
+from lib.database import begin, commit, run_sql
 from lib.garages import ticks_of
 from lib.service import running
-
-PSQL = ["psql", "-qXtA", "-v", "ON_ERROR_STOP=1", os.environ["DATABASE_URL"]]
 
 
 def sessions(condition):
     query = f"select count(*) from pg_stat_activity where datname = current_database() and {condition}"
-    return int(subprocess.check_output(PSQL + ["-c", query]))
+    return int(run_sql(query))
 
 
 def waiting():
@@ -30,9 +27,7 @@ def wait_until(is_so):
 
 def hold(table):
     """Returns an open transaction that holds up whoever locks or writes the table's rows."""
-    session = subprocess.Popen(PSQL, stdin=subprocess.PIPE, text=True)
-    session.stdin.write(f"begin; lock {table} in exclusive mode;\n")
-    session.stdin.flush()
+    session = begin(f"begin; lock {table} in exclusive mode;")
     wait_until(lambda: sessions("state = 'idle in transaction' and query like 'lock %'"))
     return session
 
@@ -77,7 +72,7 @@ with running() as server, ThreadPoolExecutor(2) as callers:
             wait_until(lambda: waiting() == 1)
             dismissal = callers.submit(dismiss, helper)
             wait_until(lambda: dismissal.done() or waiting() == 2)
-            session.communicate("commit;", timeout=60)
+            assert commit(session) == ""
 
             status, _ = request.result()
             assert dismissal.result() == lists(), (table, method, path, status)

@@ -3,7 +3,8 @@
 import random
 import sys
 
-from lib.garages import THINGS, Garage, follow, run_sql
+from lib.database import run_sql
+from lib.garages import THINGS, Garage, follow
 from lib.service import running
 
 

@@ -2,7 +2,8 @@
 """No request takes long because the database's statistics are missing or old, as after a restore."""
 import time
 
-from lib.garages import Garage, run_sql, ticks_of
+from lib.database import run_sql
+from lib.garages import Garage, ticks_of
 from lib.service import running
 
 # Each of these takes a few seconds at most, and half a minute if it's planned badly.

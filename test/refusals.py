@@ -3,6 +3,7 @@
 import os
 import subprocess
 
+from lib.database import run_sql
 from lib.service import running
 
 for token in [{}, {"SELLER_TOKEN": "x" * 15}]:
@@ -14,12 +15,12 @@ with running() as server:
     server.call("POST", "/things", {"kind": "container", "label": "tub", "count": 500})
 
     # Tubs 1 and 2 are under 3, which is under 4, 5 and 6. The rest make that 49,999 blocks.
-    subprocess.run(["psql", "-qX", os.environ["DATABASE_URL"], "-c", """
+    run_sql("""
         insert into block values
           (1, 'under', 3), (2, 'under', 3), (3, 'under', 4), (3, 'under', 5), (3, 'under', 6);
         insert into block select low, 'behind', high
         from generate_series(11, 250) low, generate_series(251, 500) high limit 49994
-        """], check=True)
+        """)
 
     def is_over_quota(method, path, body=None):
         return server.call(method, path, body, status=409)["code"] == "over_quota"

@@ -1,6 +1,5 @@
 """Builds large garages for a script, and follows their lists."""
-import os
-import subprocess
+from .database import run_sql
 
 THINGS, BLOCKS, ON_ORDER = 20_000, 50_000, 5_000
 
@@ -47,15 +46,6 @@ class Garage:
             + ("analyze thing, block, orders, order_line, tick;\n" if analyze else "")
         )
         run_sql(script)
-
-
-def run_sql(script, refused_by=None):
-    command = ["psql", "-qX", "-v", "ON_ERROR_STOP=1", os.environ["DATABASE_URL"]]
-    done = subprocess.run(command, input=script, text=True, capture_output=True)
-    if refused_by:
-        assert done.returncode != 0 and refused_by in done.stderr, done.stderr
-    else:
-        assert done.returncode == 0, done.stderr
 
 
 def ticks_of(steps):
