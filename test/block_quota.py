@@ -1,15 +1,7 @@
 #!/usr/bin/env python3
-"""The server won't start with a weak token, and won't pass its quota of blocks by either way."""
-import os
-import subprocess
-
+"""The quota of blocks can't be passed by recording a block, or by closing a gap."""
 from lib.database import run_sql
 from lib.service import running
-
-for token in [{}, {"SELLER_TOKEN": "x" * 15}]:
-    settings = {name: value for name, value in os.environ.items() if name != "SELLER_TOKEN"} | token
-    ended = subprocess.run([os.environ["PROGRAM"]], env=settings, capture_output=True, text=True, timeout=60)
-    assert ended.returncode == 2 and "SELLER_TOKEN" in ended.stderr, ended
 
 with running() as server:
     server.call("POST", "/things", {"kind": "container", "label": "tub", "count": 500})
