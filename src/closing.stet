@@ -56,6 +56,7 @@ pub fn steps(garage: Garage, taken: [Step], items: [Position]) -> List<Step> {
       if at <= step.at and undoes(garage, taken, items, step) { found.has(step) }
     }
 
+    // A cover comes earlier in the garage than what it covers, so going backward is enough.
     invariant every i, later in found {
       every j in 0..i {
         found[j].at > later.at
